@@ -1,0 +1,75 @@
+// Reads a whole message, with the options in all of its fields.
+
+import ./codes
+import ./header { Borrowed, Header }
+import ./options { Options }
+
+// A request or a reply. It owns its contents, so the packet's buffer can be used again.
+pub data Message {
+  header: Header,
+
+  // Each option's whole value, by its code. Option 52 only says where the others were, and isn't
+  // among them.
+  options: Options,
+}
+
+// Why a packet can't be read.
+pub type Malformed =
+  // It ends before its options would begin.
+  | too_short
+  // It lacks DHCP's magic cookie.
+  | not_dhcp
+  // It isn't the kind of message that was asked for, such as a reply in place of a request.
+  | wrong_direction
+  // Its hardware address is said to be larger than its field.
+  | bad_hardware_size
+  // The option with this code runs past the end of its field.
+  | truncated(u8)
+  // Option 52 isn't one byte from 0 to 3.
+  | bad_overload
+  // The option with this code, 52 or 82, is in a borrowed field.
+  | misplaced(u8)
+
+// Reads a message whose first byte has to be `op`.
+pub fn read_message(bytes: [u8], op: u8) -> Message fails Malformed {
+  if bytes.size < header.options_at { fail :too_short }
+  if bytes[header.cookie_at..header.options_at] != header.cookie { fail :not_dhcp }
+  if bytes[0] != op { fail :wrong_direction }
+
+  // The daemon would trust this size, and read past the address.
+  if bytes[2] > header.hardware_address_room { fail :bad_hardware_size }
+
+  var found = options_in(bytes[header.options_at..])
+  borrowed = borrowed_fields(found.get(codes.overload) else [0])
+  found.retain((code, _) => code != codes.overload)
+
+  // RFC 3396 joins pieces in this order, which isn't the order of the fields in the packet.
+  if borrowed.boot_file { add_borrowed(header.boot_file_field(bytes), edit found) }
+  if borrowed.server_name { add_borrowed(header.server_name_field(bytes), edit found) }
+
+  Message { header: header.read_header(bytes, borrowed), options: found }
+}
+
+fn options_in(field: [u8]) -> Options fails Malformed {
+  var found = Options()
+  options.read_field(field, edit found) catch e { fail :truncated(e.code) }
+  found
+}
+
+fn borrowed_fields(overload: [u8]) -> Borrowed fails Malformed {
+  [fields] = overload else fail :bad_overload
+  if fields > 3 { fail :bad_overload }
+  Borrowed { boot_file: fields is 1 | 3, server_name: fields is 2 | 3 }
+}
+
+fn add_borrowed(field: [u8], edit found: Options) fails Malformed {
+  more = options_in(field)
+
+  // A second overload would leave it unclear which fields hold options.
+  if more.has(codes.overload) { fail :misplaced(codes.overload) }
+
+  // A relay doesn't look in these fields, so a client could add to what it says about that client.
+  if more.has(codes.relay_information) { fail :misplaced(codes.relay_information) }
+
+  for code, value in more { found.get_or_insert(code, []).extend(value) }
+}

@@ -1,0 +1,20 @@
+// Builds packets by hand, from the figure in section 2 of RFC 2131.
+
+// A request from 52:54:00:12:34:56, through the relay at 10.4.0.1.
+pub fn request(options: [u8], file: [u8] = [], sname: [u8] = []) -> List<u8> {
+  concat([
+    [1, 1, 6, 1, 0xde, 0xad, 0xbe, 0xef, 0, 4, 0x80, 0],
+    [10, 4, 0, 7, 10, 4, 0, 8, 10, 4, 0, 9, 10, 4, 0, 1],
+    padded([0x52, 0x54, 0, 0x12, 0x34, 0x56], 16),
+    padded(sname, 64),
+    padded(file, 128),
+    [99, 130, 83, 99],
+    options,
+  ])
+}
+
+pub fn padded(bytes: [u8], size: Size) -> List<u8> {
+  var field = copy bytes
+  field.grow_to(size, 0)
+  field
+}
