@@ -4,9 +4,11 @@
 // A panic would end the daemon, and anyone on the network can send it a packet.
 must not panic
 
-import ./src/header
+import ./src/codes
+import ./src/header { Header }
 import ./src/message { Malformed, Message }
 import ./src/nested { BadNesting, Nesting, SubOption }
+import ./src/reply { Answer, Client, Packed, Refusal }
 
 // Reads a client's request, which is the payload of a UDP packet.
 export fn read_request(packet: [u8]) -> Message fails Malformed {
@@ -33,4 +35,38 @@ export fn sub_options(message: Message, code: u8) -> List<SubOption> fails BadNe
 // Returns the sub-options in any value, such as a site's own option or another sub-option.
 export fn read_nested(value: [u8], nesting: Nesting) -> List<SubOption> fails BadNesting {
   nested.read_nested(value, nesting)
+}
+
+// Every client has to take an IP packet of this size (RFC 2131, section 2).
+const min_ip_packet_size = 576
+const ip_and_udp_headers_size = 28
+
+// Returns the largest UDP payload that the client takes, by its option 57. That's 548 if the option
+// is missing or isn't legal. Lower it to what your network carries in one piece.
+export fn size_limit(request: Message) -> u16 {
+  var largest: u16 = min_ip_packet_size
+  if find_option(request, codes.max_message_size) is some(value) and value.size == 2 {
+    largest = max(largest, value.load_be16(0))
+  }
+
+  largest - ip_and_udp_headers_size
+}
+
+// Returns a header with the fields that a reply copies from its request (RFC 2131, table 3). The
+// others are zero or empty, so there's nothing in it to free.
+export fn reply_header(request: Message) -> Header {
+  Header {
+    hardware_type: request.header.hardware_type,
+    hardware_size: request.header.hardware_size,
+    transaction: request.header.transaction,
+    flags: request.header.flags,
+    relay_address: request.header.relay_address,
+    hardware_address: request.header.hardware_address,
+  }
+}
+
+// Packs a reply. The required answers get room first. Each of the others, in the order given, is
+// then included if there's still room for all of it, and is otherwise listed as left out.
+export fn pack_reply(head: Header, answers: [Answer], client: Client) -> Packed fails Refusal {
+  reply.pack(head, answers, client)
 }

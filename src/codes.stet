@@ -2,6 +2,7 @@
 
 pub const vendor_specific: u8 = 43
 pub const overload: u8 = 52
+pub const max_message_size: u8 = 57
 pub const relay_information: u8 = 82
 pub const vendor_identified: u8 = 125
 pub const ipxe: u8 = 175

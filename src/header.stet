@@ -83,3 +83,21 @@ fn hardware_address_in(bytes: [u8]) -> [u8; 16] {
   address.copy_from(bytes[28..server_name_at])
   address
 }
+
+// Returns the part of a reply that comes before the server name.
+pub fn write_fixed_fields(header: Header) -> List<u8> {
+  var out: List<u8> = [reply_op, header.hardware_type, header.hardware_size, header.hops]
+  out.put_be32(header.transaction)
+  out.put_be16(header.seconds)
+  out.put_be16(header.flags)
+  out.extend(header.client_address)
+  out.extend(header.your_address)
+  out.extend(header.next_server)
+  out.extend(header.relay_address)
+  out.extend(header.hardware_address)
+  out
+}
+
+// Returns whether a client would read this name back from a field of this size. It has to leave
+// room for the zero byte that ends it.
+pub fn is_valid_name(name: [u8], room: Size) -> Bool { name.size < room and not name.has(0) }

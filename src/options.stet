@@ -32,3 +32,30 @@ pub fn first_piece(bytes: [u8]) -> [u8]? {
   size = Int(try bytes.get(1))
   bytes.slice(2, 2 + size)
 }
+
+// The most that a size byte can say.
+pub const max_piece = 255
+
+// Returns how many bytes an option takes in one field, if its value has this size.
+pub fn written_size(value_size: Size) -> Int {
+  value_size + 2 * max(1, value_size.ceil_div(max_piece))
+}
+
+// Appends an option, in as few pieces as its value allows.
+pub fn write_option(edit out: List<u8>, code: u8, value: [u8]) {
+  var rest = value
+  while rest.size > max_piece {
+    write_piece(edit out, code, rest[..max_piece])
+    rest = rest[max_piece..]
+  }
+
+  write_piece(edit out, code, rest)
+}
+
+fn write_piece(edit out: List<u8>, code: u8, piece: [u8]) {
+  require piece.size <= max_piece
+
+  out.push(code)
+  out.push(u8(piece.size))
+  out.extend(piece)
+}

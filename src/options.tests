@@ -31,3 +31,12 @@ test "an option that runs past the end of its field is refused" {
   expect options_in([53, 1, 3, 12]) fails Truncated { code: 12 }
   expect options_in([12, 3, 'p', 'c']) fails Truncated { code: 12 }
 }
+
+test "a value is written in as few pieces as it can be" {
+  (size, pieces) = each((0, 1), (1, 1), (255, 1), (256, 2), (510, 2), (511, 3))
+  value = List.filled_by(size, i => u8(i % 251))
+  var field = List<u8>()
+  write_option(edit field, 121, value)
+  expect field.size == size + 2 * pieces and field.size == written_size(size)
+  expect options_in(field) == [(121, value)]
+}

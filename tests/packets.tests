@@ -18,3 +18,17 @@ pub fn padded(bytes: [u8], size: Size) -> List<u8> {
   field.grow_to(size, 0)
   field
 }
+
+// Returns the code and size of each piece in a field of a reply, which has to be an unbroken run of
+// pieces, then the end, and then only padding.
+pub fn pieces(field: [u8]) -> List<(Int, Int)> {
+  var found = List<(Int, Int)>(), at = 0
+  while field[at] != 255 {
+    expect field[at] != 0
+    found.push((Int(field[at]), Int(field[at + 1])))
+    at += 2 + Int(field[at + 1])
+  }
+
+  expect field[at + 1..].all(byte => byte == 0)
+  found
+}
