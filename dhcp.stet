@@ -6,9 +6,10 @@ must not panic
 
 import ./src/codes
 import ./src/header { Header }
+import ./src/layout { Answer }
 import ./src/message { Malformed, Message }
 import ./src/nested { BadNesting, Nesting, SubOption }
-import ./src/reply { Answer, Client, Packed, Refusal }
+import ./src/reply { Client, Packed, Refusal }
 
 // Reads a client's request, which is the payload of a UDP packet.
 export fn read_request(packet: [u8]) -> Message fails Malformed {

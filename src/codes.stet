@@ -1,7 +1,9 @@
 // The options that the library has to know about. The daemon gives all the others their meaning.
 
+pub const subnet_mask: u8 = 1
 pub const vendor_specific: u8 = 43
 pub const overload: u8 = 52
+pub const message_type: u8 = 53
 pub const max_message_size: u8 = 57
 pub const relay_information: u8 = 82
 pub const vendor_identified: u8 = 125

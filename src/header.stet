@@ -56,6 +56,8 @@ pub fn read_header(bytes: [u8], borrowed: Borrowed) -> Header {
 // Which of the header's fields hold options in place of a name.
 pub data Borrowed { boot_file: Bool, server_name: Bool }
 
+pub fn Borrowed.is_none(self) -> Bool { not @boot_file and not @server_name }
+
 pub fn server_name_field(bytes: [u8]) -> [u8] {
   require bytes.size >= options_at
 

@@ -1,14 +1,11 @@
-// Chooses which of the daemon's answers go in a reply, and writes it.
+// Chooses which of the daemon's answers go in a reply.
 
 import ./codes
 import ./header { Header }
+import ./layout { Answer, Room }
 import ./options
-
-// BOOTP's relays and clients may drop a message that's shorter than this (RFC 1542, section 2.1).
-export const min_packet_size = 300
-
-// An option that the daemon wants to send. Its value may be of any size.
-pub data Answer { code: u8, value: [u8], is_required: Bool = false }
+import ./spill
+import ./writing
 
 // What a client can take.
 pub data Client {
@@ -43,26 +40,39 @@ pub type Refusal =
   | no_room
 
 pub fn pack(head: Header, answers: [Answer], client: Client) -> Packed fails Refusal {
-  if client.size_limit < min_packet_size { fail :limit_too_small }
+  if client.size_limit < writing.min_packet_size { fail :limit_too_small }
   check_header(head)
   check_codes(answers)
 
-  // One byte is kept for the end.
-  var room = Int(client.size_limit) - header.options_at - 1
-  var chosen = List<Answer>(), left_out = List<u8>()
-  for answer in answers.sorted_by(answer => not answer.is_required) {
-    size = options.written_size(answer.value.size)
-    if size <= room {
-      chosen.push(answer)
-      room -= size
-    } else if answer.is_required {
-      fail :no_room
+  room = room_for(head, client.size_limit)
+  var chosen = answers.filter(answer => answer.is_required), left_out = List<u8>()
+  var best = layout.arrange(chosen, room) else fail :no_room
+  for answer in answers {
+    if answer.is_required { continue }
+
+    // Everything is arranged afresh, so that no answer is left out because of where others went.
+    chosen.push(answer)
+    if layout.arrange(chosen, room) is some(larger) {
+      best = larger
     } else {
+      _ = chosen.pop()
       left_out.push(answer.code)
     }
   }
 
-  Packed { packet: write_reply(head, chosen), left_out }
+  Packed { packet: writing.write_reply(head, best), left_out }
+}
+
+fn room_for(head: Header, size_limit: u16) -> Room {
+  require size_limit >= writing.min_packet_size
+
+  Room {
+    options: size_limit - header.options_at - 1,  // One byte is kept for the end.
+    spare: spill.Room {
+      boot_file: if head.boot_file.is_empty() { spill.max_in_boot_file } else { 0 },
+      server_name: if head.server_name.is_empty() { spill.max_in_server_name } else { 0 },
+    },
+  }
 }
 
 fn check_header(head: Header) fails Refusal {
@@ -79,22 +89,4 @@ fn check_codes(answers: [Answer]) fails Refusal {
     if is_seen[code] { fail :repeated_code(code) }
     is_seen[code] = true
   }
-}
-
-fn write_reply(head: Header, chosen: [Answer]) -> List<u8> {
-  var packet = header.write_fixed_fields(head)
-  packet.extend(head.server_name)
-  packet.grow_to(header.boot_file_at, 0)
-  packet.extend(head.boot_file)
-  packet.grow_to(header.cookie_at, 0)
-  packet.extend(header.cookie)
-
-  // A relay looks for its own information at the end (RFC 3046, section 2.2).
-  for answer in chosen.sorted_by(answer => answer.code == codes.relay_information) {
-    options.write_option(edit packet, answer.code, answer.value)
-  }
-
-  packet.push(options.end)
-  packet.grow_to(min_packet_size, options.pad)
-  packet
 }

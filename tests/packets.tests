@@ -19,9 +19,13 @@ pub fn padded(bytes: [u8], size: Size) -> List<u8> {
   field
 }
 
+pub fn option_pieces(reply: [u8]) -> List<(Int, Int)> { pieces(reply[240..]) }
+pub fn boot_file_pieces(reply: [u8]) -> List<(Int, Int)> { pieces(reply[108..236]) }
+pub fn server_name_pieces(reply: [u8]) -> List<(Int, Int)> { pieces(reply[44..108]) }
+
 // Returns the code and size of each piece in a field of a reply, which has to be an unbroken run of
 // pieces, then the end, and then only padding.
-pub fn pieces(field: [u8]) -> List<(Int, Int)> {
+fn pieces(field: [u8]) -> List<(Int, Int)> {
   var found = List<(Int, Int)>(), at = 0
   while field[at] != 255 {
     expect field[at] != 0

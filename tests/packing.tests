@@ -1,8 +1,9 @@
 import /dhcp { pack_reply, read_reply, read_request, reply_header, size_limit }
 import /src/header { Header }
-import /src/reply { Answer, Client }
+import /src/layout { Answer }
+import /src/reply { Client }
 import ./answers { optional, required }
-import ./packets { padded, pieces, request }
+import ./packets { option_pieces, padded, request }
 
 // This leaves 307 bytes for options, after the header and the end.
 const smallest = Client { size_limit: 548 }
@@ -49,7 +50,7 @@ test "a reply can use its last byte, and no more" {
 test "a required answer gets room before an earlier optional one" {
   packed = pack_reply(named, [optional(17, 200), optional(6, 8), required(43, 200)], smallest)
   expect packed.left_out == [17]
-  expect pieces(packed.packet[240..]) == [(43, 200), (6, 8)]
+  expect option_pieces(packed.packet) == [(43, 200), (6, 8)]
 }
 
 test "there's no reply unless all of the required answers fit" {
@@ -58,13 +59,13 @@ test "there's no reply unless all of the required answers fit" {
 
 test "relay information comes last, even if it's required" {
   packed = pack_reply(named, [required(82, 6), optional(6, 8), required(53, 1)], smallest)
-  expect pieces(packed.packet[240..]) == [(53, 1), (6, 8), (82, 6)]
+  expect option_pieces(packed.packet) == [(53, 1), (6, 8), (82, 6)]
 }
 
 test "a long value goes in pieces, and reads back whole" {
   routes = optional(121, 600)
   packet = pack_reply(named, [routes], Client { size_limit: 1472 }).packet
-  expect pieces(packet[240..]) == [(121, 255), (121, 255), (121, 90)]
+  expect option_pieces(packet) == [(121, 255), (121, 255), (121, 90)]
   expect read_reply(packet).options.get(121) == routes.value
 }
 

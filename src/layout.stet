@@ -1,0 +1,118 @@
+// Decides which field of a reply each answer goes in.
+
+import ./codes
+import ./header
+import ./options
+import ./spill { Spill }
+
+// An option that the daemon wants to send. Its value may be of any size.
+pub data Answer { code: u8, value: [u8], is_required: Bool = false }
+
+// The fields that can hold options, in the order that a client joins them.
+pub type Field = options | boot_file | server_name
+
+// How many bytes of options each field can take, before its end.
+pub data Room { options: u16, spare: spill.Room }
+
+// An answer, and how much of its value is in each of the header's fields.
+pub data Placed { answer: Answer, spill: Spill }
+  where spill.boot_file + spill.server_name <= answer.value.size
+
+// Option 52 takes a code, a size and one byte.
+const overload_size = 3
+
+// Returns the part of the value that's in a field, or none if the field has no piece of it.
+pub fn Placed.part(self, field: Field) -> [u8]? {
+  value = @answer.value
+  if @spill.is_none() {
+    return if field == :options { value } else { none }
+  }
+
+  server_name_from = value.size - @spill.server_name
+  boot_file_from = server_name_from - @spill.boot_file
+  part = match field {
+    :options => value[..boot_file_from]
+    :boot_file => value[boot_file_from..server_name_from]
+    :server_name => value[server_name_from..]
+  }
+
+  if part.is_empty() { none } else { part }
+}
+
+pub fn borrowed(layout: [Placed]) -> header.Borrowed {
+  header.Borrowed {
+    boot_file: layout.any(placed => placed.spill.boot_file > 0),
+    server_name: layout.any(placed => placed.spill.server_name > 0),
+  }
+}
+
+// Finds a place for every one of the answers, which come most important first. Returns none if they
+// don't all fit.
+pub fn arrange(answers: [Answer], room: Room) -> List<Placed>? {
+  capacity = Int(room.options) + room.spare.boot_file + room.spare.server_name
+  var total = 0
+  for answer in answers {
+    total += options.written_size(answer.value.size)
+    if total > capacity { return none }
+  }
+
+  if total <= room.options {
+    return place(answers, List.filled(answers.size, Spill {}), room)
+  }
+
+  // Some clients never look in the header, so required answers only go there as a last resort.
+  excess = total + overload_size - room.options
+  for may_move_required in [false, true] {
+    items = answers.map(answer => spill.Item {
+      size: answer.value.size,
+      can_move: can_spill(answer) and (may_move_required or not answer.is_required),
+    })
+
+    if spill.move_whole(items, excess, room.spare) is some(spills) {
+      return place(answers, spills, room)
+    }
+  }
+
+  none
+}
+
+// Relays and switches only look for the message type and relay information in the options field,
+// and the subnet mask has to stay ahead of the routers (RFC 2132, section 3.3). An empty value has
+// no bytes to move.
+fn can_spill(answer: Answer) -> Bool {
+  answer.code is not codes.subnet_mask | codes.message_type | codes.relay_information
+    and not answer.value.is_empty()
+}
+
+// Returns the layout that a search proposed, if it keeps the rules. So the packet's safety doesn't
+// depend on any search.
+fn place(answers: [Answer], spills: [Spill], room: Room) -> List<Placed>? {
+  if spills.size != answers.size { return none }
+
+  var layout = List<Placed>()
+  for i, answer in answers {
+    spill = spills[i]
+    if spill.boot_file + spill.server_name > answer.value.size { return none }
+    if not spill.is_none() and not can_spill(answer) { return none }
+    layout.push(Placed { answer, spill })
+  }
+
+  if fits(layout, room) { layout } else { none }
+}
+
+fn fits(layout: [Placed], room: Room) -> Bool {
+  overload = if borrowed(layout).is_none() { 0 } else { overload_size }
+  fits_field(layout, :options, Int(room.options) - overload)
+    and fits_field(layout, :boot_file, room.spare.boot_file)
+    and fits_field(layout, :server_name, room.spare.server_name)
+}
+
+fn fits_field(layout: [Placed], field: Field, room: Int) -> Bool {
+  var left = room
+  for placed in layout {
+    if left < 0 { return false }
+    if placed.part(field) is some(part) { left -= options.written_size(part.size) }
+  }
+
+  left >= 0
+}

@@ -1,0 +1,87 @@
+// A limit of 548 leaves 307 bytes for options, or 304 beside option 52. The boot file field takes
+// 127 more, and the server name field 63. Each option takes 2 bytes more than its value.
+
+import /dhcp { pack_reply, read_reply }
+import /src/header { Header }
+import /src/layout { Answer }
+import /src/reply { Client }
+import ./answers { optional, required }
+import ./packets { boot_file_pieces, option_pieces, server_name_pieces }
+
+const smallest = Client { size_limit: 548 }
+
+// Returns a reply that has all of the answers, and checks that it reads back.
+fn packed_whole(answers: [Answer], head: Header = Header {}) -> List<u8> {
+  packed = pack_reply(head, answers, smallest)
+  expect packed.left_out == []
+  message = read_reply(packed.packet)
+  expect message.header == head and message.options.size == answers.size
+  for answer in answers { expect message.options.get(answer.code) == answer.value }
+  packed.packet
+}
+
+test "nothing is borrowed while the options field has room" {
+  packet = packed_whole([optional(17, 200), optional(43, 103)])
+  expect packet[44..236].all(byte => byte == 0)
+  expect option_pieces(packet) == [(17, 200), (43, 103)]
+}
+
+test "the boot file field is borrowed for the last answers" {
+  packet = packed_whole([optional(17, 200), optional(6, 8), optional(43, 100)])
+  expect option_pieces(packet) == [(17, 200), (6, 8), (52, 1)]
+  expect boot_file_pieces(packet) == [(43, 100)]
+  expect packet[44..108].all(byte => byte == 0)
+}
+
+test "all three fields can be filled to the last byte" {
+  answers = [optional(15, 61), optional(43, 125), optional(17, 200), optional(6, 100)]
+  packet = packed_whole(answers)
+  expect packet.size == 548
+  expect boot_file_pieces(packet) == [(43, 125)] and server_name_pieces(packet) == [(15, 61)]
+  expect pack_reply(Header {}, answers + [optional(80, 0)], smallest).left_out == [80]
+}
+
+test "a field that holds a name isn't borrowed" {
+  answers = [optional(17, 250), optional(12, 50), optional(43, 100), optional(15, 40)]
+  boot_file = Header { boot_file: copy "pxelinux.0".bytes }
+  packed = pack_reply(boot_file, answers, smallest)
+  expect packed.left_out == [43] and read_reply(packed.packet).header == boot_file
+  expect server_name_pieces(packed.packet) == [(15, 40)]
+
+  server_name = Header { server_name: copy "boot".bytes }
+  other = pack_reply(server_name, answers, smallest)
+  expect other.left_out == [15] and read_reply(other.packet).header == server_name
+}
+
+test "option 52 needs room too" {
+  packet = packed_whole([required(17, 255), required(12, 46), optional(6, 4)])
+  expect option_pieces(packet) == [(17, 255), (6, 4), (52, 1)]
+  expect boot_file_pieces(packet) == [(12, 46)]
+}
+
+test "a required answer stays in the options field if optional ones can make the room" {
+  packet = packed_whole([optional(17, 250), optional(6, 8), optional(15, 8), required(67, 41)])
+  expect option_pieces(packet) == [(67, 41), (17, 250), (52, 1)]
+  expect boot_file_pieces(packet) == [(6, 8), (15, 8)]
+}
+
+test "required answers fit where taking the first field with room would fail" {
+  _ = packed_whole([required(12, 60), required(15, 120), required(17, 150), required(43, 150)])
+}
+
+test "the mask, the message type and relay information never leave the options field" {
+  code = each(u8(1), 53, 82)
+  answers = [required(17, 200), required(43, 100), optional(code, 20)]
+  packet = packed_whole(answers)
+  expect option_pieces(packet).has((Int(code), 20)) and boot_file_pieces(packet) == [(43, 100)]
+  expect pack_reply(
+    Header {},
+    [required(17, 150), required(43, 150), optional(code, 20)],
+    smallest,
+  ).left_out == [code]
+}
+
+test "relay information comes after option 52" {
+  packet = packed_whole([required(82, 20), required(17, 200), optional(43, 100)])
+  expect option_pieces(packet) == [(17, 200), (52, 1), (82, 20)]
+}
