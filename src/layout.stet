@@ -11,8 +11,9 @@ pub data Answer { code: u8, value: [u8], is_required: Bool = false }
 // The fields that can hold options, in the order that a client joins them.
 pub type Field = options | boot_file | server_name
 
-// How many bytes of options each field can take, before its end.
-pub data Room { options: u16, spare: spill.Room }
+// How many bytes of options each field can take, before its end, and whether a short value may be
+// cut to use them.
+pub data Room { options: u16, spare: spill.Room, may_cut_short: Bool }
 
 // An answer, and how much of its value is in each of the header's fields.
 pub data Placed { answer: Answer, spill: Spill }
@@ -66,11 +67,12 @@ pub fn arrange(answers: [Answer], room: Room) -> List<Placed>? {
     items = answers.map(answer => spill.Item {
       size: answer.value.size,
       can_move: can_spill(answer) and (may_move_required or not answer.is_required),
+      can_cut: can_cut(answer, room),
     })
 
-    if spill.move_whole(items, excess, room.spare) is some(spills) {
-      return place(answers, spills, room)
-    }
+    found =
+      spill.move_whole(items, excess, room.spare) else spill.cut_to_fit(items, excess, room.spare)
+    if found is some(spills) { return place(answers, spills, room) }
   }
 
   none
@@ -84,6 +86,12 @@ fn can_spill(answer: Answer) -> Bool {
     and not answer.value.is_empty()
 }
 
+// A long value has to go in pieces anyway. A client that doesn't join them would take part of a
+// short one for all of it.
+fn can_cut(answer: Answer, room: Room) -> Bool {
+  room.may_cut_short or answer.value.size > options.max_piece
+}
+
 // Returns the layout that a search proposed, if it keeps the rules. So the packet's safety doesn't
 // depend on any search.
 fn place(answers: [Answer], spills: [Spill], room: Room) -> List<Placed>? {
@@ -94,6 +102,7 @@ fn place(answers: [Answer], spills: [Spill], room: Room) -> List<Placed>? {
     spill = spills[i]
     if spill.boot_file + spill.server_name > answer.value.size { return none }
     if not spill.is_none() and not can_spill(answer) { return none }
+    if spill.cuts(answer.value.size) and not can_cut(answer, room) { return none }
     layout.push(Placed { answer, spill })
   }
 

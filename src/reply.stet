@@ -11,6 +11,10 @@ import ./writing
 pub data Client {
   // The most bytes that the UDP payload may have.
   size_limit: u16,
+
+  // Whether it's known to join an option's pieces (RFC 3396), which many boot ROMs don't. If so,
+  // a value of up to 255 bytes may be cut to fit. A longer one goes in pieces for any client.
+  joins_pieces: Bool = false,
 }
 
 // A reply that's ready to send.
@@ -44,7 +48,7 @@ pub fn pack(head: Header, answers: [Answer], client: Client) -> Packed fails Ref
   check_header(head)
   check_codes(answers)
 
-  room = room_for(head, client.size_limit)
+  room = room_for(head, client)
   var chosen = answers.filter(answer => answer.is_required), left_out = List<u8>()
   var best = layout.arrange(chosen, room) else fail :no_room
   for answer in answers {
@@ -63,15 +67,16 @@ pub fn pack(head: Header, answers: [Answer], client: Client) -> Packed fails Ref
   Packed { packet: writing.write_reply(head, best), left_out }
 }
 
-fn room_for(head: Header, size_limit: u16) -> Room {
-  require size_limit >= writing.min_packet_size
+fn room_for(head: Header, client: Client) -> Room {
+  require client.size_limit >= writing.min_packet_size
 
   Room {
-    options: size_limit - header.options_at - 1,  // One byte is kept for the end.
+    options: client.size_limit - header.options_at - 1,  // One byte is kept for the end.
     spare: spill.Room {
       boot_file: if head.boot_file.is_empty() { spill.max_in_boot_file } else { 0 },
       server_name: if head.server_name.is_empty() { spill.max_in_server_name } else { 0 },
     },
+    may_cut_short: client.joins_pieces,
   }
 }
 

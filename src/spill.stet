@@ -19,8 +19,13 @@ pub data Spill { boot_file: BootFileSize = 0, server_name: ServerNameSize = 0 }
 
 pub fn Spill.is_none(self) -> Bool { @boot_file == 0 and @server_name == 0 }
 
+// Returns whether a value of this size would be in more than one field.
+pub fn Spill.cuts(self, value_size: Size) -> Bool {
+  not (@is_none() or max(@boot_file, @server_name) == value_size)
+}
+
 // The size of a value, and what may be done with it.
-pub data Item { size: Size, can_move: Bool }
+pub data Item { size: Size, can_move: Bool, can_cut: Bool }
 
 // The ways that some options can fill the two fields. Bit s of row b is set if some of them can
 // take exactly b bytes of the boot file field and s bytes of the server name field.
@@ -107,4 +112,43 @@ fn retrace(items: [Item], steps: [Step], filling: Filling) -> List<Spill>? {
   }
 
   spills
+}
+
+// Returns a spill for each item, such that at least `excess` bytes leave the options field. It
+// fills the spare fields from the last items that can be cut, and wastes at most two bytes of each.
+pub fn cut_to_fit(items: [Item], excess: Int, room: Room) -> List<Spill>? {
+  var spills = List.filled(items.size, Spill {}), left = room, moved = 0
+  for index, item in reverse items {
+    if not (item.can_move and item.can_cut) { continue }
+
+    boot_file = piece_for(item.size, left.boot_file)
+    left.boot_file -= space_taken(boot_file)
+
+    // The other field is only borrowed if the first wasn't enough.
+    is_enough = moved + space_freed(item.size, boot_file) >= excess
+    server_name = if is_enough { 0 } else { piece_for(item.size - boot_file, left.server_name) }
+    left.server_name -= space_taken(server_name)
+
+    spills[index] = Spill { boot_file, server_name }
+    moved += space_freed(item.size, boot_file + server_name)
+    if moved >= excess { return spills }
+  }
+
+  none
+}
+
+// Returns how much of a value fits in a field's room, after the piece's code and size.
+fn piece_for(value_size: Size, room: Size) -> Size {
+  if room > 2 { min(value_size, room - 2) } else { 0 }
+}
+
+fn space_taken(piece_size: Size) -> Int {
+  if piece_size == 0 { 0 } else { options.written_size(piece_size) }
+}
+
+// Returns the bytes that the options field gains when some of a value is moved out of it.
+fn space_freed(value_size: Size, moved: Size) -> Int {
+  require moved <= value_size
+
+  space_taken(value_size) - space_taken(value_size - moved)
 }

@@ -9,13 +9,14 @@ import ./answers { optional, required }
 import ./packets { boot_file_pieces, option_pieces, server_name_pieces }
 
 const smallest = Client { size_limit: 548 }
+const joiner = Client { size_limit: 548, joins_pieces: true }
 
 // Returns a reply that has all of the answers, and checks that it reads back.
-fn packed_whole(answers: [Answer], head: Header = Header {}) -> List<u8> {
-  packed = pack_reply(head, answers, smallest)
+fn packed_whole(answers: [Answer], client: Client = smallest) -> List<u8> {
+  packed = pack_reply(Header {}, answers, client)
   expect packed.left_out == []
   message = read_reply(packed.packet)
-  expect message.header == head and message.options.size == answers.size
+  expect message.header == Header {} and message.options.size == answers.size
   for answer in answers { expect message.options.get(answer.code) == answer.value }
   packed.packet
 }
@@ -84,4 +85,40 @@ test "the mask, the message type and relay information never leave the options f
 test "relay information comes after option 52" {
   packet = packed_whole([required(82, 20), required(17, 200), optional(43, 100)])
   expect option_pieces(packet) == [(17, 200), (52, 1), (82, 20)]
+}
+
+test "a long value runs on into the header's fields" {
+  packet = packed_whole([required(53, 1), required(54, 4), optional(121, 470)])
+  expect option_pieces(packet) == [(53, 1), (54, 4), (121, 255), (121, 29), (52, 1)]
+  expect boot_file_pieces(packet) == [(121, 125)] and server_name_pieces(packet) == [(121, 61)]
+}
+
+test "a long value only borrows the server name if it has to" {
+  packet = packed_whole([optional(121, 400)])
+  expect boot_file_pieces(packet) == [(121, 125)] and packet[44..108].all(byte => byte == 0)
+}
+
+test "a long value that's one byte too large leaves no trace" {
+  _ = packed_whole([optional(121, 486)])
+  packed = pack_reply(Header {}, [optional(121, 487)], smallest)
+  expect packed.left_out == [121]
+  expect packed.packet == pack_reply(Header {}, [], smallest).packet
+}
+
+test "a short value is only cut for a client that joins pieces" {
+  answers = [required(17, 200), optional(43, 200)]
+  expect pack_reply(Header {}, answers, smallest).left_out == [43]
+
+  packet = packed_whole(answers, joiner)
+  expect option_pieces(packet) == [(17, 200), (43, 75), (52, 1)]
+  expect boot_file_pieces(packet) == [(43, 125)]
+}
+
+test "a short value isn't cut if it can move whole" {
+  packet = packed_whole([optional(6, 100), optional(17, 250)], joiner)
+  expect boot_file_pieces(packet) == [(6, 100)]
+}
+
+test "long relay information isn't cut across fields" {
+  expect pack_reply(Header {}, [optional(82, 400)], joiner).left_out == [82]
 }
