@@ -1,0 +1,160 @@
+// Compares the packer with a slow model of the rules, on replies that are close to full. The model
+// calls nothing of the library's.
+
+import random
+import /dhcp { pack_reply, read_reply }
+import /src/header { Header }
+import /src/layout { Answer }
+import /src/reply { Client }
+import ./answers { optional }
+import ./packets { boot_file_pieces, option_pieces, server_name_pieces }
+
+data Case { head: Header, answers: List<Answer>, client: Client }
+
+// The bytes that are free in the options, boot file and server name fields.
+type Free = [Int; 3]
+
+fn free_bytes(case: Case) -> Free {
+  [
+    Int(case.client.size_limit) - 241,
+    if case.head.boot_file.is_empty() { 127 } else { 0 },
+    if case.head.server_name.is_empty() { 63 } else { 0 },
+  ]
+}
+
+fn cost(answer: Answer) -> Int {
+  size = answer.value.size
+  size + if size <= 255 { 2 } else if size <= 510 { 4 } else { 6 }
+}
+
+fn is_pinned(answer: Answer) -> Bool { answer.code is 1 | 53 | 82 or answer.value.is_empty() }
+
+// Tries every answer in every field.
+fn has_arrangement(answers: [Answer], free: Free) -> Bool {
+  if free.any(bytes => bytes < 0) { return false }
+  answer = answers.first() else return true
+  for field in 0..(if is_pinned(answer) { 1 } else { 3 }) {
+    var left = free
+    left[field] -= cost(answer)
+    if has_arrangement(answers[1..], left) { return true }
+  }
+
+  false
+}
+
+// Returns whether the packer has to find room for all of these.
+fn must_fit(answers: [Answer], case: Case) -> Bool {
+  free = free_bytes(case)
+  if answers.sum(cost) <= free[0] { return true }
+  if has_arrangement(answers, [free[0] - 3, free[1], free[2]]) { return true }
+
+  // Where values may be cut, each of the two borrowed fields may waste two bytes.
+  can_cut = answers.any(answer => {
+    not is_pinned(answer) and (case.client.joins_pieces or answer.value.size > 255)
+  })
+
+  can_cut
+    and answers.filter(is_pinned).sum(cost) + 3 <= free[0]
+    and answers.sum(cost) + 3 <= free[0] + max(free[1] - 2, 0) + max(free[2] - 2, 0)
+}
+
+fn random_case(edit rng: random.Rng) -> Case {
+  var codes: List<u8> = [1, 3, 6, 12, 15, 17, 43, 53, 67, 82, 121, 175, 209, 254]
+  rng.shuffle(edit codes)
+
+  var answers = List<Answer>()
+  for code in codes[..2 + rng.below(7)] {
+    largest = [3, 30, 64, 64, 128, 128, 258, 520][rng.below(8)]
+    answers.push(Answer { ..optional(code, rng.below(largest)), is_required: rng.below(3) == 0 })
+  }
+
+  // This puts the total within reach of the borrowed fields, and often at their very edge.
+  shortfall = if rng.below(2) == 0 {
+    rng.below(220)
+  } else {
+    [0, 63, 127, 190][rng.below(4)] - rng.below(9)
+  }
+
+  size_limit = u16(max(300, 241 + answers.sum(cost) - shortfall))
+  head = Header {
+    boot_file: if rng.below(4) == 0 { ['f'] } else { [] },
+    server_name: if rng.below(4) == 0 { ['s'] } else { [] },
+  }
+
+  Case { head, answers, client: Client { size_limit, joins_pieces: rng.below(2) == 0 } }
+}
+
+fn check_reads_back(case: Case, packet: [u8], included: [Answer]) {
+  expect 300 <= packet.size <= case.client.size_limit
+  message = read_reply(packet)
+  expect message.header == case.head
+  expect message.options == Map.of(included, answer => (answer.code, copy answer.value))
+}
+
+fn check_fields(case: Case, packet: [u8], included: [Answer]) {
+  main = option_pieces(packet)
+  var borrowed = List<(Int, Int)>()
+  if case.head.boot_file.is_empty() and packet[108] != 0 { borrowed += boot_file_pieces(packet) }
+  if case.head.server_name.is_empty() and packet[44] != 0 { borrowed += server_name_pieces(packet) }
+
+  expect borrowed.is_empty() == (included.sum(cost) <= free_bytes(case)[0])
+  expect borrowed.is_empty() != main.has((52, 1))
+  for answer in included {
+    code = Int(answer.code)
+    if is_pinned(answer) { expect not borrowed.any(piece => piece.0 == code) }
+    if answer.value.size <= 255 and not case.client.joins_pieces {
+      expect (main + borrowed).count(piece => piece.0 == code) == 1
+    }
+  }
+
+  // Required answers come first, then the others, then option 52, and then relay information.
+  expect main
+    .map(((code, _)) => match code {
+      82 => 3
+      52 => 2
+      else => if included.any(answer => answer.code == code and answer.is_required) { 0 } else { 1 }
+    })
+    .is_sorted()
+}
+
+fn check(case: Case) {
+  required = case.answers.filter(answer => answer.is_required)
+  packed = pack_reply(case.head, case.answers, case.client) catch e {
+    expect e == :no_room and not must_fit(required, case)
+    expect pack_reply(case.head, required, case.client) fails :no_room
+    return
+  }
+
+  var included = copy required, left_out = List<u8>()
+  for answer in case.answers.filter(answer => not answer.is_required) {
+    if packed.left_out.has(answer.code) {
+      expect not must_fit(included + [answer], case)
+      left_out.push(answer.code)
+    } else {
+      included.push(answer)
+    }
+  }
+
+  expect packed.left_out == left_out
+  check_reads_back(case, packed.packet, included)
+  check_fields(case, packed.packet, included)
+}
+
+test "replies that are nearly full keep every rule" (seed: u64) {
+  var rng = random.new(seed)
+  for _ in 0..100 { check(random_case(edit rng)) }
+}
+
+test "any header reads back, or is refused for a reason" (head: Header) {
+  is_bad = head.hardware_size > 16
+    or head.server_name.size > 63
+    or head.boot_file.size > 127
+    or (head.server_name + head.boot_file).has(0)
+
+  packed = pack_reply(head, [], Client { size_limit: 548 }) catch _ {
+    expect is_bad
+    return
+  }
+
+  expect not is_bad and read_reply(packed.packet).header == head
+}
