@@ -51,31 +51,31 @@ pub fn borrowed(layout: [Placed]) -> header.Borrowed {
 // don't all fit.
 pub fn arrange(answers: [Answer], room: Room) -> List<Placed>? {
   capacity = Int(room.options) + room.spare.boot_file + room.spare.server_name
-  var total = 0
+  var total = 0, required_total = 0
   for answer in answers {
-    total += options.written_size(answer.value.size)
+    size = options.written_size(answer.value.size)
+    total += size
     if total > capacity { return none }
+    if answer.is_required { required_total += size }
   }
 
   if total <= room.options {
     return place(answers, List.filled(answers.size, Spill {}), room)
   }
 
-  // Some clients never look in the header, so required answers only go there as a last resort.
+  // Some clients never look in the header, so required answers don't go there for an optional
+  // one's sake.
+  may_move_required = required_total > room.options
+  items = answers.map(answer => spill.Item {
+    size: answer.value.size,
+    can_move: can_spill(answer) and (may_move_required or not answer.is_required),
+    can_cut: can_cut(answer, room),
+  })
+
   excess = total + overload_size - room.options
-  for may_move_required in [false, true] {
-    items = answers.map(answer => spill.Item {
-      size: answer.value.size,
-      can_move: can_spill(answer) and (may_move_required or not answer.is_required),
-      can_cut: can_cut(answer, room),
-    })
-
-    found =
-      spill.move_whole(items, excess, room.spare) else spill.cut_to_fit(items, excess, room.spare)
-    if found is some(spills) { return place(answers, spills, room) }
-  }
-
-  none
+  spills =
+    spill.move_whole(items, excess, room.spare) else spill.cut_to_fit(items, excess, room.spare)
+  place(answers, try spills, room)
 }
 
 // Relays and switches only look for the message type and relay information in the options field,

@@ -55,7 +55,7 @@ test "a field that holds a name isn't borrowed" {
 }
 
 test "option 52 needs room too" {
-  packet = packed_whole([required(17, 255), required(12, 46), optional(6, 4)])
+  packet = packed_whole([optional(17, 255), optional(12, 46), optional(6, 4)])
   expect option_pieces(packet) == [(17, 255), (6, 4), (52, 1)]
   expect boot_file_pieces(packet) == [(12, 46)]
 }
@@ -66,13 +66,22 @@ test "a required answer stays in the options field if optional ones can make the
   expect boot_file_pieces(packet) == [(6, 8), (15, 8)]
 }
 
+test "an optional answer doesn't push a required one out of the options field" {
+  packed = pack_reply(Header {}, [optional(43, 250), required(17, 100)], smallest)
+  expect packed.left_out == [43] and option_pieces(packed.packet) == [(17, 100)]
+
+  // These leave no room for option 52.
+  full = pack_reply(Header {}, [required(17, 255), required(12, 46), optional(6, 4)], smallest)
+  expect full.left_out == [6] and option_pieces(full.packet) == [(17, 255), (12, 46)]
+}
+
 test "required answers fit where taking the first field with room would fail" {
   _ = packed_whole([required(12, 60), required(15, 120), required(17, 150), required(43, 150)])
 }
 
 test "the mask, the message type and relay information never leave the options field" {
   code = each(u8(1), 53, 82)
-  answers = [required(17, 200), required(43, 100), optional(code, 20)]
+  answers = [optional(17, 200), optional(43, 100), optional(code, 20)]
   packet = packed_whole(answers)
   expect option_pieces(packet).has((Int(code), 20)) and boot_file_pieces(packet) == [(43, 100)]
   expect pack_reply(

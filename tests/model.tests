@@ -27,16 +27,20 @@ fn cost(answer: Answer) -> Int {
   size + if size <= 255 { 2 } else if size <= 510 { 4 } else { 6 }
 }
 
-fn is_pinned(answer: Answer) -> Bool { answer.code is 1 | 53 | 82 or answer.value.is_empty() }
+// Returns whether an answer has to be in the options field.
+fn is_pinned(answer: Answer, case: Case) -> Bool {
+  required_fit = case.answers.filter(other => other.is_required).sum(cost) <= free_bytes(case)[0]
+  answer.code is 1 | 53 | 82 or answer.value.is_empty() or (answer.is_required and required_fit)
+}
 
 // Tries every answer in every field.
-fn has_arrangement(answers: [Answer], free: Free) -> Bool {
+fn has_arrangement(answers: [Answer], free: Free, case: Case) -> Bool {
   if free.any(bytes => bytes < 0) { return false }
   answer = answers.first() else return true
-  for field in 0..(if is_pinned(answer) { 1 } else { 3 }) {
+  for field in 0..(if is_pinned(answer, case) { 1 } else { 3 }) {
     var left = free
     left[field] -= cost(answer)
-    if has_arrangement(answers[1..], left) { return true }
+    if has_arrangement(answers[1..], left, case) { return true }
   }
 
   false
@@ -46,15 +50,15 @@ fn has_arrangement(answers: [Answer], free: Free) -> Bool {
 fn must_fit(answers: [Answer], case: Case) -> Bool {
   free = free_bytes(case)
   if answers.sum(cost) <= free[0] { return true }
-  if has_arrangement(answers, [free[0] - 3, free[1], free[2]]) { return true }
+  if has_arrangement(answers, [free[0] - 3, free[1], free[2]], case) { return true }
 
   // Where values may be cut, each of the two borrowed fields may waste two bytes.
   can_cut = answers.any(answer => {
-    not is_pinned(answer) and (case.client.joins_pieces or answer.value.size > 255)
+    not is_pinned(answer, case) and (case.client.joins_pieces or answer.value.size > 255)
   })
 
   can_cut
-    and answers.filter(is_pinned).sum(cost) + 3 <= free[0]
+    and answers.filter(answer => is_pinned(answer, case)).sum(cost) + 3 <= free[0]
     and answers.sum(cost) + 3 <= free[0] + max(free[1] - 2, 0) + max(free[2] - 2, 0)
 }
 
@@ -101,7 +105,7 @@ fn check_fields(case: Case, packet: [u8], included: [Answer]) {
   expect borrowed.is_empty() != main.has((52, 1))
   for answer in included {
     code = Int(answer.code)
-    if is_pinned(answer) { expect not borrowed.any(piece => piece.0 == code) }
+    if is_pinned(answer, case) { expect not borrowed.any(piece => piece.0 == code) }
     if answer.value.size <= 255 and not case.client.joins_pieces {
       expect (main + borrowed).count(piece => piece.0 == code) == 1
     }
