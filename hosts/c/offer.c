@@ -1,0 +1,108 @@
+// Offers a lab computer an address. It reads one request in hex from standard input, and shows the
+// reply as the client would decode it. A daemon would use its socket and its leases instead.
+#include <stdio.h>
+#include "dhcp.h"
+
+#define BYTES(...) {(const uint8_t[]){__VA_ARGS__}, sizeof (const uint8_t[]){__VA_ARGS__}}
+#define TEXT(text) {(const uint8_t *)(text), sizeof(text) - 1}
+#define COUNT(array) (sizeof(array) / sizeof *(array))
+
+// Boot ROMs can't put IP fragments together, so a reply has to fit in one Ethernet frame.
+enum { FRAME_PAYLOAD = 1472, BUILDINGS = 29 };
+
+static void show_request(const dhcp_Message *request) {
+  printf("request %08x\n", request->header.transaction);
+  for (size_t i = 0; i < request->options.size; i++) {
+    uint8_t code = request->options.data[i].key;
+    printf("  option %d: size %zu\n", code, request->options.data[i].value.size);
+
+    dhcp_SubOptionListOrBadNesting nested = dhcp_sub_options(request, code);
+    if (nested.kind == dhcp_SubOptionListOrBadNesting_failed) {
+      if (nested.failed == dhcp_BadNesting_truncated) puts("    its sub-options can't be read");
+      continue;
+    }
+    for (size_t j = 0; j < nested.ok.size; j++) {
+      printf("    sub-option %d: size %zu\n", nested.ok.data[j].code, nested.ok.data[j].value.size);
+    }
+    dhcp_drop_SubOptionList(&nested.ok);
+  }
+}
+
+static dhcp_PackedOrRefusal make_offer(const dhcp_Message *request) {
+  static char boot_file[] = "pxelinux.0";
+  dhcp_Header header = dhcp_reply_header(request);
+  header.your_address = (dhcp_U8Array4){{10, 4, 0, 50}};
+  header.next_server = (dhcp_U8Array4){{10, 0, 0, 2}};
+  header.boot_file = (dhcp_U8List){(uint8_t *)boot_file, sizeof boot_file - 1, 0};
+
+  // A route to each building's network, 10.N.0.0/16, through 10.4.0.1.
+  uint8_t routes[BUILDINGS * 7];
+  for (size_t i = 0; i < sizeof routes; i++) {
+    routes[i] = (uint8_t[]){16, 10, (uint8_t)(100 + i / 7), 10, 4, 0, 1}[i % 7];
+  }
+
+  // These are in order of importance. The last two are echoed if the request had them.
+  dhcp_BytesOrNone client_id = dhcp_find_option(request, 61), relay = dhcp_find_option(request, 82);
+  dhcp_Answer answers[12] = {
+    {.code = 53, .value = BYTES(2), .is_required = true},
+    {.code = 54, .value = BYTES(10, 0, 0, 1), .is_required = true},
+    {.code = 51, .value = BYTES(0, 0, 0x70, 0x80), .is_required = true},
+    {.code = 1, .value = BYTES(255, 255, 0, 0), .is_required = true},
+    {.code = 3, .value = BYTES(10, 4, 0, 1), .is_required = true},
+    {.code = 17, .value = TEXT("10.0.0.2:/srv/labs/amharic-desktop"), .is_required = true},
+    {.code = 6, .value = BYTES(10, 0, 0, 3, 10, 0, 0, 4)},
+    {.code = 121, .value = {routes, sizeof routes}},
+    {.code = 15, .value = TEXT("labs.university.example")},
+    {.code = 209, .value = TEXT("pxelinux.cfg/main-campus/engineering/computer-lab-4/default-with-amharic-menu")},
+  };
+  size_t count = COUNT(answers) - 2;
+  if (client_id.is_some) answers[count++] = (dhcp_Answer){61, client_id.value, true};
+  if (relay.is_some) answers[count++] = (dhcp_Answer){82, relay.value, true};
+
+  uint16_t limit = dhcp_size_limit(request);
+  dhcp_Client client = {.size_limit = limit < FRAME_PAYLOAD ? limit : FRAME_PAYLOAD};
+  return dhcp_pack_reply(&header, (dhcp_AnswerSlice){answers, count}, &client);
+}
+
+static bool show_reply(const dhcp_Packed *packed) {
+  dhcp_Bytes packet = {packed->packet.data, packed->packet.size};
+  dhcp_MessageOrMalformed reply = dhcp_read_reply(packet);
+  if (reply.kind == dhcp_MessageOrMalformed_failed) return false;
+
+  dhcp_U8List boot_file = reply.ok.header.boot_file;
+  printf("reply of %zu bytes, to boot %.*s\n", packet.size, (int)boot_file.size, boot_file.data);
+  for (size_t i = 0; i < reply.ok.options.size; i++) {
+    printf("  option %d: size %zu\n", reply.ok.options.data[i].key, reply.ok.options.data[i].value.size);
+  }
+  for (size_t i = 0; i < packed->left_out.size; i++) printf("  left out: %d\n", packed->left_out.data[i]);
+  dhcp_drop_Message(&reply.ok);
+  return true;
+}
+
+int main(void) {
+  static uint8_t packet[65535];
+  size_t size = 0;
+  while (size < sizeof packet && scanf("%2hhx", &packet[size]) == 1) size++;
+  if (scanf(" %*c") != EOF) {
+    fputs("the input isn't one packet in hex\n", stderr);
+    return 2;
+  }
+
+  dhcp_MessageOrMalformed request = dhcp_read_request((dhcp_Bytes){packet, size});
+  if (request.kind == dhcp_MessageOrMalformed_failed) {
+    fprintf(stderr, "the request is malformed (reason %d)\n", request.failed.kind);
+    return 1;
+  }
+
+  show_request(&request.ok);
+  dhcp_PackedOrRefusal offer = make_offer(&request.ok);
+  dhcp_drop_Message(&request.ok);
+  if (offer.kind == dhcp_PackedOrRefusal_failed) {
+    fprintf(stderr, "there's no reply (reason %d)\n", offer.failed.kind);
+    return 1;
+  }
+
+  bool is_shown = show_reply(&offer.ok);
+  dhcp_drop_Packed(&offer.ok);
+  return is_shown ? 0 : 1;
+}
