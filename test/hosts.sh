@@ -17,3 +17,9 @@ status=0
 head -n 3 hosts/c/discover.hex | dist/offer 2> dist/offer.txt || status=$?
 test "$status" = 1
 grep -q malformed dist/offer.txt
+
+compile checks
+dist/checks
+if command -v valgrind > /dev/null; then
+  valgrind -q --error-exitcode=1 --leak-check=full dist/checks > /dev/null
+fi

@@ -1,0 +1,158 @@
+// Tests the built library from C: its failures, its largest inputs and damaged packets. It prints
+// how long the calls take.
+#include <stdio.h>
+#include <stdlib.h>
+#include <string.h>
+#include <time.h>
+#include "dhcp.h"
+
+#define EXPECT(condition) ((condition) ? (void)0 : failed(#condition, __LINE__))
+
+enum { OPTIONS_AT = 240, MAX_PAYLOAD = 65507, CODES = 253 };
+
+static uint8_t noise[MAX_PAYLOAD + 256];
+
+static void failed(const char *condition, int line) {
+  fprintf(stderr, "checks.c:%d: failed: %s\n", line, condition);
+  exit(1);
+}
+
+static double microseconds(void) { return clock() * 1e6 / CLOCKS_PER_SEC; }
+
+// Returns the nth of the codes that an answer may have, which are all but 0, 52 and 255.
+static uint8_t nth_code(size_t n) { return (uint8_t)(n < 51 ? n + 1 : n + 2); }
+
+static dhcp_Packed pack(dhcp_AnswerSlice answers, dhcp_Client client) {
+  dhcp_PackedOrRefusal packed = dhcp_pack_reply(&(dhcp_Header){0}, answers, &client);
+  EXPECT(packed.kind == dhcp_PackedOrRefusal_ok && packed.ok.packet.size <= client.size_limit);
+  return packed.ok;
+}
+
+static void expect_reads_back(const dhcp_Packed *packed, dhcp_AnswerSlice answers) {
+  dhcp_MessageOrMalformed reply = dhcp_read_reply((dhcp_Bytes){packed->packet.data, packed->packet.size});
+  EXPECT(reply.kind == dhcp_MessageOrMalformed_ok);
+  EXPECT(reply.ok.options.size + packed->left_out.size == answers.size);
+
+  size_t left_out = 0;
+  for (size_t i = 0; i < answers.size; i++) {
+    dhcp_Answer answer = answers.data[i];
+    dhcp_BytesOrNone found = dhcp_find_option(&reply.ok, answer.code);
+    if (found.is_some) {
+      EXPECT(found.value.size == answer.value.size);
+      EXPECT(memcmp(found.value.data, answer.value.data, answer.value.size) == 0);
+    } else {
+      EXPECT(left_out < packed->left_out.size && packed->left_out.data[left_out++] == answer.code);
+    }
+  }
+  dhcp_drop_Message(&reply.ok);
+}
+
+static void time_packing(const char *name, size_t count, size_t size, uint16_t limit, size_t included) {
+  dhcp_Answer answers[CODES];
+
+  // The codes count down, since code 1 is one of those that can't use a borrowed field.
+  for (size_t i = 0; i < count; i++) {
+    answers[i] = (dhcp_Answer){nth_code(CODES - 1 - i), {noise + i, size}, false};
+  }
+
+  dhcp_AnswerSlice all = {answers, count};
+  int rounds = count > 100 ? 5 : 200;
+  double start = microseconds();
+  for (int round = 0; round < rounds; round++) {
+    dhcp_Packed packed = pack(all, (dhcp_Client){.size_limit = limit});
+    EXPECT(count - packed.left_out.size == included);
+    if (round == 0) expect_reads_back(&packed, all);
+    dhcp_drop_Packed(&packed);
+  }
+  printf("%9.1f us to pack %s\n", (microseconds() - start) / rounds, name);
+}
+
+static void check_refusals(void) {
+  dhcp_Client client = {.size_limit = 548};
+  dhcp_Answer answers[] = {{17, {noise, 600}, true}, {17, {NULL, 0}, false}};
+  dhcp_PackedOrRefusal packed = dhcp_pack_reply(&(dhcp_Header){0}, (dhcp_AnswerSlice){answers, 1}, &client);
+  EXPECT(packed.kind == dhcp_PackedOrRefusal_failed && packed.failed.kind == dhcp_Refusal_no_room);
+
+  packed = dhcp_pack_reply(&(dhcp_Header){0}, (dhcp_AnswerSlice){answers, 2}, &client);
+  EXPECT(packed.kind == dhcp_PackedOrRefusal_failed && packed.failed.kind == dhcp_Refusal_repeated_code);
+  EXPECT(packed.failed.repeated_code == 17);
+
+  dhcp_MessageOrMalformed request = dhcp_read_request((dhcp_Bytes){NULL, 0});
+  EXPECT(request.kind == dhcp_MessageOrMalformed_failed && request.failed.kind == dhcp_Malformed_too_short);
+}
+
+// The request is as large as UDP allows, and each of its pieces has one byte.
+static void check_largest_request(void) {
+  static uint8_t packet[MAX_PAYLOAD] = {1, [236] = 99, 130, 83, 99};
+  size_t pieces = (MAX_PAYLOAD - OPTIONS_AT) / 3;
+  for (size_t i = 0; i < pieces; i++) {
+    memcpy(packet + OPTIONS_AT + 3 * i, (uint8_t[]){nth_code(i % CODES), 1, noise[i]}, 3);
+  }
+
+  double start = microseconds();
+  dhcp_MessageOrMalformed request = dhcp_read_request((dhcp_Bytes){packet, sizeof packet});
+  printf("%9.1f us to read a request of %zu pieces\n", microseconds() - start, pieces);
+
+  EXPECT(request.kind == dhcp_MessageOrMalformed_ok && request.ok.options.size == CODES);
+  for (size_t i = 0; i < pieces; i++) {
+    dhcp_BytesOrNone found = dhcp_find_option(&request.ok, nth_code(i % CODES));
+    EXPECT(found.is_some && i / CODES < found.value.size && found.value.data[i / CODES] == noise[i]);
+  }
+  dhcp_drop_Message(&request.ok);
+}
+
+// Any request that can be read can have its options echoed in a reply.
+static void echo(const dhcp_Message *request) {
+  dhcp_Answer answers[CODES];
+  for (size_t i = 0; i < request->options.size; i++) {
+    dhcp_MapU8ListU8_Entry option = request->options.data[i];
+    answers[i] = (dhcp_Answer){option.key, {option.value.data, option.value.size}, false};
+    dhcp_SubOptionListOrBadNesting nested = dhcp_read_nested(answers[i].value, (dhcp_Nesting)(rand() % 3));
+    if (nested.kind == dhcp_SubOptionListOrBadNesting_ok) dhcp_drop_SubOptionList(&nested.ok);
+  }
+
+  dhcp_AnswerSlice all = {answers, request->options.size};
+  dhcp_Packed packed = pack(all, (dhcp_Client){dhcp_size_limit(request), rand() % 2});
+  expect_reads_back(&packed, all);
+  dhcp_drop_Packed(&packed);
+}
+
+// The sample is a packet that uses all three fields.
+static void check_damaged_requests(void) {
+  dhcp_Answer answers[24];
+  for (size_t i = 0; i < 24; i++) answers[i] = (dhcp_Answer){nth_code(40 + i), {noise + i, 18}, false};
+  dhcp_Packed sample = pack((dhcp_AnswerSlice){answers, 24}, (dhcp_Client){.size_limit = 548});
+  sample.packet.data[0] = 1;
+
+  int rounds = 20000, accepted = 0;
+  for (int round = 0; round < rounds; round++) {
+    size_t size = rand() % 4 ? sample.packet.size : 1 + rand() % sample.packet.size;
+    uint8_t *packet = memcpy(malloc(size), sample.packet.data, size);
+    for (int hits = rand() % 12; hits > 0; hits--) packet[rand() % size] = (uint8_t)rand();
+
+    dhcp_MessageOrMalformed request = dhcp_read_request((dhcp_Bytes){packet, size});
+    free(packet);
+    if (request.kind == dhcp_MessageOrMalformed_failed) continue;
+    accepted++;
+    echo(&request.ok);
+    dhcp_drop_Message(&request.ok);
+  }
+  EXPECT(accepted > rounds / 10 && accepted < rounds);
+  dhcp_drop_Packed(&sample);
+}
+
+int main(void) {
+  for (size_t i = 0; i < sizeof noise; i++) noise[i] = (uint8_t)rand();
+
+  check_refusals();
+  check_largest_request();
+  check_damaged_requests();
+  time_packing("20 answers that fit", 20, 10, 548, 20);
+  time_packing("30 answers that overflow", 30, 18, 548, 24);
+  time_packing("every code in 548 bytes", CODES, 1, 548, 164);
+  time_packing("every code in the largest reply", CODES, 256, MAX_PAYLOAD, 251);
+
+  // The options field takes 64,755 bytes in 254 pieces, and the borrowed fields 125 and 61.
+  time_packing("the largest value", 1, 64941, MAX_PAYLOAD, 1);
+  time_packing("a value that's a byte too large", 1, 64942, MAX_PAYLOAD, 0);
+}
