@@ -5,6 +5,7 @@
 must not panic
 
 import ./src/codes
+import ./src/format
 import ./src/header { Header }
 import ./src/layout { Answer }
 import ./src/message { Malformed, Message }
@@ -13,11 +14,22 @@ import ./src/reply { Client, Packed, Refusal }
 
 // Reads a client's request, which is the payload of a UDP packet.
 export fn read_request(packet: [u8]) -> Message fails Malformed {
+  // Every well-formed request is accepted, and nothing else is.
+  claim succeeds == format.is_message(packet, 1)
+
+  // Each option is read as one value, with its pieces in order.
+  claim if succeeds { message.has_options_of(result, packet) }
+  claim terminates
+
   message.read_message(packet, header.request_op)
 }
 
 // Reads a server's reply, as a client would.
 export fn read_reply(packet: [u8]) -> Message fails Malformed {
+  claim succeeds == format.is_message(packet, 2)
+  claim if succeeds { message.has_options_of(result, packet) }
+  claim terminates
+
   message.read_message(packet, header.reply_op)
 }
 
@@ -28,6 +40,8 @@ export fn find_option(message: Message, code: u8) -> [u8]? { try message.options
 // are none if the option wasn't sent. A vendor may fill 43 with anything, so a failure here doesn't
 // mean that the rest of the message is bad.
 export fn sub_options(message: Message, code: u8) -> List<SubOption> fails BadNesting {
+  claim terminates
+
   nesting = nested.nesting_of(code) else fail :unknown
   value = message.options.get(code) else return []
   nested.read_nested(value, nesting)
@@ -35,6 +49,8 @@ export fn sub_options(message: Message, code: u8) -> List<SubOption> fails BadNe
 
 // Returns the sub-options in any value, such as a site's own option or another sub-option.
 export fn read_nested(value: [u8], nesting: Nesting) -> List<SubOption> fails BadNesting {
+  claim terminates
+
   nested.read_nested(value, nesting)
 }
 
@@ -69,5 +85,7 @@ export fn reply_header(request: Message) -> Header {
 // Packs a reply. The required answers get room first. Each of the others, in the order given, is
 // then included if there's still room for all of it, and is otherwise listed as left out.
 export fn pack_reply(head: Header, answers: [Answer], client: Client) -> Packed fails Refusal {
+  claim terminates
+
   reply.pack(head, answers, client)
 }

@@ -1,8 +1,9 @@
 // Reads a whole message, with the options in all of its fields.
 
 import ./codes
+import ./format
 import ./header { Borrowed, Header }
-import ./options { Options }
+import ./options { Options, value_or_empty }
 
 // A request or a reply. It owns its contents, so the packet's buffer can be used again.
 pub data Message {
@@ -30,8 +31,19 @@ pub type Malformed =
   // The option with this code, 52 or 82, is in a borrowed field.
   | misplaced(u8)
 
+// Whether a message has just the packet's options, each with its pieces joined in order.
+pub spec fn has_options_of(message: Message, packet: [u8]) -> Bool {
+  every code: u8 {
+    message.options.has(code) == format.has_option(packet, code)
+      and (code == 52 or value_or_empty(message.options, code) == format.option_value(packet, code))
+  }
+}
+
 // Reads a message whose first byte has to be `op`.
 pub fn read_message(bytes: [u8], op: u8) -> Message fails Malformed {
+  claim succeeds == format.is_message(bytes, op)
+  claim if succeeds { has_options_of(result, bytes) }
+
   if bytes.size < header.options_at { fail :too_short }
   if bytes[header.cookie_at..header.options_at] != header.cookie { fail :not_dhcp }
   if bytes[0] != op { fail :wrong_direction }
@@ -63,6 +75,15 @@ fn borrowed_fields(overload: [u8]) -> Borrowed fails Malformed {
 }
 
 fn add_borrowed(field: [u8], edit found: Options) fails Malformed {
+  claim succeeds == format.is_borrowed_field(field)
+  claim if succeeds {
+    every code: u8 {
+      found.has(code) == ((old found).has(code) or format.field_has(field, code))
+        and value_or_empty(found, code)
+          == value_or_empty(old found, code) + format.field_value(field, code)
+    }
+  }
+
   more = options_in(field)
 
   // A second overload would leave it unclear which fields hold options.

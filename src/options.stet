@@ -2,6 +2,8 @@
 // bytes, apart from `pad` and `end`, which are just a code. Options that have the same code are
 // pieces of one value (RFC 3396).
 
+import ./format { field_has, field_value, is_field }
+
 pub const pad: u8 = 0
 pub const end: u8 = 255
 
@@ -11,11 +13,33 @@ pub type Options = Map<u8, List<u8>>
 // The option with this code runs past the end of its field.
 pub data Truncated { code: u8 }
 
+pub spec fn value_or_empty(found: Options, code: u8) -> [u8] { found.get(code) else [] }
+
 // Adds a field's options to `found`, and joins each to any earlier pieces. The field may stop
 // without `end`, since some clients leave it out and that has only one meaning.
 pub fn read_field(field: [u8], edit found: Options) fails Truncated {
+  claim succeeds == is_field(field)
+  claim if succeeds {
+    every code: u8 {
+      found.has(code) == ((old found).has(code) or field_has(field, code))
+        and value_or_empty(found, code)
+          == value_or_empty(old found, code) + field_value(field, code)
+    }
+  }
+
   var rest = field
   while rest.first() is some(code) and code != end {
+    invariant is_field(rest) == is_field(field)
+    invariant every other: u8 {
+      (found.has(other) or field_has(rest, other))
+        == ((old found).has(other) or field_has(field, other))
+    }
+
+    invariant every other: u8 {
+      value_or_empty(found, other) + field_value(rest, other)
+        == value_or_empty(old found, other) + field_value(field, other)
+    }
+
     if code == pad {
       rest = rest[1..]
       continue

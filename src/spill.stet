@@ -97,7 +97,7 @@ fn Fillings.least_above(self, excess: Int) -> Filling? {
 // Works back through the steps to find which items make up a filling.
 fn retrace(items: [Item], steps: [Step], filling: Filling) -> List<Spill>? {
   var spills = List.filled(items.size, Spill {})
-  var boot_file = filling.boot_file, server_name = filling.server_name
+  var boot_file: Int = filling.boot_file, server_name: Int = filling.server_name
   for step in reverse steps {
     if step.earlier.has(boot_file, server_name) { continue }
 

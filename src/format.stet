@@ -1,0 +1,86 @@
+// What a packet says, written from RFCs 2131, 2132 and 3396 for the claims to use. None of this is
+// compiled. It spells out its own numbers, so that a slip in the code's constants would show.
+
+// ## One field
+
+// Whether a field starts with a code, a size and that many bytes.
+pub spec fn starts_with_piece(field: [u8]) -> Bool {
+  field.size >= 2 and 2 + field[1] <= field.size
+}
+
+// Whether every option before the field's end is all there.
+pub spec fn is_field(field: [u8]) -> Bool {
+  if field.size == 0 or field[0] == 255 { return true }
+  if field[0] == 0 { return is_field(field[1..]) }
+  starts_with_piece(field) and is_field(field[2 + field[1]..])
+}
+
+// Whether a field has a piece of this option.
+pub spec fn field_has(field: [u8], code: u8) -> Bool {
+  if field.size == 0 or field[0] == 255 { return false }
+  if field[0] == 0 { return field_has(field[1..], code) }
+  starts_with_piece(field) and (field[0] == code or field_has(field[2 + field[1]..], code))
+}
+
+// A field's pieces of this option, joined in order.
+pub spec fn field_value(field: [u8], code: u8) -> [u8] {
+  claim field_has(field, code) or result.size == 0
+
+  if field.size == 0 or field[0] == 255 { return [] }
+  if field[0] == 0 { return field_value(field[1..], code) }
+  if not starts_with_piece(field) { return [] }
+
+  later = field_value(field[2 + field[1]..], code)
+  if field[0] == code { field[2..2 + field[1]] + later } else { later }
+}
+
+// ## A whole packet
+
+pub spec fn main_options(packet: [u8]) -> [u8] {
+  if packet.size >= 240 { packet[240..] } else { [] }
+}
+
+// The value of option 52, or 0 if there's none.
+pub spec fn overload_of(packet: [u8]) -> Int {
+  field_value(main_options(packet), 52).first() else 0
+}
+
+pub spec fn boot_file_options(packet: [u8]) -> [u8] {
+  if packet.size >= 240 and overload_of(packet) is 1 | 3 { packet[108..236] } else { [] }
+}
+
+pub spec fn server_name_options(packet: [u8]) -> [u8] {
+  if packet.size >= 240 and overload_of(packet) is 2 | 3 { packet[44..108] } else { [] }
+}
+
+pub spec fn is_borrowed_field(field: [u8]) -> Bool {
+  is_field(field) and not field_has(field, 52) and not field_has(field, 82)
+}
+
+// Whether a packet is a well-formed message, whose first byte is `op`.
+pub spec fn is_message(packet: [u8], op: u8) -> Bool {
+  main = main_options(packet)
+  packet.size >= 240
+    and packet[0] == op
+    and packet[2] <= 16
+    and packet[236..240] == [99, 130, 83, 99]
+    and is_field(main)
+    and (not field_has(main, 52) or (field_value(main, 52).size == 1 and overload_of(packet) <= 3))
+    and is_borrowed_field(boot_file_options(packet))
+    and is_borrowed_field(server_name_options(packet))
+}
+
+// Whether a packet has this option, not counting option 52.
+pub spec fn has_option(packet: [u8], code: u8) -> Bool {
+  code != 52
+    and (field_has(main_options(packet), code)
+      or field_has(boot_file_options(packet), code)
+      or field_has(server_name_options(packet), code))
+}
+
+// An option's pieces from all three fields, joined in RFC 3396's order.
+pub spec fn option_value(packet: [u8], code: u8) -> [u8] {
+  field_value(main_options(packet), code)
+    + field_value(boot_file_options(packet), code)
+    + field_value(server_name_options(packet), code)
+}
