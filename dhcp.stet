@@ -17,6 +17,8 @@ export fn read_request(packet: [u8]) -> Message fails Malformed {
   // Every well-formed request is accepted, and nothing else is.
   claim succeeds == format.is_message(packet, 1)
 
+  claim if succeeds { header.is_header_of(result.header, packet) }
+
   // Each option is read as one value, with its pieces in order.
   claim if succeeds { message.has_options_of(result, packet) }
   claim terminates
@@ -27,6 +29,7 @@ export fn read_request(packet: [u8]) -> Message fails Malformed {
 // Reads a server's reply, as a client would.
 export fn read_reply(packet: [u8]) -> Message fails Malformed {
   claim succeeds == format.is_message(packet, 2)
+  claim if succeeds { header.is_header_of(result.header, packet) }
   claim if succeeds { message.has_options_of(result, packet) }
   claim terminates
 
@@ -85,6 +88,16 @@ export fn reply_header(request: Message) -> Header {
 // Packs a reply. The required answers get room first. Each of the others, in the order given, is
 // then included if there's still room for all of it, and is otherwise listed as left out.
 export fn pack_reply(head: Header, answers: [Answer], client: Client) -> Packed fails Refusal {
+  // A reply is never larger than the client's limit.
+  claim if succeeds { 300 <= result.packet.size <= client.size_limit }
+
+  // It's well formed, and has the header that was given, so no name is overwritten.
+  claim if succeeds {
+    format.is_message(result.packet, 2) and header.is_header_of(head, result.packet)
+  }
+
+  // Each answer is in it whole, or is optional and listed as left out.
+  claim if succeeds { reply.accounts_for(result, answers) }
   claim terminates
 
   reply.pack(head, answers, client)

@@ -34,6 +34,36 @@ pub spec fn field_value(field: [u8], code: u8) -> [u8] {
   if field[0] == code { field[2..2 + field[1]] + later } else { later }
 }
 
+// Whether some bytes are just whole pieces, with no padding or end, so that more can follow them.
+pub spec fn is_run(bytes: [u8]) -> Bool {
+  bytes.size == 0
+    or (bytes[0] is not 0 | 255 and starts_with_piece(bytes) and is_run(bytes[2 + bytes[1]..]))
+}
+
+// A run doesn't change how the bytes after it are read.
+pub proof fn run_then(run: [u8], rest: [u8]) {
+  require is_run(run)
+
+  claim is_run(run + rest) == is_run(rest) and is_field(run + rest) == is_field(rest)
+  claim every code: u8 {
+    field_has(run + rest, code) == (field_has(run, code) or field_has(rest, code))
+  }
+
+  claim every code: u8 {
+    field_value(run + rest, code) == field_value(run, code) + field_value(rest, code)
+  }
+
+  if run.size > 0 {
+    prove (run + rest)[2 + run[1]..] == run[2 + run[1]..] + rest
+    run_then(run[2 + run[1]..], rest)
+  }
+}
+
+// How many bytes an option takes in one field, if its value has this size.
+pub spec fn option_size(value_size: Int) -> Int {
+  value_size + 2 * if value_size <= 255 { 1 } else { (value_size + 254) / 255 }
+}
+
 // ## A whole packet
 
 pub spec fn main_options(packet: [u8]) -> [u8] {

@@ -1,5 +1,7 @@
 // The fixed part of a message, which comes before its options (RFC 2131, section 2).
 
+import ./format
+
 pub const request_op: u8 = 1
 pub const reply_op: u8 = 2
 
@@ -30,6 +32,48 @@ pub data Header {
   hardware_address: [u8; 16] = [0; 16],  // chaddr
   server_name: List<u8> = [],  // sname, with no zero byte after it. Empty means that there's none.
   boot_file: List<u8> = [],  // file, likewise
+}
+
+// Whether a packet starts with this header.
+pub spec fn is_header_of(header: Header, packet: [u8]) -> Bool {
+  packet.size >= 240
+    and packet[1..44] == fixed_bytes(header)
+    and is_name_in(
+      header.server_name,
+      if format.overload_of(packet) is 2 | 3 { [] } else { packet[44..108] },
+    )
+    and is_name_in(
+      header.boot_file,
+      if format.overload_of(packet) is 1 | 3 { [] } else { packet[108..236] },
+    )
+}
+
+spec fn fixed_bytes(header: Header) -> [u8] {
+  [header.hardware_type, header.hardware_size, header.hops]
+    + big_endian_bytes(Int(header.transaction), 4)
+    + big_endian_bytes(Int(header.seconds), 2)
+    + big_endian_bytes(Int(header.flags), 2)
+    + header.client_address
+    + header.your_address
+    + header.next_server
+    + header.relay_address
+    + header.hardware_address
+}
+
+// Whether a name is all that a field has before its first zero byte.
+pub spec fn is_name_in(name: [u8], field: [u8]) -> Bool {
+  name.is_prefix_of(field)
+    and not name.has(0)
+    and (name.size == field.size or field[name.size] == 0)
+}
+
+// Whether a header fits its fields, and its names have no zero bytes.
+pub spec fn is_sendable(header: Header) -> Bool {
+  header.hardware_size <= 16
+    and header.server_name.size <= 63
+    and header.boot_file.size <= 127
+    and not header.server_name.has(0)
+    and not header.boot_file.has(0)
 }
 
 // Reads the header at the start of a message. A field that holds options has no name in it.
@@ -88,6 +132,9 @@ fn hardware_address_in(bytes: [u8]) -> [u8; 16] {
 
 // Returns the part of a reply that comes before the server name.
 pub fn write_fixed_fields(header: Header) -> List<u8> {
+  claim result.size == 44 and result[0] == 2 and result[2] == header.hardware_size
+  claim result[1..] == fixed_bytes(header)
+
   var out: List<u8> = [reply_op, header.hardware_type, header.hardware_size, header.hops]
   out.put_be32(header.transaction)
   out.put_be16(header.seconds)

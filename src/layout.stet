@@ -1,6 +1,7 @@
 // Decides which field of a reply each answer goes in.
 
 import ./codes
+import ./format
 import ./header
 import ./options
 import ./spill { Spill }
@@ -47,9 +48,36 @@ pub fn borrowed(layout: [Placed]) -> header.Borrowed {
   }
 }
 
+pub spec fn size_in(placed: Placed, field: Field) -> Int {
+  claim result >= 0
+
+  if placed.part(field) is some(part) { format.option_size(part.size) } else { 0 }
+}
+
+pub spec fn field_size(layout: [Placed], field: Field) -> Int {
+  layout.sum(placed => size_in(placed, field))
+}
+
+pub spec fn is_within(layout: [Placed], room: Room) -> Bool {
+  overload = if layout.all(placed => placed.spill.is_none()) { 0 } else { 3 }
+  field_size(layout, :options) + overload <= room.options
+    and field_size(layout, :boot_file) <= room.spare.boot_file
+    and field_size(layout, :server_name) <= room.spare.server_name
+}
+
+// Whether a layout has just these answers, fits, and moves none that have to stay.
+pub spec fn is_layout_of(layout: [Placed], answers: [Answer], room: Room) -> Bool {
+  layout.size == answers.size
+    and (every i in 0..layout.size { layout[i].answer == answers[i] })
+    and (every placed in layout { placed.spill.is_none() or can_spill(placed.answer) })
+    and is_within(layout, room)
+}
+
 // Finds a place for every one of the answers, which come most important first. Returns none if they
 // don't all fit.
 pub fn arrange(answers: [Answer], room: Room) -> List<Placed>? {
+  claim if result is some(layout) { is_layout_of(layout, answers, room) }
+
   capacity = Int(room.options) + room.spare.boot_file + room.spare.server_name
   var total = 0, required_total = 0
   for answer in answers {
@@ -95,6 +123,8 @@ fn can_cut(answer: Answer, room: Room) -> Bool {
 // Returns the layout that a search proposed, if it keeps the rules. So the packet's safety doesn't
 // depend on any search.
 fn place(answers: [Answer], spills: [Spill], room: Room) -> List<Placed>? {
+  claim if result is some(layout) { is_layout_of(layout, answers, room) }
+
   if spills.size != answers.size { return none }
 
   var layout = List<Placed>()
@@ -117,8 +147,12 @@ fn fits(layout: [Placed], room: Room) -> Bool {
 }
 
 fn fits_field(layout: [Placed], field: Field, room: Int) -> Bool {
+  claim result == (field_size(layout, field) <= room)
+
   var left = room
-  for placed in layout {
+  for i, placed in layout {
+    invariant left == room - field_size(layout[..i], field)
+
     if left < 0 { return false }
     if placed.part(field) is some(part) { left -= options.written_size(part.size) }
   }

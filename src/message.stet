@@ -43,6 +43,7 @@ pub spec fn has_options_of(message: Message, packet: [u8]) -> Bool {
 pub fn read_message(bytes: [u8], op: u8) -> Message fails Malformed {
   claim succeeds == format.is_message(bytes, op)
   claim if succeeds { has_options_of(result, bytes) }
+  claim if succeeds { header.is_header_of(result.header, bytes) }
 
   if bytes.size < header.options_at { fail :too_short }
   if bytes[header.cookie_at..header.options_at] != header.cookie { fail :not_dhcp }

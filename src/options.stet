@@ -2,7 +2,7 @@
 // bytes, apart from `pad` and `end`, which are just a code. Options that have the same code are
 // pieces of one value (RFC 3396).
 
-import ./format { field_has, field_value, is_field }
+import ./format { field_has, field_value, is_field, is_run }
 
 pub const pad: u8 = 0
 pub const end: u8 = 255
@@ -62,13 +62,38 @@ pub const max_piece = 255
 
 // Returns how many bytes an option takes in one field, if its value has this size.
 pub fn written_size(value_size: Size) -> Int {
+  claim result == format.option_size(value_size)
+
   value_size + 2 * max(1, value_size.ceil_div(max_piece))
+}
+
+// Whether a run reads as an earlier one did, with `value` added to one option.
+pub spec fn adds_to(run: [u8], earlier: [u8], code: u8, value: [u8]) -> Bool {
+  is_run(run) and every other: u8 {
+    field_has(run, other) == (field_has(earlier, other) or other == code)
+      and field_value(run, other)
+        == field_value(earlier, other) + if other == code { value } else { [] }
+  }
 }
 
 // Appends an option, in as few pieces as its value allows.
 pub fn write_option(edit out: List<u8>, code: u8, value: [u8]) {
+  proved require is_run(out) and code != pad and code != end
+  claim adds_to(out, old out, code, value)
+  claim out.size == old out.size + format.option_size(value.size)
+
   var rest = value
   while rest.size > max_piece {
+    invariant is_run(out) and rest.size <= value.size and rest == value[value.size - rest.size..]
+    invariant out.size + format.option_size(rest.size)
+      == old out.size + format.option_size(value.size)
+    invariant every other: u8 {
+      (other == code or field_has(out, other) == field_has(old out, other))
+        and field_value(out, other)
+          == field_value(old out, other)
+            + if other == code { value[..value.size - rest.size] } else { [] }
+    }
+
     write_piece(edit out, code, rest[..max_piece])
     rest = rest[max_piece..]
   }
@@ -78,8 +103,16 @@ pub fn write_option(edit out: List<u8>, code: u8, value: [u8]) {
 
 fn write_piece(edit out: List<u8>, code: u8, piece: [u8]) {
   require piece.size <= max_piece
+  proved require is_run(out) and code != pad and code != end
+  claim adds_to(out, old out, code, piece)
+  claim out.size == old out.size + 2 + piece.size
 
   out.push(code)
   out.push(u8(piece.size))
   out.extend(piece)
+
+  spec written = [code, u8(piece.size)] + piece
+  prove out == old out + written
+  prove written[2 + written[1]..] == [] and written[2..2 + written[1]] == piece
+  proof format.run_then(old out, written)
 }

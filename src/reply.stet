@@ -1,8 +1,9 @@
 // Chooses which of the daemon's answers go in a reply.
 
 import ./codes
+import ./format
 import ./header { Header }
-import ./layout { Answer, Room }
+import ./layout { Answer, Placed, Room }
 import ./options
 import ./spill
 import ./writing
@@ -43,28 +44,101 @@ pub type Refusal =
   // The required answers don't all fit.
   | no_room
 
+// The answers that there's room for, and the codes of the rest.
+data Choice { placed: List<Placed>, left_out: List<u8> }
+
+// Whether no two answers have the same code, and none has a code that's reserved.
+pub spec fn has_valid_codes(answers: [Answer]) -> Bool {
+  (every answer in answers { answer.code is not 0 | 52 | 255 }) and every j in 0..answers.size {
+    every i in 0..j { answers[i].code != answers[j].code }
+  }
+}
+
+// Whether each answer is either in the packet, whole, or is optional and listed as left out, and
+// whether nothing else is in the packet or the list.
+pub spec fn accounts_for(packed: Packed, answers: [Answer]) -> Bool {
+  (every answer in answers {
+    if format.has_option(packed.packet, answer.code) {
+      format.option_value(packed.packet, answer.code) == answer.value
+        and not packed.left_out.has(answer.code)
+    } else {
+      packed.left_out.has(answer.code) and not answer.is_required
+    }
+  })
+    and every code: u8 {
+      if format.has_option(packed.packet, code) or packed.left_out.has(code) {
+        any answer in answers { answer.code == code }
+      }
+    }
+}
+
 pub fn pack(head: Header, answers: [Answer], client: Client) -> Packed fails Refusal {
+  claim if succeeds { 300 <= result.packet.size <= client.size_limit }
+  claim if succeeds {
+    format.is_message(result.packet, 2) and header.is_header_of(head, result.packet)
+  }
+
+  claim if succeeds { accounts_for(result, answers) }
+
   if client.size_limit < writing.min_packet_size { fail :limit_too_small }
   check_header(head)
   check_codes(answers)
 
-  room = room_for(head, client)
+  choice = choose(answers, room_for(head, client)) else fail :no_room
+  Packed { packet: writing.write_reply(head, choice.placed), left_out: choice.left_out }
+}
+
+// Returns none if the required answers don't fit.
+fn choose(answers: [Answer], room: Room) -> Choice? {
+  proved require has_valid_codes(answers)
+  claim if result is some(choice) {
+    layout.is_within(choice.placed, room) and writing.has_sendable_codes(choice.placed)
+  }
+
+  claim if result is some(choice) {
+    is_split(answers, answers.size, choice.placed.map(each => each.answer), choice.left_out)
+  }
+
   var chosen = answers.filter(answer => answer.is_required), left_out = List<u8>()
-  var best = layout.arrange(chosen, room) else fail :no_room
-  for answer in answers {
+  var placed = try layout.arrange(chosen, room)
+  for i, answer in answers {
+    invariant layout.is_layout_of(placed, chosen, room)
+    invariant has_valid_codes(chosen)
+    invariant is_split(answers, i, chosen, left_out)
+
     if answer.is_required { continue }
 
     // Everything is arranged afresh, so that no answer is left out because of where others went.
+    prove every other in chosen { other.code != answer.code }
+    prove not left_out.has(answer.code)
     chosen.push(answer)
     if layout.arrange(chosen, room) is some(larger) {
-      best = larger
+      placed = larger
     } else {
       _ = chosen.pop()
       left_out.push(answer.code)
     }
   }
 
-  Packed { packet: writing.write_reply(head, best), left_out }
+  prove placed.map(each => each.answer) == chosen
+  Choice { placed, left_out }
+}
+
+// Whether the required answers are chosen, and each of the first few others is chosen or left out.
+spec fn is_split(answers: [Answer], done: Int, chosen: [Answer], left_out: [u8]) -> Bool {
+  (every i, answer in answers {
+    if answer.is_required {
+      chosen.has(answer) and not left_out.has(answer.code)
+    } else if i < done {
+      chosen.has(answer) != left_out.has(answer.code)
+    } else {
+      not chosen.has(answer) and not left_out.has(answer.code)
+    }
+  })
+    and (every answer in chosen { answers.has(answer) })
+    and every code in left_out {
+      any answer in answers { answer.code == code }
+    }
 }
 
 fn room_for(head: Header, client: Client) -> Room {
@@ -81,14 +155,23 @@ fn room_for(head: Header, client: Client) -> Room {
 }
 
 fn check_header(head: Header) fails Refusal {
+  claim succeeds == header.is_sendable(head)
+
   if head.hardware_size > header.hardware_address_room { fail :bad_hardware_size }
   if not header.is_valid_name(head.server_name, header.server_name_room) { fail :bad_server_name }
   if not header.is_valid_name(head.boot_file, header.boot_file_room) { fail :bad_boot_file }
 }
 
 fn check_codes(answers: [Answer]) fails Refusal {
+  claim succeeds == has_valid_codes(answers)
+
   var is_seen = [false; 256]
-  for answer in answers {
+  for i, answer in answers {
+    invariant has_valid_codes(answers[..i])
+    invariant every seen: u8 {
+      is_seen[seen] == any earlier in answers[..i] { earlier.code == seen }
+    }
+
     code = answer.code
     if code is options.pad | codes.overload | options.end { fail :reserved_code(code) }
     if is_seen[code] { fail :repeated_code(code) }

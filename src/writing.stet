@@ -1,14 +1,29 @@
 // Turns a header and a layout of answers into a packet.
 
+part proofs/writing
+
 import ./codes
+import ./format { field_has, field_value, is_field, is_run }
 import ./header { Borrowed, Header }
-import ./layout { Field, Placed }
+import ./layout { Field, Placed, field_size }
 import ./options
 
 // BOOTP's relays and clients may drop a message that's shorter than this (RFC 1542, section 2.1).
 export const min_packet_size = 300
 
 pub fn write_reply(head: Header, placed: [Placed]) -> List<u8> {
+  proved require is_writable(head, placed)
+  claim result.size == max(300, 241 + main_size(placed))
+  claim format.is_message(result, 2)
+  claim header.is_header_of(head, result)
+  claim every code: u8 {
+    format.has_option(result, code) == placed.any(each => each.answer.code == code)
+  }
+
+  claim every each in placed {
+    format.option_value(result, each.answer.code) == each.answer.value
+  }
+
   borrowed = layout.borrowed(placed)
   var packet = header.write_fixed_fields(head)
   packet.append(
@@ -29,16 +44,32 @@ pub fn write_reply(head: Header, placed: [Placed]) -> List<u8> {
 
   packet.extend(header.cookie)
   packet.append(options_field(placed, borrowed))
+  prove every code: u8 {
+    code == 52 or format.option_value(packet, code) == whole_value(placed, code)
+  }
+
+  proof parts_make_the_value(placed)
   packet
 }
 
 fn borrowed_field(placed: [Placed], field: Field, size: Size) -> List<u8> {
+  proved require has_sendable_codes(placed) and field != :options
+  claim result.size == max(size, field_size(placed, field) + 1)
+  claim format.is_borrowed_field(result) and holds_parts(result, placed, field)
+
   var out = List<u8>()
   write_parts(edit out, placed, field, is_relay: false)
   close(out, size)
 }
 
 fn options_field(placed: [Placed], borrowed: Borrowed) -> List<u8> {
+  proved require has_sendable_codes(placed)
+  claim result.size
+    == max(60, field_size(placed, :options) + if borrowed.is_none() { 1 } else { 4 })
+  claim is_field(result) and holds_parts(result, placed, :options)
+  claim field_has(result, 52) == not borrowed.is_none()
+  claim borrowed.is_none() or field_value(result, 52) == [overload(borrowed)]
+
   var out = List<u8>()
   write_parts(edit out, placed, :options, is_relay: false)
   if not borrowed.is_none() {
@@ -56,7 +87,12 @@ fn overload(borrowed: Borrowed) -> u8 {
 
 // Appends what a field has of the relay's information, or else of all the other answers.
 fn write_parts(edit out: List<u8>, placed: [Placed], field: Field, is_relay: Bool) {
-  for each in placed {
+  proved require is_run(out) and has_sendable_codes(placed)
+  claim adds_parts(out, old out, placed, field, is_relay)
+
+  for i, each in placed {
+    invariant adds_parts(out, old out, placed[..i], field, is_relay)
+
     code = each.answer.code
     if (code == codes.relay_information) == is_relay and each.part(field) is some(part) {
       options.write_option(edit out, code, part)
@@ -65,8 +101,19 @@ fn write_parts(edit out: List<u8>, placed: [Placed], field: Field, is_relay: Boo
 }
 
 fn close(take run: List<u8>, min_size: Size) -> List<u8> {
+  proved require is_run(run)
+  claim result.size == max(min_size, old run.size + 1) and is_field(result)
+  claim every code: u8 {
+    field_has(result, code) == field_has(old run, code)
+      and field_value(result, code) == field_value(old run, code)
+  }
+
+  spec pieces = run
   run.push(options.end)
-  padded(run, min_size)
+  field = padded(run, min_size)
+  prove field == pieces + field[pieces.size..] and field[pieces.size..][0] == 255
+  proof format.run_then(pieces, field[pieces.size..])
+  field
 }
 
 fn padded(take bytes: List<u8>, min_size: Size) -> List<u8> {
