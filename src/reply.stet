@@ -1,11 +1,11 @@
 // Chooses which of the daemon's answers go in a reply.
 
+import ./arranging
 import ./codes
 import ./format
 import ./header { Header }
 import ./layout { Answer, Placed, Room }
 import ./options
-import ./spill
 import ./writing
 
 // What a client can take.
@@ -84,12 +84,13 @@ pub fn pack(head: Header, answers: [Answer], client: Client) -> Packed fails Ref
   check_header(head)
   check_codes(answers)
 
-  choice = choose(answers, room_for(head, client)) else fail :no_room
+  choice =
+    choose(answers, room_for(head, client.size_limit), client.joins_pieces) else fail :no_room
   Packed { packet: writing.write_reply(head, choice.placed), left_out: choice.left_out }
 }
 
 // Returns none if the required answers don't fit.
-fn choose(answers: [Answer], room: Room) -> Choice? {
+fn choose(answers: [Answer], room: Room, joins_pieces: Bool) -> Choice? {
   proved require has_valid_codes(answers)
   claim if result is some(choice) {
     layout.is_within(choice.placed, room) and writing.has_sendable_codes(choice.placed)
@@ -100,9 +101,9 @@ fn choose(answers: [Answer], room: Room) -> Choice? {
   }
 
   var chosen = answers.filter(answer => answer.is_required), left_out = List<u8>()
-  var placed = try layout.arrange(chosen, room)
+  var placed = try arranging.arrange(chosen, room, joins_pieces)
   for i, answer in answers {
-    invariant layout.is_layout_of(placed, chosen, room)
+    invariant arranging.is_layout_of(placed, chosen, room)
     invariant has_valid_codes(chosen)
     invariant is_split(answers, i, chosen, left_out)
 
@@ -112,7 +113,7 @@ fn choose(answers: [Answer], room: Room) -> Choice? {
     prove every other in chosen { other.code != answer.code }
     prove not left_out.has(answer.code)
     chosen.push(answer)
-    if layout.arrange(chosen, room) is some(larger) {
+    if arranging.arrange(chosen, room, joins_pieces) is some(larger) {
       placed = larger
     } else {
       _ = chosen.pop()
@@ -141,16 +142,13 @@ spec fn is_split(answers: [Answer], done: Int, chosen: [Answer], left_out: [u8])
     }
 }
 
-fn room_for(head: Header, client: Client) -> Room {
-  require client.size_limit >= writing.min_packet_size
+fn room_for(head: Header, size_limit: u16) -> Room {
+  require size_limit >= writing.min_packet_size
 
   Room {
-    options: client.size_limit - header.options_at - 1,  // One byte is kept for the end.
-    spare: spill.Room {
-      boot_file: if head.boot_file.is_empty() { spill.max_in_boot_file } else { 0 },
-      server_name: if head.server_name.is_empty() { spill.max_in_server_name } else { 0 },
-    },
-    may_cut_short: client.joins_pieces,
+    options: size_limit - header.options_at - 1,  // One byte is kept for the end.
+    boot_file: if head.boot_file.is_empty() { layout.max_in_boot_file } else { 0 },
+    server_name: if head.server_name.is_empty() { layout.max_in_server_name } else { 0 },
   }
 }
 

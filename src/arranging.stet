@@ -1,0 +1,70 @@
+// Decides which field of a reply each answer goes in.
+
+import ./codes
+import ./cutting
+import ./format
+import ./layout { Answer, Freedom, Placed, Room, field_size }
+import ./moving
+import ./options
+
+// Option 52 takes a code, a size and one byte.
+const overload_size = 3
+
+// The bytes that some answers take if they're all in the options field.
+pub spec fn total_size(answers: [Answer]) -> Int {
+  answers.sum(answer => format.option_size(answer.value.size))
+}
+
+// Whether a layout has just these answers, fits, and leaves relay information where it was.
+pub spec fn is_layout_of(placed: [Placed], answers: [Answer], room: Room) -> Bool {
+  placed.size == answers.size
+    and (every i in 0..placed.size { placed[i].answer == answers[i] })
+    and (every each in placed { each.answer.code != 82 or each.spill.is_none() })
+    and layout.is_within(placed, room)
+}
+
+// Finds a place for every one of the answers, which come most important first. Returns none if they
+// don't all fit.
+pub fn arrange(answers: [Answer], room: Room, joins_pieces: Bool) -> List<Placed>? {
+  claim if result is some(placed) { is_layout_of(placed, answers, room) }
+  claim if total_size(answers) <= room.options { result is not none }
+
+  capacity = Int(room.options) + room.boot_file + room.server_name
+  var total = 0, required_total = 0
+  for i, answer in answers {
+    invariant total == total_size(answers[..i]) and 0 <= required_total <= total <= capacity
+
+    size = options.written_size(answer.value.size)
+    total += size
+    if total > capacity { return none }
+    if answer.is_required { required_total += size }
+  }
+
+  required_fit = required_total <= room.options
+  placed = answers.map(answer => Placed {
+    answer,
+    freedom: freedom_of(answer, required_fit, joins_pieces),
+  })
+
+  prove field_size(placed, :options) == total
+  prove field_size(placed, :boot_file) == 0 and field_size(placed, :server_name) == 0
+  if total <= room.options { return placed }
+
+  excess = total + overload_size - room.options
+  moving.move_whole(placed, excess, room) else cutting.cut_to_fit(placed, excess, room)
+}
+
+fn freedom_of(answer: Answer, required_fit: Bool, joins_pieces: Bool) -> Freedom {
+  // Relays and switches only look for the message type and relay information in the options field,
+  // and the subnet mask has to stay ahead of the routers (RFC 2132, section 3.3).
+  is_pinned = answer.code is codes.subnet_mask | codes.message_type | codes.relay_information
+  if is_pinned or answer.value.is_empty() { return :stays }
+
+  // Some clients never look in the header, so required answers don't go there for an optional
+  // one's sake.
+  if answer.is_required and required_fit { return :stays }
+
+  // A long value has to go in pieces anyway. A client that doesn't join them would take part of a
+  // short one for all of it.
+  if joins_pieces or answer.value.size > options.max_piece { :can_be_cut } else { :moves_whole }
+}
