@@ -4,6 +4,7 @@
 // A panic would end the daemon, and anyone on the network can send it a packet.
 must not panic
 
+import ./src/arranging
 import ./src/codes
 import ./src/format
 import ./src/header { Header }
@@ -64,6 +65,13 @@ const ip_and_udp_headers_size = 28
 // Returns the largest UDP payload that the client takes, by its option 57. That's 548 if the option
 // is missing or isn't legal. Lower it to what your network carries in one piece.
 export fn size_limit(request: Message) -> u16 {
+  claim result
+    == if find_option(request, 57) is some([high, low]) {
+      max(high * 256 + low - 28, 548)
+    } else {
+      548
+    }
+
   var largest: u16 = min_ip_packet_size
   if find_option(request, codes.max_message_size) is some(value) and value.size == 2 {
     largest = max(largest, value.load_be16(0))
@@ -98,6 +106,18 @@ export fn pack_reply(head: Header, answers: [Answer], client: Client) -> Packed 
 
   // Each answer is in it whole, or is optional and listed as left out.
   claim if succeeds { reply.accounts_for(result, answers) }
+
+  // A valid call is only refused if the required answers alone overflow the options field. The
+  // header, the cookie and the end take 241 bytes.
+  claim (succeeds or fails :no_room) == reply.is_valid_call(head, answers, client)
+  claim if fails :no_room { 241 + reply.required_size(answers) > client.size_limit }
+
+  // Nothing is left out if it all fits there. That the borrowed fields are used to the full is only
+  // tested.
+  claim if succeeds and 241 + arranging.total_size(answers) <= client.size_limit {
+    result.left_out.is_empty()
+  }
+
   claim terminates
 
   reply.pack(head, answers, client)

@@ -54,6 +54,16 @@ pub spec fn has_valid_codes(answers: [Answer]) -> Bool {
   }
 }
 
+// Whether the daemon has asked for a reply that could be written, given the room.
+pub spec fn is_valid_call(head: Header, answers: [Answer], client: Client) -> Bool {
+  client.size_limit >= 300 and header.is_sendable(head) and has_valid_codes(answers)
+}
+
+// The bytes that the required answers take if they're all in the options field.
+pub spec fn required_size(answers: [Answer]) -> Int {
+  arranging.total_size(answers.filter(answer => answer.is_required))
+}
+
 // Whether each answer is either in the packet, whole, or is optional and listed as left out, and
 // whether nothing else is in the packet or the list.
 pub spec fn accounts_for(packed: Packed, answers: [Answer]) -> Bool {
@@ -79,6 +89,11 @@ pub fn pack(head: Header, answers: [Answer], client: Client) -> Packed fails Ref
   }
 
   claim if succeeds { accounts_for(result, answers) }
+  claim (succeeds or fails :no_room) == is_valid_call(head, answers, client)
+  claim if fails :no_room { 241 + required_size(answers) > client.size_limit }
+  claim if succeeds and 241 + arranging.total_size(answers) <= client.size_limit {
+    result.left_out.is_empty()
+  }
 
   if client.size_limit < writing.min_packet_size { fail :limit_too_small }
   check_header(head)
@@ -92,6 +107,11 @@ pub fn pack(head: Header, answers: [Answer], client: Client) -> Packed fails Ref
 // Returns none if the required answers don't fit.
 fn choose(answers: [Answer], room: Room, joins_pieces: Bool) -> Choice? {
   proved require has_valid_codes(answers)
+  claim if required_size(answers) <= room.options { result is not none }
+  claim if result is some(choice) and arranging.total_size(answers) <= room.options {
+    choice.left_out.is_empty()
+  }
+
   claim if result is some(choice) {
     layout.is_within(choice.placed, room) and writing.has_sendable_codes(choice.placed)
   }
@@ -105,6 +125,12 @@ fn choose(answers: [Answer], room: Room, joins_pieces: Bool) -> Choice? {
   for i, answer in answers {
     invariant arranging.is_layout_of(placed, chosen, room)
     invariant has_valid_codes(chosen)
+    invariant if arranging.total_size(answers) <= room.options {
+      left_out.is_empty()
+        and arranging.total_size(chosen) + optional_size(answers[i..])
+          == arranging.total_size(answers)
+    }
+
     invariant is_split(answers, i, chosen, left_out)
 
     if answer.is_required { continue }
@@ -123,6 +149,12 @@ fn choose(answers: [Answer], room: Room, joins_pieces: Bool) -> Choice? {
 
   prove placed.map(each => each.answer) == chosen
   Choice { placed, left_out }
+}
+
+spec fn optional_size(answers: [Answer]) -> Int {
+  claim result >= 0
+
+  answers.sum(answer => if answer.is_required { 0 } else { format.option_size(answer.value.size) })
 }
 
 // Whether the required answers are chosen, and each of the first few others is chosen or left out.
