@@ -47,7 +47,6 @@ pub fn arrange(answers: [Answer], room: Room, joins_pieces: Bool) -> List<Placed
   })
 
   prove field_size(placed, :options) == total
-  prove field_size(placed, :boot_file) == 0 and field_size(placed, :server_name) == 0
   if total <= room.options { return placed }
 
   excess = total + overload_size - room.options

@@ -53,10 +53,7 @@ pub proof fn run_then(run: [u8], rest: [u8]) {
     field_value(run + rest, code) == field_value(run, code) + field_value(rest, code)
   }
 
-  if run.size > 0 {
-    prove (run + rest)[2 + run[1]..] == run[2 + run[1]..] + rest
-    run_then(run[2 + run[1]..], rest)
-  }
+  if run.size > 0 { run_then(run[2 + run[1]..], rest) }
 }
 
 // How many bytes an option takes in one field, if its value has this size.

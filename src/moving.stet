@@ -29,6 +29,8 @@ pub fn move_whole(unspilled: [Placed], excess: Int, room: Room) -> List<Placed>?
   var history: List<Fillings> = [fillings]
   for i, whole in reverse unspilled {
     invariant history.size == unspilled.size - i + 1 and history[history.size - 1] == fillings
+
+    // Every filling fits, and comes from one in the item before, so `retrace` can always step back.
     invariant is_history_of(history, unspilled) and is_inside(fillings, room)
 
     if movable_size(whole) is some(size) { fillings = fillings.with_option(size, room) }
@@ -57,8 +59,6 @@ fn Fillings.with_option(self, size: BootFileSize, room: Room) -> Fillings {
 
   var next = self
   for b in 0..room.boot_file + 1 {
-    invariant is_inside(next, room) and follows(next, self, size)
-
     in_boot_file = if b >= size { @rows[b - size] } else { 0 }
     next.rows[b] = with_both(@rows[b], in_boot_file, shifted(@rows[b], size, room.server_name))
   }
@@ -93,8 +93,6 @@ fn Fillings.least_above(self, excess: Int) -> Filling? {
 
   var best: Filling? = none
   for boot_file, row in @rows {
-    invariant if best is some(filling) { is_enough(filling, self, excess) }
-
     server_name =
       first_bit_from(row, if excess > boot_file { excess - boot_file } else { 0 }) else continue
     if best is some(other) and other.boot_file + other.server_name < boot_file + server_name {

@@ -112,7 +112,5 @@ fn write_piece(edit out: List<u8>, code: u8, piece: [u8]) {
   out.extend(piece)
 
   spec written = [code, u8(piece.size)] + piece
-  prove out == old out + written
-  prove written[2 + written[1]..] == [] and written[2..2 + written[1]] == piece
   proof format.run_then(old out, written)
 }

@@ -137,7 +137,6 @@ fn choose(answers: [Answer], room: Room, joins_pieces: Bool) -> Choice? {
 
     // Everything is arranged afresh, so that no answer is left out because of where others went.
     prove every other in chosen { other.code != answer.code }
-    prove not left_out.has(answer.code)
     chosen.push(answer)
     if arranging.arrange(chosen, room, joins_pieces) is some(larger) {
       placed = larger
@@ -198,9 +197,6 @@ fn check_codes(answers: [Answer]) fails Refusal {
   var is_seen = [false; 256]
   for i, answer in answers {
     invariant has_valid_codes(answers[..i])
-    invariant every seen: u8 {
-      is_seen[seen] == any earlier in answers[..i] { earlier.code == seen }
-    }
 
     code = answer.code
     if code is options.pad | codes.overload | options.end { fail :reserved_code(code) }

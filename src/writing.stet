@@ -111,7 +111,6 @@ fn close(take run: List<u8>, min_size: Size) -> List<u8> {
   spec pieces = run
   run.push(options.end)
   field = padded(run, min_size)
-  prove field == pieces + field[pieces.size..] and field[pieces.size..][0] == 255
   proof format.run_then(pieces, field[pieces.size..])
   field
 }

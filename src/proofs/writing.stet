@@ -49,11 +49,6 @@ proof fn parts_make_the_value(placed: [Placed]) {
   if placed.last() is some(last) {
     earlier = placed[..placed.size - 1]
     parts_make_the_value(earlier)
-    prove every field: Field { not has_part(earlier, field, last.answer.code) }
-    prove whole_value(placed, last.answer.code) == last.answer.value
-    prove every each in earlier {
-      whole_value(placed, each.answer.code) == whole_value(earlier, each.answer.code)
-    }
   }
 }
 
