@@ -1,9 +1,9 @@
 # Notes
 
 ## Open questions
-- **Does "required ones are placed first" mean room or order?** Both, as far as they can. Required options get room before any other, and come first in each field. The exception is relay agent information (82), which RFC 3046 puts last.
-- **May a short option be cut to make it fit?** Many boot ROMs don't join pieces, and would take half a value for all of it. So an option of up to 255 bytes is only cut for a client that's known to join them, as RFC 3396 advises.
-- **Does the client's size limit (57) count the IP and UDP headers?** Clients disagree. We take it that it does, since a reply that's 28 bytes shorter suits both kinds.
+- **Does "required ones are placed first" mean room or order?** We take it as both. Required options get room before any other, and come first in each field, except that relay information (82) is last, as RFC 3046 asks. If they fit in the options field they stay there, even where moving one would make room for an optional one, since some clients never read borrowed fields.
+- **May a short option be cut to make it fit?** Many boot ROMs don't join pieces, and would take half a value for all of it. So a value of up to 255 bytes is only cut if the daemon says that the client joins them, as RFC 3396 advises.
+- **Does the client's size limit (57) count the IP and UDP headers?** Clients disagree. We take it that it does, since a reply that's 28 bytes shorter suits both kinds. A limit under 576 isn't legal, and counts as 576.
 
 ## Rules that must always hold
 1. No packet from the network can crash or hang the daemon.
@@ -12,4 +12,14 @@
 4. A boot file name or a server name is never overwritten by options.
 5. Each answer is either in the reply, whole, or listed as left out. Decoding the reply gives back exactly the included values.
 6. A required option is never left out, and never loses its room to an optional one.
-7. An option is only left out when there's no room for it.
+7. An option is only left out when there's no room for it in the fields that it may use.
+
+## Other rules
+- If the required answers don't all fit, there's no reply.
+- The subnet mask (1), the message type (53), relay information (82) and empty values are never put in a borrowed field.
+- No field is borrowed while everything fits in the options field. The last answers are the first to move.
+- A reply is padded to 300 bytes, and a size limit under that is refused.
+- Answers are refused if two have the same code, or one has code 0, 52 or 255.
+- A reply's names have to leave room for a zero byte. A request's may fill their fields.
+- A request may leave out the end option. It's refused if it has no magic cookie, if an option runs past the end of its field, if its hardware address is said to be over 16 bytes, if option 52 isn't one byte from 0 to 3, or if option 52 or 82 is in a borrowed field.
+- Bad sub-options don't spoil a request, and are reported when they're asked for. Sub-options with the same code aren't joined.

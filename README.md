@@ -1,3 +1,87 @@
 # dhcp
 
-A library for a DHCP daemon in C. It reads requests, and packs replies for diskless computers.
+A library for a DHCP daemon in C that boots diskless computers. It reads requests, joins options that were sent in pieces, and decodes nested ones. It packs the daemon's answers into the client's size limit, borrows the header's unused `file` and `sname` fields when room runs out, and lists what it left out. The daemon keeps the sockets and the addresses.
+
+## Build it, and try the demo
+
+    stet release dhcp.stet --lib c -o out
+    cc -O2 -iquote out hosts/c/offer.c out/libdhcp.a -o out/offer
+    out/offer < hosts/c/discover.hex
+
+The demo reads a boot ROM's request and packs an offer that's too large for it. The domain name (15) goes in the server name field, and option 209 is left out.
+
+## Call it
+
+```c
+#include <stdio.h>
+#include "dhcp.h"
+
+void answer(dhcp_Bytes received, void send_reply(const uint8_t *data, size_t size)) {
+  dhcp_MessageOrMalformed request = dhcp_read_request(received);
+  if (request.kind == dhcp_MessageOrMalformed_failed) return;
+
+  dhcp_Header header = dhcp_reply_header(&request.ok);
+  header.your_address = (dhcp_U8Array4){{10, 4, 0, 50}};
+  header.boot_file = (dhcp_U8List){(uint8_t *)"pxelinux.0", 10, 0};
+  dhcp_Answer answers[] = {
+    {.code = 53, .value = {(const uint8_t[]){2}, 1}, .is_required = true},
+    {.code = 54, .value = {(const uint8_t[]){10, 0, 0, 1}, 4}, .is_required = true},
+    {.code = 6, .value = {(const uint8_t[]){10, 0, 0, 3}, 4}},
+  };
+
+  uint16_t limit = dhcp_size_limit(&request.ok);
+  dhcp_Client client = {.size_limit = limit < 1472 ? limit : 1472};  // One Ethernet frame.
+  dhcp_PackedOrRefusal reply = dhcp_pack_reply(&header, (dhcp_AnswerSlice){answers, 3}, &client);
+  dhcp_drop_Message(&request.ok);
+  if (reply.kind == dhcp_PackedOrRefusal_failed) {
+    fprintf(stderr, "no reply (reason %d)\n", reply.failed.kind);
+    return;
+  }
+
+  send_reply(reply.ok.packet.data, reply.ok.packet.size);
+  for (size_t i = 0; i < reply.ok.left_out.size; i++) {
+    fprintf(stderr, "no room for option %d\n", reply.ok.left_out.data[i]);
+  }
+  dhcp_drop_Packed(&reply.ok);
+}
+```
+
+| Call | What it gives | Free it with |
+|-|-|-|
+| `dhcp_read_request`, `dhcp_read_reply` | The header, and each option's whole value | `dhcp_drop_Message` |
+| `dhcp_find_option` | One value, borrowed from the message | |
+| `dhcp_sub_options` | The options nested in 43, 82, 125 or 175, borrowed from the message | `dhcp_drop_SubOptionList` |
+| `dhcp_read_nested` | The same for any value, in the nesting that you name | `dhcp_drop_SubOptionList` |
+| `dhcp_size_limit` | The largest UDP payload that the client takes | |
+| `dhcp_reply_header` | The fields that a reply copies from its request | |
+| `dhcp_pack_reply` | The packet, and the codes that were left out | `dhcp_drop_Packed` |
+
+out/dhcp.h explains each type and each failure.
+
+- List the answers most important first. The library adds only option 52, so it's for the daemon to follow the client's request list (55), to echo options 61 and 82, and to list the mask before the routers.
+- Put the boot file in the header if the client is a boot ROM. A field with no name in it may be borrowed, even if option 66 or 67 is among the answers.
+- Set `joins_pieces` for a client that you know follows RFC 3396. Short values can then be cut to fit.
+- The library keeps no state between calls. Running out of memory, or passing a `dhcp_Nesting` that isn't one of the three, aborts the process unless the call is inside `dhcp_TRY`.
+
+An ordinary reply takes 5 to 30 µs to pack, and one that's offered all 253 codes about 5 ms. The largest request takes about half a millisecond to read.
+
+## What's proved
+
+These hold for every input. src/format.stet says what a well-formed packet is and what it means, and the claims are in dhcp.stet and proved.stet.
+
+- No call panics, and reading and packing always finish.
+- Every well-formed message is accepted, and nothing else is. Each option is read as one value, with its pieces from all three fields in order.
+- A reply is well formed, and never larger than the size limit that was passed in. `dhcp_size_limit` gives the client's option 57 less 28 bytes, and at least 548.
+- Decoding a reply gives back its header, so a boot file or a server name is never overwritten.
+- Each answer is either in the reply, whole, or listed as left out. Decoding gives back exactly the included values.
+- A required answer is never left out. A valid call always gets a reply if its required answers fit in the options field, whatever the optional ones are.
+- Nothing is left out if all of the answers fit in the options field.
+
+## What's only tested
+
+- That the borrowed fields are used to the full, and that earlier answers win. A slow model that tries every arrangement checks this on replies that are nearly full. Only where values are cut across fields may up to 4 bytes go unused.
+- The order of the options, which ones stay in the options field, and that short values aren't cut. The same model checks those.
+- Nested options, `dhcp_reply_header`, which failure is reported, and that src/format.stet matches the RFCs. These have examples that were worked by hand.
+- The C interface, on the largest inputs and on damaged packets, with valgrind if it's installed.
+
+It hasn't been tried against real boot ROMs.

@@ -18,6 +18,7 @@ export fn read_request(packet: [u8]) -> Message fails Malformed {
   // Every well-formed request is accepted, and nothing else is.
   claim succeeds == format.is_message(packet, 1)
 
+  // The header is the packet's, with no name in a field that holds options.
   claim if succeeds { header.is_header_of(result.header, packet) }
 
   // Each option is read as one value, with its pieces in order.
