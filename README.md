@@ -71,6 +71,7 @@ These hold for every input. src/format.stet says what a well-formed packet is an
 
 - No call panics, and reading and packing always finish.
 - Every well-formed message is accepted, and nothing else is. Each option is read as one value, with its pieces from all three fields in order.
+- Every well-formed nested value is accepted, and nothing else is. Its sub-options come in order, each with its code, its value and its enterprise number. `dhcp_sub_options` reads 43 and 175 as padded, 82 as plain and 125 by enterprise.
 - A reply is well formed, and never larger than the size limit that was passed in. `dhcp_size_limit` gives the client's option 57 less 28 bytes, and at least 548.
 - Decoding a reply gives back its header, so a boot file or a server name is never overwritten.
 - Each answer is either in the reply, whole, or listed as left out. Decoding gives back exactly the included values.
@@ -81,7 +82,7 @@ These hold for every input. src/format.stet says what a well-formed packet is an
 
 - That the borrowed fields are used to the full, and that earlier answers win. A slow model that tries every arrangement checks this on replies that are nearly full. Only where values are cut across fields may up to 4 bytes go unused.
 - The order of the options, which ones stay in the options field, and that short values aren't cut. The same model checks those.
-- Nested options, `dhcp_reply_header`, which failure is reported, and that src/format.stet matches the RFCs. These have examples that were worked by hand.
+- `dhcp_reply_header`, which failure a bad packet or a bad call gets, and that src/format.stet matches the RFCs. These have examples that were worked by hand.
 - The C interface, on the largest inputs and on damaged packets, with valgrind if it's installed.
 
 It hasn't been tried against real boot ROMs.

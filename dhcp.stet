@@ -45,6 +45,22 @@ export fn find_option(message: Message, code: u8) -> [u8]? { try message.options
 // are none if the option wasn't sent. A vendor may fill 43 with anything, so a failure here doesn't
 // mean that the rest of the message is bad.
 export fn sub_options(message: Message, code: u8) -> List<SubOption> fails BadNesting {
+  // They're read from the option's whole value, in the nesting that its code calls for.
+  spec whole = find_option(message, code) else []
+  spec kind = match code {
+    82 => Nesting.plain
+    125 => Nesting.by_enterprise
+    else => Nesting.padded
+  }
+
+  claim if code is not 43 | 82 | 125 | 175 {
+    fails :unknown
+  } else if nested.is_nested(whole, kind) {
+    succeeds and nested.are_sub_options_of(result, whole, kind)
+  } else {
+    fails :truncated
+  }
+
   claim terminates
 
   nesting = nested.nesting_of(code) else fail :unknown
@@ -54,6 +70,11 @@ export fn sub_options(message: Message, code: u8) -> List<SubOption> fails BadNe
 
 // Returns the sub-options in any value, such as a site's own option or another sub-option.
 export fn read_nested(value: [u8], nesting: Nesting) -> List<SubOption> fails BadNesting {
+  // Every well-formed value is accepted, and nothing else is.
+  claim if nested.is_nested(value, nesting) { succeeds } else { fails :truncated }
+
+  // Each sub-option has its enterprise number, its code and its value, and they're in order.
+  claim if succeeds { nested.are_sub_options_of(result, value, nesting) }
   claim terminates
 
   nested.read_nested(value, nesting)

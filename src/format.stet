@@ -111,3 +111,48 @@ pub spec fn option_value(packet: [u8], code: u8) -> [u8] {
     + field_value(boot_file_options(packet), code)
     + field_value(server_name_options(packet), code)
 }
+
+// ## Nested options
+
+// One sub-option, and the enterprise number of the group that it's in, or else 0.
+pub spec data Nested { enterprise: Int, code: u8, value: [u8] }
+
+// The sub-options in a value that's laid out as a field is (RFC 2132, section 8.4).
+pub spec fn padded_sub_options(value: [u8]) -> [Nested] {
+  if value.size == 0 or value[0] == 255 { return [] }
+  if value[0] == 0 { return padded_sub_options(value[1..]) }
+  if not starts_with_piece(value) { return [] }
+
+  [Nested { enterprise: 0, code: value[0], value: value[2..2 + value[1]] }]
+    + padded_sub_options(value[2 + value[1]..])
+}
+
+// Whether a value is just whole sub-options, whose codes may be 0 or 255 (RFC 3046, section 2).
+pub spec fn is_plain(value: [u8]) -> Bool {
+  value.size == 0 or (starts_with_piece(value) and is_plain(value[2 + value[1]..]))
+}
+
+pub spec fn plain_sub_options(value: [u8], enterprise: Int) -> [Nested] {
+  if not starts_with_piece(value) { return [] }
+
+  [Nested { enterprise, code: value[0], value: value[2..2 + value[1]] }]
+    + plain_sub_options(value[2 + value[1]..], enterprise)
+}
+
+// Whether a value starts with an enterprise number, a size and that many bytes.
+spec fn starts_with_group(value: [u8]) -> Bool { value.size >= 5 and 5 + value[4] <= value.size }
+
+// Whether a value is just whole groups of plain sub-options (RFC 3925, section 4).
+pub spec fn is_grouped(value: [u8]) -> Bool {
+  value.size == 0
+    or (starts_with_group(value)
+      and is_plain(value[5..5 + value[4]])
+      and is_grouped(value[5 + value[4]..]))
+}
+
+pub spec fn grouped_sub_options(value: [u8]) -> [Nested] {
+  if not starts_with_group(value) { return [] }
+
+  plain_sub_options(value[5..5 + value[4]], big_endian(value[..4]))
+    + grouped_sub_options(value[5 + value[4]..])
+}

@@ -1,6 +1,7 @@
 // Reads the options that are nested in another option's value.
 
 import ./codes
+import ./format
 import ./options
 
 // How a value holds its sub-options.
@@ -47,8 +48,16 @@ pub fn read_nested(value: [u8], nesting: Nesting) -> List<SubOption> fails BadNe
 }
 
 fn read_run(bytes: [u8], enterprise: u32, is_padded: Bool) -> List<SubOption> fails BadNesting {
+  proved require enterprise == 0 or not is_padded
+  claim if is_sequence(bytes, is_padded) { succeeds } else { fails :truncated }
+  claim if succeeds { contents(result) == sequence(bytes, enterprise, is_padded) }
+
   var found = List<SubOption>(), rest = bytes
   while rest.first() is some(code) {
+    invariant is_sequence(rest, is_padded) == is_sequence(bytes, is_padded)
+    invariant contents(found) + sequence(rest, enterprise, is_padded)
+      == sequence(bytes, enterprise, is_padded)
+
     if is_padded and code == options.end { break }
     if is_padded and code == options.pad {
       rest = rest[1..]
@@ -64,8 +73,15 @@ fn read_run(bytes: [u8], enterprise: u32, is_padded: Bool) -> List<SubOption> fa
 }
 
 fn read_groups(bytes: [u8]) -> List<SubOption> fails BadNesting {
+  claim if format.is_grouped(bytes) { succeeds } else { fails :truncated }
+  claim if succeeds { contents(result) == format.grouped_sub_options(bytes) }
+
   var found = List<SubOption>(), rest = bytes
   while not rest.is_empty() {
+    invariant format.is_grouped(rest) == format.is_grouped(bytes)
+    invariant contents(found) + format.grouped_sub_options(rest)
+      == format.grouped_sub_options(bytes)
+
     enterprise = rest.be32(0) else fail :truncated
     size = Int(rest.get(4) else fail :truncated)
     group = rest.slice(5, 5 + size) else fail :truncated
@@ -74,4 +90,44 @@ fn read_groups(bytes: [u8]) -> List<SubOption> fails BadNesting {
   }
 
   found
+}
+
+// ## Terms for claims
+
+// Whether a value is well formed in this nesting.
+pub spec fn is_nested(value: [u8], nesting: Nesting) -> Bool {
+  match nesting {
+    :padded => format.is_field(value)
+    :plain => format.is_plain(value)
+    :by_enterprise => format.is_grouped(value)
+  }
+}
+
+// Whether these are just the value's sub-options, in order.
+pub spec fn are_sub_options_of(found: [SubOption], value: [u8], nesting: Nesting) -> Bool {
+  contents(found) == match nesting {
+    :padded => format.padded_sub_options(value)
+    :plain => format.plain_sub_options(value, 0)
+    :by_enterprise => format.grouped_sub_options(value)
+  }
+}
+
+spec fn contents(found: [SubOption]) -> [format.Nested] {
+  found.map(each => format.Nested {
+    enterprise: Int(each.enterprise),
+    code: each.code,
+    value: each.value,
+  })
+}
+
+spec fn is_sequence(bytes: [u8], is_padded: Bool) -> Bool {
+  if is_padded { format.is_field(bytes) } else { format.is_plain(bytes) }
+}
+
+spec fn sequence(bytes: [u8], enterprise: Int, is_padded: Bool) -> [format.Nested] {
+  if is_padded {
+    format.padded_sub_options(bytes)
+  } else {
+    format.plain_sub_options(bytes, enterprise)
+  }
 }

@@ -70,3 +70,16 @@ test "any list of plain sub-options reads back" (items: List<(u8, Short)>) {
   expect found.size == items.size
   for i, (code, value) in items { expect found[i] == sub(code, value) }
 }
+
+test "an enterprise number has 32 bits, and doesn't change how its group is read" {
+  enterprise = each(u32(0), 4491, 0x1_0000, 0x0102_0304, 0xffff_ffff)
+  group = concat([enterprise.be_bytes(), [8, 0, 1, 7, 255, 0, 1, 1, 8]])
+  expect read_nested(group, :by_enterprise)
+    == [sub(0, [7], enterprise), sub(255, [], enterprise), sub(1, [8], enterprise)]
+}
+
+test "a group may have 255 bytes" {
+  value = List.filled(253, u8(7))
+  groups = concat([[0, 0, 0, 9, 255, 1, 253], value, [0, 0, 0, 5, 2, 2, 0]])
+  expect read_nested(groups, :by_enterprise) == [sub(1, value, 9), sub(2, [], 5)]
+}
