@@ -91,6 +91,22 @@ test "the mask, the message type and relay information never leave the options f
   ).left_out == [code]
 }
 
+test "every other code may use either borrowed field" {
+  for code in 2..255 {
+    if code is 52 | 53 | 82 { continue }
+    others = [required(1, 200), required(53, 100)]
+    expect boot_file_pieces(packed_whole(others + [optional(u8(code), 4)])) == [(code, 4)]
+
+    packed = pack_reply(Header { boot_file: ['f'] }, others + [optional(u8(code), 4)], smallest)
+    expect server_name_pieces(packed.packet) == [(code, 4)]
+  }
+}
+
+test "required answers come first in a borrowed field too" {
+  answers = [optional(6, 60), required(17, 255), required(1, 45), required(67, 60)]
+  expect boot_file_pieces(packed_whole(answers)) == [(67, 60), (6, 60)]
+}
+
 test "relay information comes after option 52" {
   packet = packed_whole([required(82, 20), required(17, 200), optional(43, 100)])
   expect option_pieces(packet) == [(17, 200), (52, 1), (82, 20)]

@@ -62,12 +62,22 @@ fn must_fit(answers: [Answer], case: Case) -> Bool {
     and answers.sum(cost) + 3 <= free[0] + max(free[1] - 2, 0) + max(free[2] - 2, 0)
 }
 
-fn random_case(edit rng: random.Rng) -> Case {
-  var codes: List<u8> = [1, 3, 6, 12, 15, 17, 43, 53, 67, 82, 121, 175, 209, 254]
-  rng.shuffle(edit codes)
+// Draws from all of the codes that an answer may have, and often from those with rules of their
+// own.
+fn random_codes(edit rng: random.Rng, count: Int) -> List<u8> {
+  var codes = List<u8>()
+  while codes.size < count {
+    code = u8(if rng.below(4) == 0 { [1, 53, 82][rng.below(3)] } else { 1 + rng.below(254) })
+    if code != 52 { codes.push_unique(code) }
+  }
 
+  codes
+}
+
+fn random_case(edit rng: random.Rng) -> Case {
   var answers = List<Answer>()
-  for code in codes[..2 + rng.below(7)] {
+  count = 2 + rng.below(7)
+  for code in random_codes(edit rng, count) {
     largest = [3, 30, 64, 64, 128, 128, 258, 520][rng.below(8)]
     answers.push(Answer { ..optional(code, rng.below(largest)), is_required: rng.below(3) == 0 })
   }
@@ -95,12 +105,28 @@ fn check_reads_back(case: Case, packet: [u8], included: [Answer]) {
   expect message.options == Map.of(included, answer => (answer.code, copy answer.value))
 }
 
+// Required answers come first, then the others, then option 52, and then relay information. Apart
+// from that, they're in the order that they were given.
+fn check_order(pieces: [(Int, Int)], answers: [Answer]) {
+  ranks = pieces.map(((code, _)) => match answers.find_where(answer => answer.code == code) {
+    none => (2, 0)
+    some(i) => (if code == 82 { 3 } else if answers[i].is_required { 0 } else { 1 }, i)
+  })
+
+  expect ranks.is_sorted()
+}
+
 fn check_fields(case: Case, packet: [u8], included: [Answer]) {
   main = option_pieces(packet)
-  var borrowed = List<(Int, Int)>()
-  if case.head.boot_file.is_empty() and packet[108] != 0 { borrowed += boot_file_pieces(packet) }
-  if case.head.server_name.is_empty() and packet[44] != 0 { borrowed += server_name_pieces(packet) }
+  var boot_file = List<(Int, Int)>(), server_name = List<(Int, Int)>()
+  if case.head.boot_file.is_empty() and packet[108] != 0 { boot_file = boot_file_pieces(packet) }
+  if case.head.server_name.is_empty() and packet[44] != 0 {
+    server_name = server_name_pieces(packet)
+  }
 
+  for pieces in [main, boot_file, server_name] { check_order(pieces, case.answers) }
+
+  borrowed = boot_file + server_name
   expect borrowed.is_empty() == (included.sum(cost) <= free_bytes(case)[0])
   expect borrowed.is_empty() != main.has((52, 1))
   for answer in included {
@@ -110,15 +136,6 @@ fn check_fields(case: Case, packet: [u8], included: [Answer]) {
       expect (main + borrowed).count(piece => piece.0 == code) == 1
     }
   }
-
-  // Required answers come first, then the others, then option 52, and then relay information.
-  expect main
-    .map(((code, _)) => match code {
-      82 => 3
-      52 => 2
-      else => if included.any(answer => answer.code == code and answer.is_required) { 0 } else { 1 }
-    })
-    .is_sorted()
 }
 
 fn check(case: Case) {
