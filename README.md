@@ -77,11 +77,13 @@ These hold for every input. src/format.stet says what a well-formed packet is an
 - Each answer is either in the reply, whole, or listed as left out. Decoding gives back exactly the included values.
 - A required answer is never left out. A valid call always gets a reply if its required answers fit in the options field, whatever the optional ones are.
 - Nothing is left out if all of the answers fit in the options field.
+- In each field, required answers come first, then the others, then option 52 and then relay information (82). Otherwise they're in the order given.
+- Required answers stay in the options field if they all fit there. Options 1, 53 and 82 and empty values always do. No field is borrowed if what's included fits without it.
+- A value of up to 255 bytes is in one piece, unless `joins_pieces` is set.
 
 ## What's only tested
 
 - That the borrowed fields are used to the full, and that earlier answers win. A slow model that tries every arrangement checks this on replies that are nearly full. Only where values are cut across fields may up to 4 bytes go unused.
-- The order of the options, which ones stay in the options field, and that short values aren't cut. The same model checks those.
 - `dhcp_reply_header`, which failure a bad packet or a bad call gets, and that src/format.stet matches the RFCs. These have examples that were worked by hand.
 - The C interface, on the largest inputs and on damaged packets, with valgrind if it's installed.
 

@@ -4,7 +4,6 @@
 // A panic would end the daemon, and anyone on the network can send it a packet.
 must not panic
 
-import ./src/arranging
 import ./src/codes
 import ./src/format
 import ./src/header { Header }
@@ -12,6 +11,7 @@ import ./src/layout { Answer }
 import ./src/message { Malformed, Message }
 import ./src/nested { BadNesting, Nesting, SubOption }
 import ./src/reply { Client, Packed, Refusal }
+import ./src/rules
 
 // Reads a client's request, which is the payload of a UDP packet.
 export fn read_request(packet: [u8]) -> Message fails Malformed {
@@ -129,6 +129,31 @@ export fn pack_reply(head: Header, answers: [Answer], client: Client) -> Packed 
   // Each answer is in it whole, or is optional and listed as left out.
   claim if succeeds { reply.accounts_for(result, answers) }
 
+  // In each field, required answers come first and relay information last.
+  claim if succeeds {
+    rules.is_in_order(format.main_options(result.packet), answers)
+      and rules.is_in_order(format.boot_file_options(result.packet), answers)
+      and rules.is_in_order(format.server_name_options(result.packet), answers)
+  }
+
+  // Required answers stay in the options field if they fit there, and so do the few options that
+  // always have to. A short value is only cut for a client that joins pieces.
+  spec required_fit = 241 + reply.required_size(answers) <= client.size_limit
+  claim if succeeds {
+    every answer in answers {
+      (if rules.must_stay(answer, required_fit) { not rules.is_moved(result.packet, answer.code) })
+        and (if rules.is_cut(result.packet, answer.code) {
+          rules.may_be_cut(answer, client.joins_pieces)
+        })
+    }
+  }
+
+  // No field is borrowed if what's included fits in the options field.
+  claim if succeeds and format.overload_of(result.packet) != 0 {
+    241 + rules.total_size(rules.included(answers, answers.size, result.left_out))
+      > client.size_limit
+  }
+
   // A valid call is only refused if the required answers alone overflow the options field. The
   // header, the cookie and the end take 241 bytes.
   claim (succeeds or fails :no_room) == reply.is_valid_call(head, answers, client)
@@ -136,7 +161,7 @@ export fn pack_reply(head: Header, answers: [Answer], client: Client) -> Packed 
 
   // Nothing is left out if it all fits there. That the borrowed fields are used to the full is only
   // tested.
-  claim if succeeds and 241 + arranging.total_size(answers) <= client.size_limit {
+  claim if succeeds and 241 + rules.total_size(answers) <= client.size_limit {
     result.left_out.is_empty()
   }
 

@@ -2,37 +2,50 @@
 
 import ./codes
 import ./cutting
-import ./format
 import ./layout { Answer, Freedom, Placed, Room, field_size }
 import ./moving
 import ./options
+import ./rules { total_size }
 
 // Option 52 takes a code, a size and one byte.
 const overload_size = 3
 
-// The bytes that some answers take if they're all in the options field.
-pub spec fn total_size(answers: [Answer]) -> Int {
-  answers.sum(answer => format.option_size(answer.value.size))
-}
-
-// Whether a layout has just these answers, fits, and leaves relay information where it was.
-pub spec fn is_layout_of(placed: [Placed], answers: [Answer], room: Room) -> Bool {
+// Whether a layout has just these answers, fits, and only moves or cuts those that it may.
+pub spec fn is_layout_of(
+  placed: [Placed],
+  answers: [Answer],
+  room: Room,
+  joins_pieces: Bool,
+) -> Bool {
+  required_fit = total_size(rules.required(answers)) <= room.options
   placed.size == answers.size
     and (every i in 0..placed.size { placed[i].answer == answers[i] })
-    and (every each in placed { each.answer.code != 82 or each.spill.is_none() })
+    and (every each in placed { has_its_freedom(each, required_fit, joins_pieces) })
     and layout.is_within(placed, room)
+    and (total_size(answers) > room.options or layout.is_unspilled(placed))
+}
+
+pub spec fn has_its_freedom(placed: Placed, required_fit: Bool, joins_pieces: Bool) -> Bool {
+  if rules.must_stay(placed.answer, required_fit) {
+    placed.freedom == :stays
+  } else if rules.may_be_cut(placed.answer, joins_pieces) {
+    placed.freedom == :can_be_cut
+  } else {
+    placed.freedom == :moves_whole
+  }
 }
 
 // Finds a place for every one of the answers, which come most important first. Returns none if they
 // don't all fit.
 pub fn arrange(answers: [Answer], room: Room, joins_pieces: Bool) -> List<Placed>? {
-  claim if result is some(placed) { is_layout_of(placed, answers, room) }
+  claim if result is some(placed) { is_layout_of(placed, answers, room, joins_pieces) }
   claim if total_size(answers) <= room.options { result is not none }
 
   capacity = Int(room.options) + room.boot_file + room.server_name
   var total = 0, required_total = 0
   for i, answer in answers {
     invariant total == total_size(answers[..i]) and 0 <= required_total <= total <= capacity
+    invariant required_total == total_size(rules.required(answers[..i]))
 
     size = options.written_size(answer.value.size)
     total += size

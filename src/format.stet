@@ -34,6 +34,18 @@ pub spec fn field_value(field: [u8], code: u8) -> [u8] {
   if field[0] == code { field[2..2 + field[1]] + later } else { later }
 }
 
+// Whether a field has a piece of one option, and somewhere after it a piece of the second.
+pub spec fn precedes(field: [u8], first: u8, second: u8) -> Bool {
+  claim if result { field_has(field, first) and field_has(field, second) }
+
+  if field.size == 0 or field[0] == 255 { return false }
+  if field[0] == 0 { return precedes(field[1..], first, second) }
+  if not starts_with_piece(field) { return false }
+
+  later = field[2 + field[1]..]
+  (field[0] == first and field_has(later, second)) or precedes(later, first, second)
+}
+
 // Whether some bytes are just whole pieces, with no padding or end, so that more can follow them.
 pub spec fn is_run(bytes: [u8]) -> Bool {
   bytes.size == 0
@@ -54,6 +66,25 @@ pub proof fn run_then(run: [u8], rest: [u8]) {
   }
 
   if run.size > 0 { run_then(run[2 + run[1]..], rest) }
+}
+
+// A run's pieces precede all of those after it.
+pub proof fn run_precedes(run: [u8], rest: [u8]) {
+  require is_run(run)
+
+  claim every first: u8 {
+    every second: u8 {
+      precedes(run + rest, first, second)
+        == (precedes(run, first, second)
+          or precedes(rest, first, second)
+          or (field_has(run, first) and field_has(rest, second)))
+    }
+  }
+
+  if run.size > 0 {
+    run_then(run[2 + run[1]..], rest)
+    run_precedes(run[2 + run[1]..], rest)
+  }
 }
 
 // How many bytes an option takes in one field, if its value has this size.

@@ -2,7 +2,7 @@
 // bytes, apart from `pad` and `end`, which are just a code. Options that have the same code are
 // pieces of one value (RFC 3396).
 
-import ./format { field_has, field_value, is_field, is_run }
+import ./format { field_has, field_value, is_field, is_run, precedes }
 
 pub const pad: u8 = 0
 pub const end: u8 = 255
@@ -76,10 +76,23 @@ pub spec fn adds_to(run: [u8], earlier: [u8], code: u8, value: [u8]) -> Bool {
   }
 }
 
+// Whether the only new order in a run is that this option follows the earlier ones, or itself if
+// it's in pieces.
+pub spec fn puts_last(run: [u8], earlier: [u8], code: u8, is_in_pieces: Bool) -> Bool {
+  every first: u8 {
+    every second: u8 {
+      if precedes(run, first, second) {
+        precedes(earlier, first, second)
+          or (second == code and (field_has(earlier, first) or (first == code and is_in_pieces)))
+      }
+    }
+  }
+}
+
 // Appends an option, in as few pieces as its value allows.
 pub fn write_option(edit out: List<u8>, code: u8, value: [u8]) {
   proved require is_run(out) and code != pad and code != end
-  claim adds_to(out, old out, code, value)
+  claim adds_to(out, old out, code, value) and puts_last(out, old out, code, value.size > 255)
   claim out.size == old out.size + format.option_size(value.size)
 
   var rest = value
@@ -87,6 +100,8 @@ pub fn write_option(edit out: List<u8>, code: u8, value: [u8]) {
     invariant is_run(out) and rest.size <= value.size and rest == value[value.size - rest.size..]
     invariant out.size + format.option_size(rest.size)
       == old out.size + format.option_size(value.size)
+    invariant puts_last(out, old out, code, value.size > 255)
+    invariant (rest.size == value.size and out == old out) or value.size > 255
     invariant every other: u8 {
       (other == code or field_has(out, other) == field_has(old out, other))
         and field_value(out, other)
@@ -104,7 +119,7 @@ pub fn write_option(edit out: List<u8>, code: u8, value: [u8]) {
 fn write_piece(edit out: List<u8>, code: u8, piece: [u8]) {
   require piece.size <= max_piece
   proved require is_run(out) and code != pad and code != end
-  claim adds_to(out, old out, code, piece)
+  claim adds_to(out, old out, code, piece) and puts_last(out, old out, code, false)
   claim out.size == old out.size + 2 + piece.size
 
   out.push(code)
@@ -113,4 +128,5 @@ fn write_piece(edit out: List<u8>, code: u8, piece: [u8]) {
 
   spec written = [code, u8(piece.size)] + piece
   proof format.run_then(old out, written)
+  proof format.run_precedes(old out, written)
 }

@@ -6,6 +6,7 @@ import ./format
 import ./header { Header }
 import ./layout { Answer, Placed, Room }
 import ./options
+import ./rules { total_size }
 import ./writing
 
 // What a client can take.
@@ -60,9 +61,7 @@ pub spec fn is_valid_call(head: Header, answers: [Answer], client: Client) -> Bo
 }
 
 // The bytes that the required answers take if they're all in the options field.
-pub spec fn required_size(answers: [Answer]) -> Int {
-  arranging.total_size(answers.filter(answer => answer.is_required))
-}
+pub spec fn required_size(answers: [Answer]) -> Int { total_size(rules.required(answers)) }
 
 // Whether each answer is either in the packet, whole, or is optional and listed as left out, and
 // whether nothing else is in the packet or the list.
@@ -91,8 +90,28 @@ pub fn pack(head: Header, answers: [Answer], client: Client) -> Packed fails Ref
   claim if succeeds { accounts_for(result, answers) }
   claim (succeeds or fails :no_room) == is_valid_call(head, answers, client)
   claim if fails :no_room { 241 + required_size(answers) > client.size_limit }
-  claim if succeeds and 241 + arranging.total_size(answers) <= client.size_limit {
+  claim if succeeds and 241 + total_size(answers) <= client.size_limit {
     result.left_out.is_empty()
+  }
+
+  claim if succeeds {
+    rules.is_in_order(format.main_options(result.packet), answers)
+      and rules.is_in_order(format.boot_file_options(result.packet), answers)
+      and rules.is_in_order(format.server_name_options(result.packet), answers)
+  }
+
+  spec required_fit = 241 + required_size(answers) <= client.size_limit
+  claim if succeeds {
+    every answer in answers {
+      (if rules.must_stay(answer, required_fit) { not rules.is_moved(result.packet, answer.code) })
+        and (if rules.is_cut(result.packet, answer.code) {
+          rules.may_be_cut(answer, client.joins_pieces)
+        })
+    }
+  }
+
+  claim if succeeds and format.overload_of(result.packet) != 0 {
+    241 + total_size(rules.included(answers, answers.size, result.left_out)) > client.size_limit
   }
 
   if client.size_limit < writing.min_packet_size { fail :limit_too_small }
@@ -108,7 +127,7 @@ pub fn pack(head: Header, answers: [Answer], client: Client) -> Packed fails Ref
 fn choose(answers: [Answer], room: Room, joins_pieces: Bool) -> Choice? {
   proved require has_valid_codes(answers)
   claim if required_size(answers) <= room.options { result is not none }
-  claim if result is some(choice) and arranging.total_size(answers) <= room.options {
+  claim if result is some(choice) and total_size(answers) <= room.options {
     choice.left_out.is_empty()
   }
 
@@ -120,15 +139,24 @@ fn choose(answers: [Answer], room: Room, joins_pieces: Bool) -> Choice? {
     is_split(answers, answers.size, choice.placed.map(each => each.answer), choice.left_out)
   }
 
+  claim if result is some(choice) {
+    all = rules.included(answers, answers.size, choice.left_out)
+    arranging.is_layout_of(choice.placed, all, room, joins_pieces)
+      and rules.required(all) == rules.required(answers)
+      and is_ranked(all, answers)
+  }
+
+  proof required_are_ranked(answers, answers.size)
   var chosen = answers.filter(answer => answer.is_required), left_out = List<u8>()
   var placed = try arranging.arrange(chosen, room, joins_pieces)
   for i, answer in answers {
-    invariant arranging.is_layout_of(placed, chosen, room)
-    invariant has_valid_codes(chosen)
-    invariant if arranging.total_size(answers) <= room.options {
+    invariant arranging.is_layout_of(placed, chosen, room, joins_pieces)
+    invariant has_valid_codes(chosen) and is_ranked(chosen, answers)
+    invariant chosen == rules.included(answers, i, left_out)
+    invariant rules.required(chosen) == rules.required(answers)
+    invariant if total_size(answers) <= room.options {
       left_out.is_empty()
-        and arranging.total_size(chosen) + optional_size(answers[i..])
-          == arranging.total_size(answers)
+        and total_size(chosen) + optional_size(answers[i..]) == total_size(answers)
     }
 
     invariant is_split(answers, i, chosen, left_out)
@@ -142,12 +170,50 @@ fn choose(answers: [Answer], room: Room, joins_pieces: Bool) -> Choice? {
       placed = larger
     } else {
       _ = chosen.pop()
+      proof earlier_choices_stand(answers, i, left_out)
       left_out.push(answer.code)
     }
   }
 
   prove placed.map(each => each.answer) == chosen
   Choice { placed, left_out }
+}
+
+// Whether some of the answers are in the order that a field should have, apart from option 82.
+spec fn is_ranked(chosen: [Answer], answers: [Answer]) -> Bool {
+  every j in 0..chosen.size {
+    every i in 0..j {
+      chosen[i].code == 82
+        or rules.rank(answers, chosen[i].code) < rules.rank(answers, chosen[j].code)
+    }
+  }
+}
+
+proof fn required_are_ranked(answers: [Answer], count: Int) {
+  require has_valid_codes(answers) and 0 <= count <= answers.size
+
+  claim is_ranked(rules.required(answers[..count]), answers)
+  claim every answer in rules.required(answers[..count]) {
+    answer.code == 82 or rules.rank(answers, answer.code) < count
+  }
+
+  if count > 0 { required_are_ranked(answers, count - 1) }
+}
+
+// Leaving an answer out doesn't change which of the earlier ones are included.
+proof fn earlier_choices_stand(answers: [Answer], at: Int, left_out: [u8]) {
+  require has_valid_codes(answers) and 0 <= at < answers.size
+
+  spec longer = left_out + [answers[at].code]
+  claim every count in 0..=at {
+    rules.included(answers, count, longer) == rules.included(answers, count, left_out)
+  } by {
+    filter_same(
+      answers[..count],
+      answer => not answer.is_required and not longer.has(answer.code),
+      answer => not answer.is_required and not left_out.has(answer.code),
+    )
+  }
 }
 
 spec fn optional_size(answers: [Answer]) -> Int {

@@ -3,7 +3,7 @@
 part proofs/writing
 
 import ./codes
-import ./format { field_has, field_value, is_field, is_run }
+import ./format { field_has, field_value, is_field, is_run, precedes }
 import ./header { Borrowed, Header }
 import ./layout { Field, Placed, field_size }
 import ./options
@@ -23,6 +23,11 @@ pub fn write_reply(head: Header, placed: [Placed]) -> List<u8> {
   claim every each in placed {
     format.option_value(result, each.answer.code) == each.answer.value
   }
+
+  claim follows_layout(format.main_options(result), placed, :options)
+  claim follows_layout(format.boot_file_options(result), placed, :boot_file)
+  claim follows_layout(format.server_name_options(result), placed, :server_name)
+  claim (format.overload_of(result) == 0) == layout.is_unspilled(placed)
 
   borrowed = layout.borrowed(placed)
   var packet = header.write_fixed_fields(head)
@@ -56,6 +61,7 @@ fn borrowed_field(placed: [Placed], field: Field, size: Size) -> List<u8> {
   proved require has_sendable_codes(placed) and field != :options
   claim result.size == max(size, field_size(placed, field) + 1)
   claim format.is_borrowed_field(result) and holds_parts(result, placed, field)
+  claim follows_layout(result, placed, field)
 
   var out = List<u8>()
   write_parts(edit out, placed, field, is_relay: false)
@@ -67,6 +73,7 @@ fn options_field(placed: [Placed], borrowed: Borrowed) -> List<u8> {
   claim result.size
     == max(60, field_size(placed, :options) + if borrowed.is_none() { 1 } else { 4 })
   claim is_field(result) and holds_parts(result, placed, :options)
+  claim follows_layout(result, placed, :options)
   claim field_has(result, 52) == not borrowed.is_none()
   claim borrowed.is_none() or field_value(result, 52) == [overload(borrowed)]
 
@@ -88,12 +95,24 @@ fn overload(borrowed: Borrowed) -> u8 {
 // Appends what a field has of the relay's information, or else of all the other answers.
 fn write_parts(edit out: List<u8>, placed: [Placed], field: Field, is_relay: Bool) {
   proved require is_run(out) and has_sendable_codes(placed)
-  claim adds_parts(out, old out, placed, field, is_relay)
+  proved require is_ordered(out, placed)
+  proved require every code: u8 {
+    if field_has(out, code) { is_relay and position(placed, code) <= placed.size }
+  }
+
+  claim adds_parts(out, old out, placed, field, is_relay) and is_ordered(out, placed)
 
   for i, each in placed {
     invariant adds_parts(out, old out, placed[..i], field, is_relay)
+    invariant is_ordered(out, placed)
 
     code = each.answer.code
+    prove every other: u8 {
+      if field_has(out, other) and (code == 82) == is_relay {
+        position(placed, other) < position(placed, code)
+      }
+    }
+
     if (code == codes.relay_information) == is_relay and each.part(field) is some(part) {
       options.write_option(edit out, code, part)
     }
@@ -108,10 +127,17 @@ fn close(take run: List<u8>, min_size: Size) -> List<u8> {
       and field_value(result, code) == field_value(old run, code)
   }
 
+  claim every first: u8 {
+    every second: u8 {
+      precedes(result, first, second) == precedes(old run, first, second)
+    }
+  }
+
   spec pieces = run
   run.push(options.end)
   field = padded(run, min_size)
   proof format.run_then(pieces, field[pieces.size..])
+  proof format.run_precedes(pieces, field[pieces.size..])
   field
 }
 

@@ -23,7 +23,7 @@ pub spec fn main_size(placed: [Placed]) -> Int {
 }
 
 // Whether a field has a part of this option.
-spec fn has_part(placed: [Placed], field: Field, code: u8) -> Bool {
+pub spec fn has_part(placed: [Placed], field: Field, code: u8) -> Bool {
   any each in placed { each.answer.code == code and each.part(field) is not none }
 }
 
@@ -84,5 +84,33 @@ spec fn adds_parts(
       and field_value(run, code)
         == field_value(earlier, code)
           + if (code == 82) == is_relay { part_value(placed, field, code) } else { [] }
+  }
+}
+
+// Where an option comes in a field: in the layout's order, then option 52, and then option 82.
+pub spec fn position(placed: [Placed], code: u8) -> Int {
+  if code == 82 { return placed.size + 1 }
+  placed.find_where(each => each.answer.code == code) else placed.size
+}
+
+// Whether a field's options are in the layout's order, and only a long one has two pieces in it.
+pub spec fn is_ordered(bytes: [u8], placed: [Placed]) -> Bool {
+  every first: u8 {
+    every second: u8 {
+      if precedes(bytes, first, second) {
+        if first == second {
+          any each in placed { each.answer.code == first and each.answer.value.size > 255 }
+        } else {
+          position(placed, first) < position(placed, second)
+        }
+      }
+    }
+  }
+}
+
+// Whether a field has pieces of just the answers that the layout puts there, in its order.
+pub spec fn follows_layout(bytes: [u8], placed: [Placed], field: Field) -> Bool {
+  is_ordered(bytes, placed) and every code: u8 {
+    code == 52 or field_has(bytes, code) == has_part(placed, field, code)
   }
 }
