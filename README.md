@@ -83,7 +83,7 @@ These hold for every input. src/format.stet says what a well-formed packet is an
 
 ## What's only tested
 
-- That the borrowed fields are used to the full, and that earlier answers win. A slow model that tries every arrangement checks this on replies that are nearly full. Only where values are cut across fields may up to 4 bytes go unused.
+- That the borrowed fields are used to the full, and that earlier answers win. A slow model that tries every arrangement checks this on replies that are nearly full.
 - `dhcp_reply_header`, which failure a bad packet or a bad call gets, and that src/format.stet matches the RFCs. These have examples that were worked by hand.
 - The C interface, on the largest inputs and on damaged packets, with valgrind if it's installed.
 

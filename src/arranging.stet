@@ -6,6 +6,7 @@ import ./layout { Answer, Freedom, Placed, Room, field_size }
 import ./moving
 import ./options
 import ./rules { total_size }
+import ./squeezing
 
 // Option 52 takes a code, a size and one byte.
 const overload_size = 3
@@ -63,7 +64,9 @@ pub fn arrange(answers: [Answer], room: Room, joins_pieces: Bool) -> List<Placed
   if total <= room.options { return placed }
 
   excess = total + overload_size - room.options
-  moving.move_whole(placed, excess, room) else cutting.cut_to_fit(placed, excess, room)
+  moving.move(placed, excess, room, :whole)
+    else cutting.cut_to_fit(placed, excess, room)
+    else squeezing.squeeze(placed, excess, room)
 }
 
 fn freedom_of(answer: Answer, required_fit: Bool, joins_pieces: Bool) -> Freedom {

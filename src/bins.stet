@@ -3,7 +3,8 @@
 // Taking the first bin that has room isn't enough, since that can strand a few bytes in each. So
 // this is a subset sum, for both bins at once.
 
-const max_first = 127
+// The first bin may stand for both of a header's spare fields.
+const max_first = 188
 const max_second = 63
 const row_count = max_first + 1
 
@@ -43,7 +44,7 @@ pub fn fill(items: [Sizes], room: Sizes, target: Int) -> List<Sizes>? {
 
     fillings = fillings.with_item(item, room)
     history.push(fillings)
-    if fillings.least_above(target) is some(filling) {
+    if fillings.least_above(target, room) is some(filling) {
       return retrace(items, history, filling, proof_only(room))
     }
   }
@@ -96,7 +97,8 @@ fn shifted(row: u64, size: SecondSize, room: SecondSize) -> u64 {
 
 // Returns the smallest filling of at least `target` bytes. Of those, it's the one that puts the
 // most in the first bin, so that one bin is used where one will do.
-fn Fillings.least_above(self, target: Int) -> Sizes? {
+fn Fillings.least_above(self, target: Int, room: Sizes) -> Sizes? {
+  proved require is_inside(self, room)
   claim if result is some(filling) {
     @has(filling.first, filling.second) and filling.first + filling.second >= target
   } else {
@@ -104,8 +106,10 @@ fn Fillings.least_above(self, target: Int) -> Sizes? {
   }
 
   var best: Sizes? = none
-  for first, row in @rows {
-    second = first_bit_from(row, if target > first { target - first } else { 0 }) else continue
+  lowest = if target > room.second { target - room.second } else { 0 }
+  for first in lowest..room.first + 1 {
+    second =
+      first_bit_from(@rows[first], if target > first { target - first } else { 0 }) else continue
     if best is some(other) and other.first + other.second < first + second { continue }
 
     best = Sizes { first, second }

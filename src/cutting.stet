@@ -1,23 +1,24 @@
 // Makes room in the options field by cutting values, and moving their ends into the header.
 
-import ./layout { Placed, Room, Spill, field_size, frees, has_same_answers, is_unspilled }
+import ./layout { Placed, Room, Spill, field_size, frees, has_same_answers }
 
 // Moves at least `excess` bytes out of the options field. It fills the spare fields from the last
-// answers that can be cut, and wastes at most two bytes of each field.
-pub fn cut_to_fit(unspilled: [Placed], excess: Int, room: Room) -> List<Placed>? {
+// answers that can be cut and haven't moved yet, and wastes at most two bytes of each field.
+pub fn cut_to_fit(before: [Placed], excess: Int, room: Room) -> List<Placed>? {
   require 0 < excess <= 1 << 17
-  proved require is_unspilled(unspilled)
-  claim if result is some(placed) { frees(placed, unspilled, excess, room) }
+  claim if result is some(placed) { frees(placed, before, excess, room) }
 
-  var placed = copy unspilled, left = room, freed = 0
-  for i, whole in reverse unspilled {
-    invariant has_same_answers(placed, unspilled) and 0 <= freed < excess
-    invariant every j in 0..i { placed[j].spill.is_none() }
-    invariant field_size(placed, :options) + freed == field_size(unspilled, :options)
-    invariant field_size(placed, :boot_file) + left.boot_file == room.boot_file
-    invariant field_size(placed, :server_name) + left.server_name == room.server_name
+  var placed = copy before, left = room, freed = 0
+  for i, whole in reverse before {
+    invariant has_same_answers(placed, before) and 0 <= freed < excess
+    invariant placed[..i] == before[..i]
+    invariant field_size(placed, :options) + freed == field_size(before, :options)
+    invariant field_size(placed, :boot_file) + left.boot_file
+      == field_size(before, :boot_file) + room.boot_file
+    invariant field_size(placed, :server_name) + left.server_name
+      == field_size(before, :server_name) + room.server_name
 
-    if whole.freedom != :can_be_cut { continue }
+    if whole.freedom != :can_be_cut or not whole.spill.is_none() { continue }
 
     cut = cut_one(whole, excess - freed, left)
     placed[i] = cut
@@ -28,6 +29,11 @@ pub fn cut_to_fit(unspilled: [Placed], excess: Int, room: Room) -> List<Placed>?
   }
 
   none
+}
+
+// Returns how many bytes cutting can always free, if there's that much to cut.
+pub fn sure_to_free(room: Room) -> Size {
+  max(room.boot_file - 2, 0) + max(room.server_name - 2, 0)
 }
 
 // Moves as much of a value as fits into the boot file field. It only goes on to the server name
@@ -47,6 +53,6 @@ fn cut_one(whole: Placed, excess: Int, room: Room) -> Placed {
 }
 
 // Returns how much of a value fits in a field's room, after the piece's code and size.
-fn piece_for(value_size: Size, room: Size) -> Size {
+pub fn piece_for(value_size: Size, room: Size) -> Size {
   if room > 2 { min(value_size, room - 2) } else { 0 }
 }

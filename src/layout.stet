@@ -104,11 +104,11 @@ pub spec fn has_same_answers(layout: [Placed], other: [Placed]) -> Bool {
   }
 }
 
-// Whether `after` has moved at least `excess` bytes out of the options field, and into fields that
-// have room for them.
+// Whether `after` has moved at least `excess` bytes out of the options field, and has used no more
+// than `room` of the others.
 pub spec fn frees(after: [Placed], before: [Placed], excess: Int, room: Room) -> Bool {
   has_same_answers(after, before)
     and field_size(after, :options) + excess <= field_size(before, :options)
-    and field_size(after, :boot_file) <= room.boot_file
-    and field_size(after, :server_name) <= room.server_name
+    and field_size(after, :boot_file) <= field_size(before, :boot_file) + room.boot_file
+    and field_size(after, :server_name) <= field_size(before, :server_name) + room.server_name
 }

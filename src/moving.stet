@@ -1,17 +1,26 @@
-// Makes room in the options field by moving whole options into the header.
+// Makes room in the options field by moving options into the header, with no bytes wasted.
 
 import ./bins { Sizes, first_total, second_total }
 import ./layout { Placed, Room, Spill, field_size, frees, has_same_answers, is_unspilled }
+import ./options
+
+// What may be moved. A long value's end wastes nothing if it takes in all of the value's last
+// piece.
+pub type Movable = whole | whole_or_end
 
 // Moves options of at least `excess` bytes out of the options field. It finds them if there are
 // any, and prefers the last answers.
-pub fn move_whole(unspilled: [Placed], excess: Int, room: Room) -> List<Placed>? {
+pub fn move(unspilled: [Placed], excess: Int, room: Room, movable: Movable) -> List<Placed>? {
   proved require is_unspilled(unspilled)
   claim if result is some(placed) { frees(placed, unspilled, excess, room) }
+  claim if result is some(placed) {
+    field_size(placed, :options) + field_size(placed, :boot_file) + field_size(placed, :server_name)
+      == field_size(unspilled, :options)
+  }
 
   items = unspilled.map(whole => Sizes {
-    first: movable_size(whole, room.boot_file),
-    second: movable_size(whole, room.server_name),
+    first: movable_size(whole, room.boot_file, movable),
+    second: movable_size(whole, room.server_name, movable),
   })
 
   taken = try bins.fill(items, Sizes { first: room.boot_file, second: room.server_name }, excess)
@@ -32,10 +41,15 @@ pub fn move_whole(unspilled: [Placed], excess: Int, room: Room) -> List<Placed>?
   placed
 }
 
-// Returns the bytes that an option would take in a field, or 0 if it can't go there.
-fn movable_size(whole: Placed, room: Size) -> Size {
+// Returns the bytes that an option would take in a field, or 0 if it can't go there. A long value's
+// end takes the whole field, since nothing could use it better.
+pub fn movable_size(whole: Placed, room: bins.FirstSize, movable: Movable) -> bins.FirstSize {
   claim result <= room
 
   size = whole.answer.value.size
-  if whole.freedom != :stays and size <= room - 2 { size + 2 } else { 0 }
+  if whole.freedom == :stays { return 0 }
+  if size <= room - 2 { return size + 2 }
+
+  may_move_end = movable == :whole_or_end and whole.freedom == :can_be_cut
+  if may_move_end and options.last_piece_size(size) <= room - 2 { room } else { 0 }
 }

@@ -67,6 +67,11 @@ pub fn written_size(value_size: Size) -> Int {
   value_size + 2 * max(1, value_size.ceil_div(max_piece))
 }
 
+// Returns how many bytes of a value are in its last piece, if it's all in one field.
+pub fn last_piece_size(value_size: Size) -> Size {
+  if value_size == 0 { 0 } else { (value_size - 1) % max_piece + 1 }
+}
+
 // Whether a run reads as an earlier one did, with `value` added to one option.
 pub spec fn adds_to(run: [u8], earlier: [u8], code: u8, value: [u8]) -> Bool {
   is_run(run) and every other: u8 {

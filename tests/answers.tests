@@ -1,6 +1,9 @@
-// Makes answers whose sizes are all that matters.
+// Makes answers whose sizes are all that matters, and packs them.
 
+import /dhcp { pack_reply, read_reply }
+import /src/header { Header }
 import /src/layout { Answer }
+import /src/reply { Client }
 
 // Each code's value starts at its own place in these bytes, so a mix-up or a slip shows.
 const noise: List<u8> = List.filled_by(70_000, i => u8((i * 7 + i / 256) % 256))
@@ -11,4 +14,14 @@ pub fn optional(code: u8, size: Size) -> Answer {
 
 pub fn required(code: u8, size: Size) -> Answer {
   Answer { ..optional(code, size), is_required: true }
+}
+
+// Returns a reply that has all of the answers, and checks that it reads back.
+pub fn packed_whole(answers: [Answer], client: Client = Client { size_limit: 548 }) -> List<u8> {
+  packed = pack_reply(Header {}, answers, client)
+  expect packed.left_out == []
+  message = read_reply(packed.packet)
+  expect message.header == Header {} and message.options.size == answers.size
+  for answer in answers { expect message.options.get(answer.code) == answer.value }
+  packed.packet
 }

@@ -3,23 +3,12 @@
 
 import /dhcp { pack_reply, read_reply }
 import /src/header { Header }
-import /src/layout { Answer }
 import /src/reply { Client }
-import ./answers { optional, required }
+import ./answers { optional, packed_whole, required }
 import ./packets { boot_file_pieces, option_pieces, server_name_pieces }
 
 const smallest = Client { size_limit: 548 }
 const joiner = Client { size_limit: 548, joins_pieces: true }
-
-// Returns a reply that has all of the answers, and checks that it reads back.
-fn packed_whole(answers: [Answer], client: Client = smallest) -> List<u8> {
-  packed = pack_reply(Header {}, answers, client)
-  expect packed.left_out == []
-  message = read_reply(packed.packet)
-  expect message.header == Header {} and message.options.size == answers.size
-  for answer in answers { expect message.options.get(answer.code) == answer.value }
-  packed.packet
-}
 
 test "nothing is borrowed while the options field has room" {
   packet = packed_whole([optional(17, 200), optional(43, 103)])

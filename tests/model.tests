@@ -33,33 +33,59 @@ fn is_pinned(answer: Answer, case: Case) -> Bool {
   answer.code is 1 | 53 | 82 or answer.value.is_empty() or (answer.is_required and required_fit)
 }
 
-// Tries every answer in every field.
-fn has_arrangement(answers: [Answer], free: Free, case: Case) -> Bool {
-  if free.any(bytes => bytes < 0) { return false }
+// How many pieces of an answer are in each field.
+type Pieces = [Int; 3]
+
+fn ways_to_send(answer: Answer, case: Case) -> List<Pieces> {
+  most = (cost(answer) - answer.value.size) / 2
+  if is_pinned(answer, case) { return [[most, 0, 0]] }
+  if most == 1 and not case.client.joins_pieces { return [[1, 0, 0], [0, 1, 0], [0, 0, 1]] }
+
+  var ways = List<Pieces>()
+  for count in 0..=most {
+    for (file, sname) in [(0, 0), (1, 0), (0, 1), (1, 1)] { ways.push([count, file, sname]) }
+  }
+
+  ways
+}
+
+// The bytes that are free in each set of fields, where bit n of the index stands for field n.
+type FreeBySet = [Int; 8]
+
+fn total_in(set: Int, numbers: [Int; 3]) -> Int {
+  numbers[0] * (set % 2) + numbers[1] * (set / 2 % 2) + numbers[2] * (set / 4)
+}
+
+// Tries every way to send every answer. It needn't try every place to cut a value, since the bytes
+// can be shared among the pieces unless some set of fields has to take more than it holds (Hall's
+// theorem). A set has to take its pieces' codes and sizes, and what the other pieces can't hold.
+fn has_arrangement(answers: [Answer], free: FreeBySet, case: Case) -> Bool {
+  if free.any(bytes => bytes < 0) or answers.sum(cost) > free[7] { return false }
   answer = answers.first() else return true
-  for field in 0..(if is_pinned(answer, case) { 1 } else { 3 }) {
+  for pieces in ways_to_send(answer, case) {
     var left = free
-    left[field] -= cost(answer)
+    for set in 0..8 {
+      outside = 255 * total_in(7 - set, pieces)
+      left[set] -= 2 * total_in(set, pieces) + max(answer.value.size - outside, 0)
+    }
+
     if has_arrangement(answers[1..], left, case) { return true }
   }
 
   false
 }
 
-// Returns whether the packer has to find room for all of these.
-fn must_fit(answers: [Answer], case: Case) -> Bool {
-  free = free_bytes(case)
+// Returns whether there's any way to send all of these.
+fn has_room(answers: [Answer], case: Case) -> Bool {
+  var free = free_bytes(case)
   if answers.sum(cost) <= free[0] { return true }
-  if has_arrangement(answers, [free[0] - 3, free[1], free[2]], case) { return true }
 
-  // Where values may be cut, each of the two borrowed fields may waste two bytes.
-  can_cut = answers.any(answer => {
-    not is_pinned(answer, case) and (case.client.joins_pieces or answer.value.size > 255)
-  })
+  free[0] -= 3  // Option 52 takes these.
+  var by_set: FreeBySet = [0; 8]
+  for set in 0..8 { by_set[set] = total_in(set, free) }
 
-  can_cut
-    and answers.filter(answer => is_pinned(answer, case)).sum(cost) + 3 <= free[0]
-    and answers.sum(cost) + 3 <= free[0] + max(free[1] - 2, 0) + max(free[2] - 2, 0)
+  // The search gives up sooner if it starts with the answers that have no choice.
+  has_arrangement(answers.sorted_by(answer => not is_pinned(answer, case)), by_set, case)
 }
 
 // Draws from all of the codes that an answer may have, and often from those with rules of their
@@ -141,18 +167,18 @@ fn check_fields(case: Case, packet: [u8], included: [Answer]) {
 fn check(case: Case) {
   required = case.answers.filter(answer => answer.is_required)
   packed = pack_reply(case.head, case.answers, case.client) catch e {
-    expect e == :no_room and not must_fit(required, case)
+    expect e == :no_room and not has_room(required, case)
     expect pack_reply(case.head, required, case.client) fails :no_room
     return
   }
 
+  expect has_room(required, case)
   var included = copy required, left_out = List<u8>()
   for answer in case.answers.filter(answer => not answer.is_required) {
-    if packed.left_out.has(answer.code) {
-      expect not must_fit(included + [answer], case)
-      left_out.push(answer.code)
-    } else {
+    if has_room(included + [answer], case) {
       included.push(answer)
+    } else {
+      left_out.push(answer.code)
     }
   }
 

@@ -47,7 +47,7 @@ static void expect_reads_back(const dhcp_Packed *packed, dhcp_AnswerSlice answer
   dhcp_drop_Message(&reply.ok);
 }
 
-static void time_packing(const char *name, size_t count, size_t size, uint16_t limit, size_t included) {
+static void time_packing(const char *name, size_t count, size_t size, dhcp_Client client, size_t included) {
   dhcp_Answer answers[CODES];
 
   // The codes count down, since code 1 is one of those that can't use a borrowed field.
@@ -59,7 +59,7 @@ static void time_packing(const char *name, size_t count, size_t size, uint16_t l
   int rounds = count > 100 ? 5 : 200;
   double start = microseconds();
   for (int round = 0; round < rounds; round++) {
-    dhcp_Packed packed = pack(all, (dhcp_Client){.size_limit = limit});
+    dhcp_Packed packed = pack(all, client);
     EXPECT(count - packed.left_out.size == included);
     if (round == 0) expect_reads_back(&packed, all);
     dhcp_drop_Packed(&packed);
@@ -147,12 +147,17 @@ int main(void) {
   check_refusals();
   check_largest_request();
   check_damaged_requests();
-  time_packing("20 answers that fit", 20, 10, 548, 20);
-  time_packing("30 answers that overflow", 30, 18, 548, 24);
-  time_packing("every code in 548 bytes", CODES, 1, 548, 164);
-  time_packing("every code in the largest reply", CODES, 256, MAX_PAYLOAD, 251);
+
+  dhcp_Client smallest = {.size_limit = 548}, largest = {.size_limit = MAX_PAYLOAD};
+  time_packing("20 answers that fit", 20, 10, smallest, 20);
+  time_packing("30 answers that overflow", 30, 18, smallest, 24);
+  time_packing("every code in 548 bytes", CODES, 1, smallest, 164);
+  time_packing("every code in the largest reply", CODES, 256, largest, 251);
+
+  // Each of the last 128 answers would need 187 bytes of the borrowed fields, so every search is tried.
+  time_packing("every code, when half just miss", CODES, 18, (dhcp_Client){2577, true}, 125);
 
   // The options field takes 64,755 bytes in 254 pieces, and the borrowed fields 125 and 61.
-  time_packing("the largest value", 1, 64941, MAX_PAYLOAD, 1);
-  time_packing("a value that's a byte too large", 1, 64942, MAX_PAYLOAD, 0);
+  time_packing("the largest value", 1, 64941, largest, 1);
+  time_packing("a value that's a byte too large", 1, 64942, largest, 0);
 }
