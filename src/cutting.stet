@@ -7,6 +7,7 @@ import ./layout { Placed, Room, Spill, field_size, frees, has_same_answers }
 pub fn cut_to_fit(before: [Placed], excess: Int, room: Room) -> List<Placed>? {
   require 0 < excess <= 1 << 17
   claim if result is some(placed) { frees(placed, before, excess, room) }
+  claim if excess <= cuttable_size(before) and excess <= sure_to_free(room) { result is not none }
 
   var placed = copy before, left = room, freed = 0
   for i, whole in reverse before {
@@ -17,6 +18,8 @@ pub fn cut_to_fit(before: [Placed], excess: Int, room: Room) -> List<Placed>? {
       == field_size(before, :boot_file) + room.boot_file
     invariant field_size(placed, :server_name) + left.server_name
       == field_size(before, :server_name) + room.server_name
+    invariant freed + sure_to_free(left) >= sure_to_free(room)
+    invariant freed == cuttable_size(before[i..]) or sure_to_free(left) == 0
 
     if whole.freedom != :can_be_cut or not whole.spill.is_none() { continue }
 
@@ -55,4 +58,17 @@ fn cut_one(whole: Placed, excess: Int, room: Room) -> Placed {
 // Returns how much of a value fits in a field's room, after the piece's code and size.
 pub fn piece_for(value_size: Size, room: Size) -> Size {
   if room > 2 { min(value_size, room - 2) } else { 0 }
+}
+
+// ## Terms for claims
+
+// The bytes that are taken by the answers that `cut_to_fit` may cut.
+pub spec fn cuttable_size(placed: [Placed]) -> Int {
+  claim result >= 0
+
+  placed.sum(each => if each.freedom == :can_be_cut and each.spill.is_none() {
+    layout.size_in(each, :options)
+  } else {
+    0
+  })
 }

@@ -1,6 +1,7 @@
 // Makes room in the options field by moving options into the header, with no bytes wasted.
 
 import ./bins { Sizes, first_total, second_total }
+import ./cutting { cuttable_size }
 import ./layout { Placed, Room, Spill, field_size, frees, has_same_answers, is_unspilled }
 import ./options
 
@@ -18,6 +19,12 @@ pub fn move(unspilled: [Placed], excess: Int, room: Room, movable: Movable) -> L
       == field_size(unspilled, :options)
   }
 
+  claim if excess > 0 and can_move(unspilled, excess, room, movable) { result is not none }
+  claim if result is some(placed) and movable == :whole {
+    cuttable_size(placed) + field_size(placed, :boot_file) + field_size(placed, :server_name)
+      >= cuttable_size(unspilled)
+  }
+
   items = unspilled.map(whole => Sizes {
     first: movable_size(whole, room.boot_file, movable),
     second: movable_size(whole, room.server_name, movable),
@@ -31,6 +38,9 @@ pub fn move(unspilled: [Placed], excess: Int, room: Room, movable: Movable) -> L
     invariant field_size(placed, :server_name) == second_total(taken[..i])
     invariant field_size(placed, :options) + first_total(taken[..i]) + second_total(taken[..i])
       == field_size(unspilled, :options)
+    invariant movable != :whole
+      or cuttable_size(placed) + first_total(taken[..i]) + second_total(taken[..i])
+        >= cuttable_size(unspilled)
 
     placed[i] = Placed {
       ..unspilled[i],
@@ -52,4 +62,21 @@ pub fn movable_size(whole: Placed, room: bins.FirstSize, movable: Movable) -> bi
 
   may_move_end = movable == :whole_or_end and whole.freedom == :can_be_cut
   if may_move_end and options.last_piece_size(size) <= room - 2 { room } else { 0 }
+}
+
+// ## Terms for claims
+
+pub spec fn items_to_move(unspilled: [Placed], room: Room, movable: Movable) -> [Sizes] {
+  unspilled.map(whole => Sizes {
+    first: movable_size(whole, room.boot_file, movable),
+    second: movable_size(whole, room.server_name, movable),
+  })
+}
+
+pub spec fn can_move(unspilled: [Placed], excess: Int, room: Room, movable: Movable) -> Bool {
+  bins.can_fill(
+    items_to_move(unspilled, room, movable),
+    Sizes { first: room.boot_file, second: room.server_name },
+    excess,
+  )
 }

@@ -5,15 +5,16 @@
 // piece may be wasteful, and the searches here cover each place that it could be.
 
 import ./bins { Sizes, first_total }
-import ./cutting
+import ./cutting { cuttable_size, sure_to_free }
 import ./layout { Placed, Room, Spill, field_size, frees, has_same_answers, is_unspilled }
-import ./moving
+import ./moving { can_move }
 
 // Moves at least `excess` bytes out of the options field, and wastes at most two.
 pub fn squeeze(unspilled: [Placed], excess: Int, room: Room) -> List<Placed>? {
   require 0 < excess <= 1 << 17
   proved require is_unspilled(unspilled)
   claim if result is some(placed) { frees(placed, unspilled, excess, room) }
+  claim if can_squeeze(unspilled, excess, room) { result is not none }
 
   if excess > room.boot_file + room.server_name { return none }
   if not unspilled.any(whole => whole.freedom == :can_be_cut) { return none }
@@ -45,7 +46,9 @@ fn move_then_cut(
       and field_size(placed, :server_name) <= for_whole.server_name + for_cut.server_name
   }
 
-  moved = try moving.move(unspilled, excess - cutting.sure_to_free(for_cut), for_whole, :whole)
+  claim if can_move_then_cut(unspilled, excess, for_whole, for_cut) { result is not none }
+
+  moved = try moving.move(unspilled, excess - sure_to_free(for_cut), for_whole, :whole)
   var rest = excess
   for i, each in moved {
     invariant 0 < rest <= excess
@@ -64,6 +67,9 @@ fn straddle(unspilled: [Placed], excess: Int, room: Room) -> List<Placed>? {
   require room.boot_file > 2 and room.server_name > 2
   proved require is_unspilled(unspilled)
   claim if result is some(placed) { frees(placed, unspilled, excess, room) }
+  claim if can_straddle(unspilled, excess, room.boot_file + room.server_name - 2) {
+    result is not none
+  }
 
   joined = room.boot_file + room.server_name - 2
   items = unspilled.map(whole => Sizes { first: size_across(whole, joined) })
@@ -98,4 +104,39 @@ fn straddle(unspilled: [Placed], excess: Int, room: Room) -> List<Placed>? {
 // Returns the bytes that an option would take of the joined fields, or 0 if it can't be cut.
 fn size_across(whole: Placed, joined: bins.FirstSize) -> bins.FirstSize {
   if whole.freedom == :can_be_cut { moving.movable_size(whole, joined, :whole_or_end) } else { 0 }
+}
+
+// ## Terms for claims
+
+// Whether one of the searches here is sure to succeed.
+pub spec fn can_squeeze(unspilled: [Placed], excess: Int, room: Room) -> Bool {
+  boot_file = Room { ..room, server_name: 0 }
+  server_name = Room { ..room, boot_file: 0 }
+  joined = room.boot_file + room.server_name - 2
+  unspilled.any(whole => whole.freedom == :can_be_cut)
+    and (can_move(unspilled, excess, room, :whole_or_end)
+      or (room.boot_file > 2
+        and room.server_name > 2
+        and excess <= joined
+        and (can_move_then_cut(unspilled, excess, boot_file, server_name)
+          or can_move_then_cut(unspilled, excess, server_name, boot_file)
+          or can_straddle(unspilled, excess, joined))))
+}
+
+pub spec fn can_move_then_cut(
+  unspilled: [Placed],
+  excess: Int,
+  for_whole: Room,
+  for_cut: Room,
+) -> Bool {
+  sure_to_free(for_cut) < excess <= cuttable_size(unspilled)
+    and can_move(unspilled, excess - sure_to_free(for_cut), for_whole, :whole)
+}
+
+pub spec fn items_across(unspilled: [Placed], joined: bins.FirstSize) -> [Sizes] {
+  unspilled.map(whole => Sizes { first: size_across(whole, joined) })
+}
+
+pub spec fn can_straddle(unspilled: [Placed], excess: Int, joined: bins.FirstSize) -> Bool {
+  excess > 0 and bins.can_fill(items_across(unspilled, joined), Sizes { first: joined }, excess)
 }
