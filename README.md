@@ -75,15 +75,14 @@ These hold for every input. src/format.stet says what a well-formed packet is an
 - A reply is well formed, and never larger than the size limit that was passed in. `dhcp_size_limit` gives the client's option 57 less 28 bytes, and at least 548.
 - Decoding a reply gives back its header, so a boot file or a server name is never overwritten.
 - Each answer is either in the reply, whole, or listed as left out. Decoding gives back exactly the included values.
-- A required answer is never left out. A valid call always gets a reply if its required answers fit in the options field, whatever the optional ones are.
-- Nothing is left out if all of the answers fit in the options field.
+- A required answer is never left out. A valid call gets a reply exactly when there's a way to send its required answers, whatever the optional ones are.
+- An optional answer is left out exactly when there's no way to send it beside the required answers and the earlier ones that were included. That counts every permitted way to move and cut them, to the last byte.
 - In each field, required answers come first, then the others, then option 52 and then relay information (82). Otherwise they're in the order given.
 - Required answers stay in the options field if they all fit there. Options 1, 53 and 82 and empty values always do. No field is borrowed if what's included fits without it.
 - A value of up to 255 bytes is in one piece, unless `joins_pieces` is set.
 
 ## What's only tested
 
-- That the borrowed fields are used to the full, and that earlier answers win. A slow model that tries every arrangement checks this on replies that are nearly full.
 - `dhcp_reply_header`, which failure a bad packet or a bad call gets, and that src/format.stet matches the RFCs. These have examples that were worked by hand.
 - The C interface, on the largest inputs and on damaged packets, with valgrind if it's installed.
 

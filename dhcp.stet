@@ -154,15 +154,28 @@ export fn pack_reply(head: Header, answers: [Answer], client: Client) -> Packed 
       > client.size_limit
   }
 
-  // A valid call is only refused if the required answers alone overflow the options field. The
-  // header, the cookie and the end take 241 bytes.
+  // A valid call is never refused if the required answers fit in the options field. The header,
+  // the cookie and the end take 241 bytes.
   claim (succeeds or fails :no_room) == reply.is_valid_call(head, answers, client)
   claim if fails :no_room { 241 + reply.required_size(answers) > client.size_limit }
 
-  // Nothing is left out if it all fits there. That the borrowed fields are used to the full is only
-  // tested.
+  // Nothing is left out if it all fits there.
   claim if succeeds and 241 + rules.total_size(answers) <= client.size_limit {
     result.left_out.is_empty()
+  }
+
+  // A valid call is refused only if there's no way to send its required answers.
+  spec free = rules.free_bytes(head, Int(client.size_limit))
+  claim if reply.is_valid_call(head, answers, client) {
+    succeeds == rules.has_room(rules.required(answers), free, client.joins_pieces)
+  }
+
+  // An optional answer is left out only if there's no way to send it beside the required answers
+  // and the earlier ones that were included.
+  claim if succeeds {
+    every i in 0..answers.size {
+      rules.is_decided_by_room(i, result.left_out, answers, free, client.joins_pieces)
+    }
   }
 
   claim terminates

@@ -1,11 +1,15 @@
 // Decides which field of a reply each answer goes in.
 
+part proofs/arranging
+
+import ./bins
 import ./codes
-import ./cutting
+import ./cutting { cuttable_size, sure_to_free }
+import ./format
 import ./layout { Answer, Freedom, Placed, Room, field_size }
-import ./moving
+import ./moving { Movable }
 import ./options
-import ./rules { total_size }
+import ./rules { ByField, cost, total_size }
 import ./squeezing
 
 // Option 52 takes a code, a size and one byte.
@@ -18,12 +22,21 @@ pub spec fn is_layout_of(
   room: Room,
   joins_pieces: Bool,
 ) -> Bool {
+  is_for(placed, answers, room, joins_pieces)
+    and layout.is_within(placed, room)
+    and (total_size(answers) > room.options or layout.is_unspilled(placed))
+}
+
+// Whether a layout has just these answers, each with the freedom that the rules give it.
+spec fn is_for(placed: [Placed], answers: [Answer], room: Room, joins_pieces: Bool) -> Bool {
   required_fit = total_size(rules.required(answers)) <= room.options
   placed.size == answers.size
     and (every i in 0..placed.size { placed[i].answer == answers[i] })
     and (every each in placed { has_its_freedom(each, required_fit, joins_pieces) })
-    and layout.is_within(placed, room)
-    and (total_size(answers) > room.options or layout.is_unspilled(placed))
+}
+
+pub spec fn free_in(room: Room) -> ByField {
+  ByField { options: Int(room.options), boot_file: room.boot_file, server_name: room.server_name }
 }
 
 pub spec fn has_its_freedom(placed: Placed, required_fit: Bool, joins_pieces: Bool) -> Bool {
@@ -41,7 +54,9 @@ pub spec fn has_its_freedom(placed: Placed, required_fit: Bool, joins_pieces: Bo
 pub fn arrange(answers: [Answer], room: Room, joins_pieces: Bool) -> List<Placed>? {
   claim if result is some(placed) { is_layout_of(placed, answers, room, joins_pieces) }
   claim if total_size(answers) <= room.options { result is not none }
+  claim if result is none { not rules.has_room(answers, free_in(room), joins_pieces) }
 
+  proof room_needs_capacity(answers, room, joins_pieces)
   capacity = Int(room.options) + room.boot_file + room.server_name
   var total = 0, required_total = 0
   for i, answer in answers {
@@ -63,6 +78,7 @@ pub fn arrange(answers: [Answer], room: Room, joins_pieces: Bool) -> List<Placed
   prove field_size(placed, :options) == total
   if total <= room.options { return placed }
 
+  proof room_is_found(placed, answers, room, joins_pieces)
   excess = total + overload_size - room.options
   moving.move(placed, excess, room, :whole)
     else cutting.cut_to_fit(placed, excess, room)

@@ -3,6 +3,8 @@
 // Taking the first bin that has room isn't enough, since that can strand a few bytes in each. So
 // this is a subset sum, for both bins at once.
 
+part proofs/bins
+
 // The first bin may stand for both of a header's spare fields.
 const max_first = 188
 const max_second = 63

@@ -114,6 +114,17 @@ pub fn pack(head: Header, answers: [Answer], client: Client) -> Packed fails Ref
     241 + total_size(rules.included(answers, answers.size, result.left_out)) > client.size_limit
   }
 
+  spec free = rules.free_bytes(head, Int(client.size_limit))
+  claim if is_valid_call(head, answers, client) {
+    succeeds == rules.has_room(rules.required(answers), free, client.joins_pieces)
+  }
+
+  claim if succeeds {
+    every i in 0..answers.size {
+      rules.is_decided_by_room(i, result.left_out, answers, free, client.joins_pieces)
+    }
+  }
+
   if client.size_limit < writing.min_packet_size { fail :limit_too_small }
   check_header(head)
   check_codes(answers)
@@ -146,9 +157,18 @@ fn choose(answers: [Answer], room: Room, joins_pieces: Bool) -> Choice? {
       and is_ranked(all, answers)
   }
 
+  spec free = arranging.free_in(room)
+  claim (result is not none) == rules.has_room(rules.required(answers), free, joins_pieces)
+  claim if result is some(choice) {
+    every i in 0..answers.size {
+      rules.is_decided_by_room(i, choice.left_out, answers, free, joins_pieces)
+    }
+  }
+
   proof required_are_ranked(answers, answers.size)
   var chosen = answers.filter(answer => answer.is_required), left_out = List<u8>()
   var placed = try arranging.arrange(chosen, room, joins_pieces)
+  proof arranging.layout_has_room(placed, chosen, room, joins_pieces)
   for i, answer in answers {
     invariant arranging.is_layout_of(placed, chosen, room, joins_pieces)
     invariant has_valid_codes(chosen) and is_ranked(chosen, answers)
@@ -160,6 +180,9 @@ fn choose(answers: [Answer], room: Room, joins_pieces: Bool) -> Choice? {
     }
 
     invariant is_split(answers, i, chosen, left_out)
+    invariant every j in 0..i {
+      rules.is_decided_by_room(j, left_out, answers, free, joins_pieces)
+    }
 
     if answer.is_required { continue }
 
@@ -168,6 +191,7 @@ fn choose(answers: [Answer], room: Room, joins_pieces: Bool) -> Choice? {
     chosen.push(answer)
     if arranging.arrange(chosen, room, joins_pieces) is some(larger) {
       placed = larger
+      proof arranging.layout_has_room(placed, chosen, room, joins_pieces)
     } else {
       _ = chosen.pop()
       proof earlier_choices_stand(answers, i, left_out)

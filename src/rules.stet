@@ -2,6 +2,7 @@
 // None of this is compiled, and it calls nothing of the packer's.
 
 import ./format { field_has, precedes }
+import ./header { Header }
 import ./layout { Answer }
 
 // The bytes that some answers take if they're all in the options field.
@@ -67,4 +68,93 @@ pub spec fn is_cut(packet: [u8], code: u8) -> Bool {
   fields.any(field => precedes(field, code, code))
     or (field_has(fields[0], code) and is_moved(packet, code))
     or (field_has(fields[1], code) and field_has(fields[2], code))
+}
+
+// ## Room
+
+// A number of bytes for each of a reply's fields.
+pub spec data ByField { options: Int, boot_file: Int, server_name: Int }
+
+// The bytes that options may take in each field. The header and the cookie take 240, each field
+// keeps one for its end, and a field that holds a name has none.
+pub spec fn free_bytes(head: Header, size_limit: Int) -> ByField {
+  ByField {
+    options: size_limit - 241,
+    boot_file: if head.boot_file.size == 0 { 127 } else { 0 },
+    server_name: if head.server_name.size == 0 { 63 } else { 0 },
+  }
+}
+
+// Whether an answer's value may be split among the fields in this way.
+pub spec fn is_permitted(
+  split: ByField,
+  answer: Answer,
+  required_fit: Bool,
+  joins_pieces: Bool,
+) -> Bool {
+  size = answer.value.size
+  is_split_of(split, size)
+    and if must_stay(answer, required_fit) {
+      split.options == size
+    } else {
+      may_be_cut(answer, joins_pieces) or is_whole(split, size)
+    }
+}
+
+pub spec fn is_split_of(split: ByField, size: Int) -> Bool {
+  split.options >= 0
+    and split.boot_file >= 0
+    and split.server_name >= 0
+    and split.options + split.boot_file + split.server_name == size
+}
+
+pub spec fn is_whole(split: ByField, size: Int) -> Bool {
+  split.options == size or split.boot_file == size or split.server_name == size
+}
+
+// The bytes that a value takes in each field, with its pieces' codes and sizes.
+pub spec fn cost(split: ByField) -> ByField {
+  has_all_moved = split.options == 0 and split.boot_file + split.server_name > 0
+  ByField {
+    options: if has_all_moved { 0 } else { format.option_size(split.options) },
+    boot_file: if split.boot_file > 0 { split.boot_file + 2 } else { 0 },
+    server_name: if split.server_name > 0 { split.server_name + 2 } else { 0 },
+  }
+}
+
+// Whether these splits, one for each answer, are permitted and fit beside option 52.
+pub spec fn is_arrangement(
+  splits: [ByField],
+  answers: [Answer],
+  free: ByField,
+  joins_pieces: Bool,
+) -> Bool {
+  required_fit = total_size(required(answers)) <= free.options
+  splits.size == answers.size
+    and (every i, split in splits { is_permitted(split, answers[i], required_fit, joins_pieces) })
+    and splits.sum(split => cost(split).options) + 3 <= free.options
+    and splits.sum(split => cost(split).boot_file) <= free.boot_file
+    and splits.sum(split => cost(split).server_name) <= free.server_name
+}
+
+// Whether there's any way at all to send these answers together.
+pub spec fn has_room(answers: [Answer], free: ByField, joins_pieces: Bool) -> Bool {
+  total_size(answers) <= free.options
+    or any splits: List<ByField> { is_arrangement(splits, answers, free, joins_pieces) }
+}
+
+// Whether an optional answer was left out just if it had no room beside those included before it.
+pub spec fn is_decided_by_room(
+  at: Int,
+  left_out: [u8],
+  answers: [Answer],
+  free: ByField,
+  joins_pieces: Bool,
+) -> Bool {
+  require 0 <= at < answers.size
+
+  answer = answers[at]
+  answer.is_required
+    or left_out.has(answer.code)
+      != has_room(included(answers, at, left_out) + [answer], free, joins_pieces)
 }
