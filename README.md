@@ -72,7 +72,7 @@ These hold for every input. src/format.stet says what a well-formed packet is an
 - No call panics, and reading and packing always finish.
 - Every well-formed message is accepted, and nothing else is. Each option is read as one value, with its pieces from all three fields in order.
 - Every well-formed nested value is accepted, and nothing else is. Its sub-options come in order, each with its code, its value and its enterprise number. `dhcp_sub_options` reads 43 and 175 as padded, 82 as plain and 125 by enterprise.
-- A reply is well formed, and never larger than the size limit that was passed in. `dhcp_size_limit` gives the client's option 57 less 28 bytes, and at least 548.
+- A reply is well formed, has an end option in each field that holds options, and is never larger than the size limit that was passed in. `dhcp_size_limit` gives the client's option 57 less 28 bytes, and at least 548.
 - Decoding a reply gives back its header, so a boot file or a server name is never overwritten.
 - Each answer is either in the reply, whole, or listed as left out. Decoding gives back exactly the included values.
 - A required answer is never left out. A valid call gets a reply exactly when there's a way to send its required answers, whatever the optional ones are.

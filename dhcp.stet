@@ -126,6 +126,9 @@ export fn pack_reply(head: Header, answers: [Answer], client: Client) -> Packed 
     format.is_message(result.packet, 2) and header.is_header_of(head, result.packet)
   }
 
+  // A client can tell where the options stop in each field.
+  claim if succeeds { format.has_ends(result.packet) }
+
   // Each answer is in it whole, or is optional and listed as left out.
   claim if succeeds { reply.accounts_for(result, answers) }
 

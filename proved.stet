@@ -28,3 +28,12 @@ pub fn header_reads_back(head: Header, answers: [Answer], client: Client) -> Boo
   message = read_reply(packed.packet) catch _ { return false }
   message.header == head
 }
+
+// Optional answers never cost a client its reply.
+pub fn optional_answers_do_no_harm(head: Header, answers: [Answer], client: Client) -> Bool {
+  claim result
+
+  _ = pack_reply(head, answers.filter(answer => answer.is_required), client) catch _ { return true }
+  _ = pack_reply(head, answers, client) catch e { return e != :no_room }
+  true
+}

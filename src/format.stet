@@ -15,6 +15,14 @@ pub spec fn is_field(field: [u8]) -> Bool {
   starts_with_piece(field) and is_field(field[2 + field[1]..])
 }
 
+// Whether a field's options are followed by an end.
+pub spec fn has_end(field: [u8]) -> Bool {
+  if field.size == 0 { return false }
+  if field[0] == 255 { return true }
+  if field[0] == 0 { return has_end(field[1..]) }
+  starts_with_piece(field) and has_end(field[2 + field[1]..])
+}
+
 // Whether a field has a piece of this option.
 pub spec fn field_has(field: [u8], code: u8) -> Bool {
   if field.size == 0 or field[0] == 255 { return false }
@@ -57,6 +65,7 @@ pub proof fn run_then(run: [u8], rest: [u8]) {
   require is_run(run)
 
   claim is_run(run + rest) == is_run(rest) and is_field(run + rest) == is_field(rest)
+  claim has_end(run + rest) == has_end(rest)
   claim every code: u8 {
     field_has(run + rest, code) == (field_has(run, code) or field_has(rest, code))
   }
@@ -126,6 +135,13 @@ pub spec fn is_message(packet: [u8], op: u8) -> Bool {
     and (not field_has(main, 52) or (field_value(main, 52).size == 1 and overload_of(packet) <= 3))
     and is_borrowed_field(boot_file_options(packet))
     and is_borrowed_field(server_name_options(packet))
+}
+
+// Whether each field that holds options has an end, which a sender may not leave out.
+pub spec fn has_ends(packet: [u8]) -> Bool {
+  has_end(main_options(packet))
+    and (overload_of(packet) is not 1 | 3 or has_end(boot_file_options(packet)))
+    and (overload_of(packet) is not 2 | 3 or has_end(server_name_options(packet)))
 }
 
 // Whether a packet has this option, not counting option 52.

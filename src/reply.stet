@@ -87,6 +87,7 @@ pub fn pack(head: Header, answers: [Answer], client: Client) -> Packed fails Ref
     format.is_message(result.packet, 2) and header.is_header_of(head, result.packet)
   }
 
+  claim if succeeds { format.has_ends(result.packet) }
   claim if succeeds { accounts_for(result, answers) }
   claim (succeeds or fails :no_room) == is_valid_call(head, answers, client)
   claim if fails :no_room { 241 + required_size(answers) > client.size_limit }

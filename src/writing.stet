@@ -14,7 +14,7 @@ export const min_packet_size = 300
 pub fn write_reply(head: Header, placed: [Placed]) -> List<u8> {
   proved require is_writable(head, placed)
   claim result.size == max(300, 241 + main_size(placed))
-  claim format.is_message(result, 2)
+  claim format.is_message(result, 2) and format.has_ends(result)
   claim header.is_header_of(head, result)
   claim every code: u8 {
     format.has_option(result, code) == placed.any(each => each.answer.code == code)
@@ -61,7 +61,7 @@ fn borrowed_field(placed: [Placed], field: Field, size: Size) -> List<u8> {
   proved require has_sendable_codes(placed) and field != :options
   claim result.size == max(size, field_size(placed, field) + 1)
   claim format.is_borrowed_field(result) and holds_parts(result, placed, field)
-  claim follows_layout(result, placed, field)
+  claim follows_layout(result, placed, field) and format.has_end(result)
 
   var out = List<u8>()
   write_parts(edit out, placed, field, is_relay: false)
@@ -73,7 +73,7 @@ fn options_field(placed: [Placed], borrowed: Borrowed) -> List<u8> {
   claim result.size
     == max(60, field_size(placed, :options) + if borrowed.is_none() { 1 } else { 4 })
   claim is_field(result) and holds_parts(result, placed, :options)
-  claim follows_layout(result, placed, :options)
+  claim follows_layout(result, placed, :options) and format.has_end(result)
   claim field_has(result, 52) == not borrowed.is_none()
   claim borrowed.is_none() or field_value(result, 52) == [overload(borrowed)]
 
@@ -121,7 +121,9 @@ fn write_parts(edit out: List<u8>, placed: [Placed], field: Field, is_relay: Boo
 
 fn close(take run: List<u8>, min_size: Size) -> List<u8> {
   proved require is_run(run)
-  claim result.size == max(min_size, old run.size + 1) and is_field(result)
+  claim result.size == max(min_size, old run.size + 1)
+    and is_field(result)
+    and format.has_end(result)
   claim every code: u8 {
     field_has(result, code) == field_has(old run, code)
       and field_value(result, code) == field_value(old run, code)
