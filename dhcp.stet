@@ -45,7 +45,6 @@ export fn find_option(message: Message, code: u8) -> [u8]? { try message.options
 // are none if the option wasn't sent. A vendor may fill 43 with anything, so a failure here doesn't
 // mean that the rest of the message is bad.
 export fn sub_options(message: Message, code: u8) -> List<SubOption> fails BadNesting {
-  // They're read from the option's whole value, in the nesting that its code calls for.
   spec whole = find_option(message, code) else []
   spec kind = match code {
     82 => Nesting.plain
@@ -53,6 +52,7 @@ export fn sub_options(message: Message, code: u8) -> List<SubOption> fails BadNe
     else => Nesting.padded
   }
 
+  // They're read from the option's whole value, in the nesting that its code calls for.
   claim if code is not 43 | 82 | 125 | 175 {
     fails :unknown
   } else if nested.is_nested(whole, kind) {
@@ -139,9 +139,10 @@ export fn pack_reply(head: Header, answers: [Answer], client: Client) -> Packed 
       and rules.is_in_order(format.server_name_options(result.packet), answers)
   }
 
+  spec required_fit = 241 + reply.required_size(answers) <= client.size_limit
+
   // Required answers stay in the options field if they fit there, and so do the few options that
   // always have to. A short value is only cut for a client that joins pieces.
-  spec required_fit = 241 + reply.required_size(answers) <= client.size_limit
   claim if succeeds {
     every answer in answers {
       (if rules.must_stay(answer, required_fit) { not rules.is_moved(result.packet, answer.code) })
@@ -167,14 +168,15 @@ export fn pack_reply(head: Header, answers: [Answer], client: Client) -> Packed 
     result.left_out.is_empty()
   }
 
-  // A valid call is refused only if there's no way to send its required answers.
   spec free = rules.free_bytes(head, Int(client.size_limit))
+
+  // A valid call gets a reply exactly when there's a way to send its required answers.
   claim if reply.is_valid_call(head, answers, client) {
     succeeds == rules.has_room(rules.required(answers), free, client.joins_pieces)
   }
 
-  // An optional answer is left out only if there's no way to send it beside the required answers
-  // and the earlier ones that were included.
+  // An optional answer is left out exactly when there's no way to send it beside the required
+  // answers and the earlier ones that were included.
   claim if succeeds {
     every i in 0..answers.size {
       rules.is_decided_by_room(i, result.left_out, answers, free, client.joins_pieces)

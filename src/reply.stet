@@ -1,5 +1,7 @@
 // Chooses which of the daemon's answers go in a reply.
 
+part proofs/reply
+
 import ./arranging
 import ./codes
 import ./format
@@ -202,66 +204,6 @@ fn choose(answers: [Answer], room: Room, joins_pieces: Bool) -> Choice? {
 
   prove placed.map(each => each.answer) == chosen
   Choice { placed, left_out }
-}
-
-// Whether some of the answers are in the order that a field should have, apart from option 82.
-spec fn is_ranked(chosen: [Answer], answers: [Answer]) -> Bool {
-  every j in 0..chosen.size {
-    every i in 0..j {
-      chosen[i].code == 82
-        or rules.rank(answers, chosen[i].code) < rules.rank(answers, chosen[j].code)
-    }
-  }
-}
-
-proof fn required_are_ranked(answers: [Answer], count: Int) {
-  require has_valid_codes(answers) and 0 <= count <= answers.size
-
-  claim is_ranked(rules.required(answers[..count]), answers)
-  claim every answer in rules.required(answers[..count]) {
-    answer.code == 82 or rules.rank(answers, answer.code) < count
-  }
-
-  if count > 0 { required_are_ranked(answers, count - 1) }
-}
-
-// Leaving an answer out doesn't change which of the earlier ones are included.
-proof fn earlier_choices_stand(answers: [Answer], at: Int, left_out: [u8]) {
-  require has_valid_codes(answers) and 0 <= at < answers.size
-
-  spec longer = left_out + [answers[at].code]
-  claim every count in 0..=at {
-    rules.included(answers, count, longer) == rules.included(answers, count, left_out)
-  } by {
-    filter_same(
-      answers[..count],
-      answer => not answer.is_required and not longer.has(answer.code),
-      answer => not answer.is_required and not left_out.has(answer.code),
-    )
-  }
-}
-
-spec fn optional_size(answers: [Answer]) -> Int {
-  claim result >= 0
-
-  answers.sum(answer => if answer.is_required { 0 } else { format.option_size(answer.value.size) })
-}
-
-// Whether the required answers are chosen, and each of the first few others is chosen or left out.
-spec fn is_split(answers: [Answer], done: Int, chosen: [Answer], left_out: [u8]) -> Bool {
-  (every i, answer in answers {
-    if answer.is_required {
-      chosen.has(answer) and not left_out.has(answer.code)
-    } else if i < done {
-      chosen.has(answer) != left_out.has(answer.code)
-    } else {
-      not chosen.has(answer) and not left_out.has(answer.code)
-    }
-  })
-    and (every answer in chosen { answers.has(answer) })
-    and every code in left_out {
-      any answer in answers { answer.code == code }
-    }
 }
 
 fn room_for(head: Header, size_limit: u16) -> Room {

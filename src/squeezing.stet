@@ -55,6 +55,10 @@ fn move_then_cut(
     invariant excess - rest
       == field_size(moved[..i], :boot_file) + field_size(moved[..i], :server_name)
 
+    // No answer takes less than nothing, so those so far take no more than all of them do.
+    prove field_size(moved[..i + 1], :boot_file) <= field_size(moved, :boot_file)
+      and field_size(moved[..i + 1], :server_name) <= field_size(moved, :server_name)
+
     rest -= each.size_in(:boot_file) + each.size_in(:server_name)
     if rest <= 0 { return moved }
   }
