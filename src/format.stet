@@ -90,10 +90,7 @@ pub proof fn run_precedes(run: [u8], rest: [u8]) {
     }
   }
 
-  if run.size > 0 {
-    run_then(run[2 + run[1]..], rest)
-    run_precedes(run[2 + run[1]..], rest)
-  }
+  if run.size > 0 { run_precedes(run[2 + run[1]..], rest) }
 }
 
 // How many bytes an option takes in one field, if its value has this size.

@@ -78,7 +78,6 @@ fn read_groups(bytes: [u8]) -> List<SubOption> fails BadNesting {
 
   var found = List<SubOption>(), rest = bytes
   while not rest.is_empty() {
-    invariant format.is_grouped(rest) == format.is_grouped(bytes)
     invariant contents(found) + format.grouped_sub_options(rest)
       == format.grouped_sub_options(bytes)
 

@@ -105,7 +105,6 @@ pub fn write_option(edit out: List<u8>, code: u8, value: [u8]) {
     invariant is_run(out) and rest.size <= value.size and rest == value[value.size - rest.size..]
     invariant out.size + format.option_size(rest.size)
       == old out.size + format.option_size(value.size)
-    invariant puts_last(out, old out, code, value.size > 255)
     invariant (rest.size == value.size and out == old out) or value.size > 255
     invariant every other: u8 {
       (other == code or field_has(out, other) == field_has(old out, other))

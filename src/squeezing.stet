@@ -93,6 +93,8 @@ fn straddle(unspilled: [Placed], excess: Int, room: Room) -> List<Placed>? {
 
     moved = sizes.first - 2
     boot_file = cutting.piece_for(moved, left)
+
+    // What was chosen fits in the joined fields, so the rest fits in the server name field.
     prove first_total(taken[..i]) + sizes.first <= joined
     placed[i] = Placed {
       ..unspilled[i],

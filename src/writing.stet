@@ -104,14 +104,8 @@ fn write_parts(edit out: List<u8>, placed: [Placed], field: Field, is_relay: Boo
 
   for i, each in placed {
     invariant adds_parts(out, old out, placed[..i], field, is_relay)
-    invariant is_ordered(out, placed)
 
     code = each.answer.code
-    prove every other: u8 {
-      if field_has(out, other) and (code == 82) == is_relay {
-        position(placed, other) < position(placed, code)
-      }
-    }
 
     if (code == codes.relay_information) == is_relay and each.part(field) is some(part) {
       options.write_option(edit out, code, part)

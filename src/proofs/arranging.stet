@@ -56,12 +56,6 @@ spec fn are_measured(splits: [ByField], unspilled: [Placed]) -> Bool {
   }
 }
 
-proof fn measure_one(split: ByField, whole: Placed) {
-  require suits(split, whole) and used(split) <= 190
-
-  claim freed(split) == moved(split) + if moves_last_piece(split, whole) { 2 } else { 0 }
-}
-
 proof fn measure(splits: [ByField], unspilled: [Placed], excess: Int, room: Room) {
   require is_rival(splits, unspilled, excess, room)
 
@@ -72,20 +66,6 @@ proof fn measure(splits: [ByField], unspilled: [Placed], excess: Int, room: Room
   claim excess <= room.boot_file + room.server_name
 
   prove every split in splits { cost(split).boot_file <= room.boot_file }
-  prove every split in splits { cost(split).server_name <= room.server_name }
-  prove every i, split in splits {
-    freed(split) == moved(split) + if moves_last_piece(split, unspilled[i]) { 2 } else { 0 }
-  } by {
-    measure_one(split, unspilled[i])
-  }
-}
-
-proof fn cuttable_covers(splits: [ByField], unspilled: [Placed]) {
-  require all_suit(splits, unspilled) and every whole in unspilled { whole.freedom != :moves_whole }
-
-  claim splits.sum(split => freed(split)) <= cuttable_size(unspilled)
-
-  if splits.size > 0 { cuttable_covers(splits[1..], unspilled[1..]) }
 }
 
 // If anything may be cut, there's enough of it.
@@ -96,7 +76,6 @@ proof fn enough_to_cut(splits: [ByField], unspilled: [Placed], excess: Int, room
   claim excess <= cuttable_size(unspilled)
 
   measure(splits, unspilled, excess, room)
-  if unspilled.all(whole => whole.freedom != :moves_whole) { cuttable_covers(splits, unspilled) }
 }
 
 // Where splits waste nothing in the fields that `part` has room in, `move` does as well there.
@@ -135,11 +114,6 @@ proof fn move_matches(
     first: if within.boot_file > 0 { cost(split).boot_file } else { 0 },
     second: if within.server_name > 0 { cost(split).server_name } else { 0 },
   })
-
-  prove uses.sum(use => use.first) == in_boot_file and uses.sum(use => use.second) == in_server_name
-  prove every use in uses {
-    use.first <= within.boot_file and use.second <= within.server_name
-  }
 
   bins.fills_as_much(
     moving.items_to_move(unspilled, within, movable),
@@ -184,8 +158,6 @@ proof fn short_values_straddle(
   claim squeezing.can_straddle(unspilled, excess, joined)
 
   uses = splits.map(split => bins.Use { first: freed(split), second: 0 })
-  prove every use in uses { use.first >= 0 }
-  prove every use in uses { use.first <= joined }
   bins.fills_as_much(
     squeezing.items_across(unspilled, joined),
     uses,
@@ -273,6 +245,7 @@ proof fn searches_match_any_rival(splits: [ByField], unspilled: [Placed], excess
   } else if splits.find_where(split => waste(split) > 0) is some(at) {
     one_wasteful_split(splits, unspilled, at, excess, room)
   } else {
+    // Nothing is wasted, so each split moves a whole value or a long one's end.
     move_matches(splits, unspilled, excess, room, :whole_or_end)
   }
 }
@@ -296,9 +269,6 @@ proof fn room_needs_capacity(answers: [Answer], room: Room, joins_pieces: Bool) 
     }
   } by {
     sizes_add_up(splits, answers)
-    prove every split in splits {
-      cost(split).boot_file <= 127 and cost(split).server_name <= 63
-    }
 
     prove every split in splits { freed(split) <= used(split) }
     prove splits.sum(split => freed(split))

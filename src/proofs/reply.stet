@@ -30,12 +30,6 @@ proof fn earlier_choices_stand(answers: [Answer], at: Int, left_out: [u8]) {
   spec longer = left_out + [answers[at].code]
   claim every count in 0..=at {
     rules.included(answers, count, longer) == rules.included(answers, count, left_out)
-  } by {
-    filter_same(
-      answers[..count],
-      answer => not answer.is_required and not longer.has(answer.code),
-      answer => not answer.is_required and not left_out.has(answer.code),
-    )
   }
 }
 
