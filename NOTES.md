@@ -12,12 +12,12 @@
 4. A boot file name or a server name is never overwritten by options.
 5. Each answer is either in the reply, whole, or listed as left out. Decoding the reply gives back exactly the included values.
 6. A required option is never left out, and never loses its room to an optional one.
-7. An option is only left out when there's no room for it in the fields that it may use.
+7. An option is only left out when there's no room for it in the fields that it may use, however it and the required and earlier options are moved or cut.
 
 ## Other rules
 - If the required answers don't all fit, there's no reply.
 - The subnet mask (1), the message type (53), relay information (82) and empty values are never put in a borrowed field.
-- No field is borrowed while everything fits in the options field. The last answers are the first to move.
+- No field is borrowed while everything fits in the options field. The last answers are the first to move, unless only others can make the room. No value is cut across fields if moving whole ones is enough.
 - A reply is padded to 300 bytes, and a size limit under that is refused.
 - Answers are refused if two have the same code, or one has code 0, 52 or 255.
 - A reply's names have to leave room for a zero byte. A request's may fill their fields.
