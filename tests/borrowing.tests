@@ -64,6 +64,15 @@ test "an optional answer doesn't push a required one out of the options field" {
   expect full.left_out == [6] and option_pieces(full.packet) == [(17, 255), (12, 46)]
 }
 
+test "an optional answer moves before a required one does, when either would make the room" {
+  answers = [required(53, 1), required(17, 255), required(43, 60), required(54, 4)]
+  expect boot_file_pieces(packed_whole(answers)) == [(43, 60)]
+
+  packet = packed_whole(answers + [optional(15, 39)])
+  expect option_pieces(packet) == [(53, 1), (17, 255), (54, 4), (52, 1)]
+  expect boot_file_pieces(packet) == [(43, 60), (15, 39)]
+}
+
 test "required answers fit where taking the first field with room would fail" {
   _ = packed_whole([required(12, 60), required(15, 120), required(17, 150), required(43, 150)])
 }
