@@ -9,7 +9,15 @@ import /src/reply { Client }
 import ./answers { optional }
 import ./packets { boot_file_pieces, option_pieces, server_name_pieces }
 
-data Case { head: Header, answers: List<Answer>, client: Client }
+data Case {
+  head: Header,
+  answers: List<Answer>,
+  client: Client,
+
+  // These narrow the search, to ask whether a reply could have been arranged better.
+  kept_codes: List<u8> = [],
+  only_moves_whole: Bool = false,
+}
 
 // The bytes that are free in the options, boot file and server name fields.
 type Free = [Int; 3]
@@ -30,7 +38,10 @@ fn cost(answer: Answer) -> Int {
 // Returns whether an answer has to be in the options field.
 fn is_pinned(answer: Answer, case: Case) -> Bool {
   required_fit = case.answers.filter(other => other.is_required).sum(cost) <= free_bytes(case)[0]
-  answer.code is 1 | 53 | 82 or answer.value.is_empty() or (answer.is_required and required_fit)
+  answer.code is 1 | 53 | 82
+    or answer.value.is_empty()
+    or (answer.is_required and required_fit)
+    or case.kept_codes.has(answer.code)
 }
 
 // How many pieces of an answer are in each field.
@@ -39,7 +50,9 @@ type Pieces = [Int; 3]
 fn ways_to_send(answer: Answer, case: Case) -> List<Pieces> {
   most = (cost(answer) - answer.value.size) / 2
   if is_pinned(answer, case) { return [[most, 0, 0]] }
-  if most == 1 and not case.client.joins_pieces { return [[1, 0, 0], [0, 1, 0], [0, 0, 1]] }
+  if case.only_moves_whole or (most == 1 and not case.client.joins_pieces) {
+    return [[most, 0, 0], [0, 1, 0], [0, 0, 1]]
+  }
 
   var ways = List<Pieces>()
   for count in 0..=most {
@@ -142,6 +155,23 @@ fn check_order(pieces: [(Int, Int)], answers: [Answer]) {
   expect ranks.is_sorted()
 }
 
+// No value is cut across fields if moving whole ones is enough. Given that, an answer only moves if
+// there's no way to keep it in the options field beside the more important ones that are there.
+fn check_moves(case: Case, fields: [List<(Int, Int)>], included: [Answer]) {
+  var narrowed = Case { ..case, only_moves_whole: true }
+  narrowed.only_moves_whole = has_room(included, narrowed)
+  for answer in included {
+    is_in = fields.map(pieces => pieces.any(piece => piece.0 == answer.code))
+    if narrowed.only_moves_whole { expect is_in.count(is_there => is_there) == 1 }
+
+    narrowed.kept_codes.push(answer.code)
+    if is_in[1] or is_in[2] {
+      expect not has_room(included, narrowed)
+      _ = narrowed.kept_codes.pop()
+    }
+  }
+}
+
 fn check_fields(case: Case, packet: [u8], included: [Answer]) {
   main = option_pieces(packet)
   var boot_file = List<(Int, Int)>(), server_name = List<(Int, Int)>()
@@ -151,6 +181,7 @@ fn check_fields(case: Case, packet: [u8], included: [Answer]) {
   }
 
   for pieces in [main, boot_file, server_name] { check_order(pieces, case.answers) }
+  check_moves(case, [main, boot_file, server_name], included)
 
   borrowed = boot_file + server_name
   expect borrowed.is_empty() == (included.sum(cost) <= free_bytes(case)[0])
