@@ -17,7 +17,7 @@
 ## Other rules
 - If the required answers don't all fit, there's no reply.
 - The subnet mask (1), the message type (53), relay information (82) and empty values are never put in a borrowed field.
-- No field is borrowed while everything fits in the options field. The last answers are the first to move, unless only others can make the room. No value is cut across fields if moving whole ones is enough.
+- No field is borrowed while everything fits in the options field. No value is cut across fields if moving whole ones is enough. Given that, each answer in turn, required ones first, stays in the options field if the later ones can make the room.
 - A reply is padded to 300 bytes, and a size limit under that is refused.
 - Answers are refused if two have the same code, or one has code 0, 52 or 255.
 - A reply's names have to leave room for a zero byte. A request's may fill their fields.

@@ -6,7 +6,7 @@ import ./bins
 import ./codes
 import ./cutting { cuttable_size, sure_to_free }
 import ./format
-import ./layout { Answer, Freedom, Placed, Room, field_size }
+import ./layout { Answer, Freedom, Placed, Room, Spill, field_size }
 import ./moving { Movable }
 import ./options
 import ./rules { ByField, cost, total_size }
@@ -79,10 +79,69 @@ pub fn arrange(answers: [Answer], room: Room, joins_pieces: Bool) -> List<Placed
   if total <= room.options { return placed }
 
   proof room_is_found(placed, answers, room, joins_pieces)
+  make_room(placed, total + overload_size - room.options, room)
+}
+
+// Moves at least `excess` bytes out of the options field, and only cuts a value if it has to.
+fn make_room(unspilled: [Placed], excess: Int, room: Room) -> List<Placed>? {
+  require 0 < excess <= 1 << 17
+  proved require layout.is_unspilled(unspilled)
+  claim if result is some(placed) { layout.frees(placed, unspilled, excess, room) }
+  claim if is_solvable(unspilled, excess, room) { result is not none }
+
+  moving.move(unspilled, excess, room, :whole)
+    else cutting.cut_to_fit(unspilled, excess, room)
+    else squeezing.squeeze(unspilled, excess, room)
+}
+
+// Rearranges a layout so that each answer in turn stays in the options field, unless the later ones
+// can't make the room. The searches stop at the first way that they find, which may not do that.
+pub fn keep_earliest(placed: [Placed], room: Room) -> List<Placed> {
+  proved require layout.is_within(placed, room)
+  claim layout.has_same_answers(result, placed) and layout.is_within(result, room)
+  claim if layout.is_unspilled(placed) { layout.is_unspilled(result) }
+
+  var unspilled = placed.map(each => Placed { ..each, spill: Spill {} })
+  proof spilling_saves_nothing(placed, unspilled)
+  total = unspilled.sum(whole => whole.size_in(:options))
+  prove total == field_size(unspilled, :options)
+  if total <= room.options { return unspilled }
+
   excess = total + overload_size - room.options
-  moving.move(placed, excess, room, :whole)
-    else cutting.cut_to_fit(placed, excess, room)
-    else squeezing.squeeze(placed, excess, room)
+  may_cut = moving.move(unspilled, excess, room, :whole) is none
+  var best = copy placed
+  for i, each in placed {
+    invariant layout.has_same_answers(best, placed) and layout.is_within(best, room)
+    invariant is_pinned_copy(unspilled, placed) and layout.is_unspilled(unspilled)
+    invariant field_size(unspilled, :options) == total
+    invariant field_size(unspilled, :boot_file) == 0 and field_size(unspilled, :server_name) == 0
+
+    unspilled[i].freedom = :stays
+    if best[i].spill.is_none() { continue }
+
+    other = if may_cut {
+      make_room(unspilled, excess, room)
+    } else {
+      moving.move(unspilled, excess, room, :whole)
+    }
+
+    if other is some(better) {
+      best = with_spills(placed, better)
+    } else {
+      unspilled[i].freedom = each.freedom
+    }
+  }
+
+  best
+}
+
+// Returns a layout with the spills of a copy in which some of its answers were made to stay.
+fn with_spills(placed: [Placed], pinned: [Placed]) -> List<Placed> {
+  proved require is_pinned_copy(pinned, placed)
+  claim layout.has_same_answers(result, placed)
+  claim every field: layout.Field { field_size(result, field) == field_size(pinned, field) }
+
+  List.filled_by(placed.size, i => Placed { ..placed[i], spill: pinned[i].spill })
 }
 
 fn freedom_of(answer: Answer, required_fit: Bool, joins_pieces: Bool) -> Freedom {

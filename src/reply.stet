@@ -202,6 +202,7 @@ fn choose(answers: [Answer], room: Room, joins_pieces: Bool) -> Choice? {
     }
   }
 
+  placed = arranging.keep_earliest(placed, room)
   prove placed.map(each => each.answer) == chosen
   Choice { placed, left_out }
 }

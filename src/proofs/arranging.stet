@@ -316,3 +316,24 @@ pub proof fn layout_has_room(placed: [Placed], answers: [Answer], room: Room, jo
     prove rules.is_arrangement(splits, answers, free_in(room), joins_pieces)
   }
 }
+
+// ## Keeping the earliest answers
+
+// Whether two layouts have the same answers, and the same freedom wherever the first has any.
+spec fn is_pinned_copy(pinned: [Placed], placed: [Placed]) -> Bool {
+  pinned.size == placed.size and every i, each in pinned {
+    each.answer == placed[i].answer
+      and (each.freedom == :stays or each.freedom == placed[i].freedom)
+  }
+}
+
+proof fn spilling_saves_nothing(placed: [Placed], unspilled: [Placed]) {
+  require layout.has_same_answers(unspilled, placed) and layout.is_unspilled(unspilled)
+
+  claim field_size(unspilled, :options)
+    <= field_size(placed, :options)
+      + field_size(placed, :boot_file)
+      + field_size(placed, :server_name)
+
+  if placed.size > 0 { spilling_saves_nothing(placed[1..], unspilled[1..]) }
+}
