@@ -62,6 +62,12 @@ test "relay information comes last, even if it's required" {
   expect option_pieces(packed.packet) == [(53, 1), (6, 8), (82, 6)]
 }
 
+test "the subnet mask comes before the routers, however they're listed" {
+  mask = each(required(1, 4), optional(1, 4))
+  packed = pack_reply(named, [required(53, 1), required(3, 4), required(6, 8), mask], smallest)
+  expect option_pieces(packed.packet) == [(53, 1), (1, 4), (3, 4), (6, 8)]
+}
+
 test "a long value goes in pieces, and reads back whole" {
   routes = optional(121, 600)
   packet = pack_reply(named, [routes], Client { size_limit: 1472 }).packet
