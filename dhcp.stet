@@ -139,6 +139,12 @@ export fn pack_reply(head: Header, answers: [Answer], client: Client) -> Packed 
       and rules.is_in_order(format.server_name_options(result.packet), answers)
   }
 
+  // A client never reads its routers before its subnet mask (RFC 2132, section 3.3).
+  claim if succeeds {
+    not format.precedes(format.main_options(result.packet), 3, 1)
+      and not rules.is_moved(result.packet, 1)
+  }
+
   spec required_fit = 241 + reply.required_size(answers) <= client.size_limit
 
   // Required answers stay in the options field if they fit there, and so do the few options that

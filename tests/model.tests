@@ -106,7 +106,7 @@ fn has_room(answers: [Answer], case: Case) -> Bool {
 fn random_codes(edit rng: random.Rng, count: Int) -> List<u8> {
   var codes = List<u8>()
   while codes.size < count {
-    code = u8(if rng.below(4) == 0 { [1, 53, 82][rng.below(3)] } else { 1 + rng.below(254) })
+    code = u8(if rng.below(3) == 0 { [1, 3, 53, 82][rng.below(4)] } else { 1 + rng.below(254) })
     if code != 52 { codes.push_unique(code) }
   }
 
@@ -184,6 +184,8 @@ fn check_fields(case: Case, packet: [u8], included: [Answer]) {
   check_moves(case, [main, boot_file, server_name], included)
 
   borrowed = boot_file + server_name
+  mask_and_routers = (main + borrowed).map(piece => piece.0).filter(code => code is 1 | 3)
+  expect mask_and_routers.is_sorted()
   expect borrowed.is_empty() == (included.sum(cost) <= free_bytes(case)[0])
   expect borrowed.is_empty() != main.has((52, 1))
   for answer in included {
