@@ -1,7 +1,7 @@
 # Notes
 
 ## Open questions
-- **Does "required ones are placed first" mean room or order?** We take it as both. Required options get room before any other, and come first in each field, except that relay information (82) is last, as RFC 3046 asks. If they fit in the options field they stay there, even where moving one would make room for an optional one, since some clients never read borrowed fields.
+- **Does "required ones are placed first" mean room or order?** We take it as both. Required options get room before any other, and come first in each field, with two exceptions. Relay information (82) is last, as RFC 3046 asks, and even an optional subnet mask (1) goes before the routers (3), as RFC 2132 does. If they fit in the options field they stay there, even where moving one would make room for an optional one, since some clients never read borrowed fields.
 - **May a short option be cut to make it fit?** Many boot ROMs don't join pieces, and would take half a value for all of it. So a value of up to 255 bytes is only cut if the daemon says that the client joins them, as RFC 3396 advises.
 - **Does the client's size limit (57) count the IP and UDP headers?** Clients disagree. We take it that it does, since a reply that's 28 bytes shorter suits both kinds. A limit under 576 isn't legal, and counts as 576.
 
@@ -13,6 +13,7 @@
 5. Each answer is either in the reply, whole, or listed as left out. Decoding the reply gives back exactly the included values.
 6. A required option is never left out, and never loses its room to an optional one.
 7. An option is only left out when there's no room for it in the fields that it may use, however it and the required and earlier options are moved or cut.
+8. The routers never come before the subnet mask.
 
 ## Other rules
 - If the required answers don't all fit, there's no reply.

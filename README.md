@@ -58,7 +58,7 @@ void answer(dhcp_Bytes received, void send_reply(const uint8_t *data, size_t siz
 
 out/dhcp.h explains each type and each failure.
 
-- List the answers most important first. The library adds only option 52, so it's for the daemon to follow the client's request list (55), to echo options 61 and 82, and to list the mask before the routers. Required answers go first, so if the routers are required, the mask has to be too.
+- List the answers most important first. The library adds only option 52, so it's for the daemon to follow the client's request list (55), and to echo options 61 and 82.
 - Put the boot file in the header if the client is a boot ROM. A field with no name in it may be borrowed, even if option 66 or 67 is among the answers.
 - Set `joins_pieces` for a client that you know follows RFC 3396. Short values can then be cut to fit.
 - The library keeps no state between calls. Running out of memory, or passing a `dhcp_Nesting` that isn't one of the three, aborts the process unless the call is inside `dhcp_TRY`.
@@ -77,7 +77,8 @@ These hold for every input. src/format.stet says what a well-formed packet is an
 - Each answer is either in the reply, whole, or listed as left out. Decoding gives back exactly the included values.
 - A required answer is never left out. A valid call gets a reply exactly when there's a way to send its required answers, whatever the optional ones are.
 - An optional answer is left out exactly when there's no way to send it beside the required answers and the earlier ones that were included. That counts every permitted way to move and cut them, to the last byte.
-- In each field, required answers come first, then the others, then option 52 and then relay information (82). Otherwise they're in the order given.
+- In each field, required answers come first, then the others, then option 52 and then relay information (82). Otherwise they're in the order given, except that the subnet mask (1) moves up to just before the routers (3).
+- A client never reads the routers before the subnet mask.
 - Required answers stay in the options field if they all fit there. Options 1, 53 and 82 and empty values always do. No field is borrowed if what's included fits without it.
 - A value of up to 255 bytes is in one piece, unless `joins_pieces` is set.
 

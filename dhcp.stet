@@ -132,7 +132,8 @@ export fn pack_reply(head: Header, answers: [Answer], client: Client) -> Packed 
   // Each answer is in it whole, or is optional and listed as left out.
   claim if succeeds { reply.accounts_for(result, answers) }
 
-  // In each field, required answers come first and relay information last.
+  // In each field, required answers come first and relay information last. Only the subnet mask
+  // moves up, to precede the routers.
   claim if succeeds {
     rules.is_in_order(format.main_options(result.packet), answers)
       and rules.is_in_order(format.boot_file_options(result.packet), answers)

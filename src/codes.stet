@@ -1,6 +1,7 @@
 // The options that the library has to know about. The daemon gives all the others their meaning.
 
 pub const subnet_mask: u8 = 1
+pub const routers: u8 = 3
 pub const vendor_specific: u8 = 43
 pub const overload: u8 = 52
 pub const message_type: u8 = 53

@@ -134,7 +134,37 @@ pub fn pack(head: Header, answers: [Answer], client: Client) -> Packed fails Ref
 
   choice =
     choose(answers, room_for(head, client.size_limit), client.joins_pieces) else fail :no_room
-  Packed { packet: writing.write_reply(head, choice.placed), left_out: choice.left_out }
+  placed = with_mask_before_routers(choice.placed, proof_only(answers))
+  packet = writing.write_reply(head, placed)
+  proof field_is_in_order(format.main_options(packet), placed, :options, answers)
+  proof field_is_in_order(format.boot_file_options(packet), placed, :boot_file, answers)
+  proof field_is_in_order(format.server_name_options(packet), placed, :server_name, answers)
+  Packed { packet, left_out: choice.left_out }
+}
+
+// A client has to read its subnet mask before its routers (RFC 2132, section 3.3), whichever is the
+// more important. The mask is always in the options field, which is read first.
+fn with_mask_before_routers(placed: [Placed], answers: ProofOnly<[Answer]>) -> List<Placed> {
+  proved require writing.has_sendable_codes(placed)
+  proved require is_ranked(placed.map(each => each.answer), answers)
+  claim writing.has_sendable_codes(result) and is_in_sending_order(result, answers)
+  claim (every each in result { placed.has(each) }) and every each in placed { result.has(each) }
+  claim every code: u8 {
+    result.any(each => each.answer.code == code) == placed.any(each => each.answer.code == code)
+  }
+
+  claim every field: layout.Field {
+    layout.field_size(result, field) == layout.field_size(placed, field)
+  }
+
+  var ordered = copy placed
+  mask = placed.find_where(each => each.answer.code == codes.subnet_mask) else return ordered
+  routers = placed.find_where(each => each.answer.code == codes.routers) else return ordered
+  if routers < mask and placed[routers].part(:options) is not none {
+    ordered.insert(routers, ordered.remove(mask))
+  }
+
+  ordered
 }
 
 // Returns none if the required answers don't fit.

@@ -30,11 +30,22 @@ pub spec fn rank(answers: [Answer], code: u8) -> Int {
   if answers[i].is_required { i } else { answers.size + i }
 }
 
+// The subnet mask moves up to just before the routers, if it would follow them in a field. Ranks
+// are doubled to leave it a place.
+pub spec fn rank_in_field(answers: [Answer], code: u8, has_routers: Bool) -> Int {
+  if code == 1 and has_routers {
+    min(2 * rank(answers, 1), 2 * rank(answers, 3) - 1)
+  } else {
+    2 * rank(answers, code)
+  }
+}
+
 pub spec fn is_in_order(field: [u8], answers: [Answer]) -> Bool {
+  has_routers = field_has(field, 3)
   every first: u8 {
     every second: u8 {
       if first != second and precedes(field, first, second) {
-        rank(answers, first) < rank(answers, second)
+        rank_in_field(answers, first, has_routers) < rank_in_field(answers, second, has_routers)
       }
     }
   }

@@ -145,14 +145,21 @@ fn check_reads_back(case: Case, packet: [u8], included: [Answer]) {
 }
 
 // Required answers come first, then the others, then option 52, and then relay information. Apart
-// from that, they're in the order that they were given.
+// from that, they're in the order that they were given. If that has the subnet mask after the
+// routers, it goes just before them.
 fn check_order(pieces: [(Int, Int)], answers: [Answer]) {
-  ranks = pieces.map(((code, _)) => match answers.find_where(answer => answer.code == code) {
+  codes = pieces.map(piece => piece.0)
+  var expected = codes.sorted_by(code => match answers.find_where(answer => answer.code == code) {
     none => (2, 0)
     some(i) => (if code == 82 { 3 } else if answers[i].is_required { 0 } else { 1 }, i)
   })
 
-  expect ranks.is_sorted()
+  if expected.find(3) is some(routers) {
+    rest = expected.split_off(routers)
+    expected += rest.filter(code => code == 1) + rest.filter(code => code != 1)
+  }
+
+  expect codes == expected
 }
 
 // No value is cut across fields if moving whole ones is enough. Given that, an answer only moves if

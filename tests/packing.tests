@@ -68,6 +68,11 @@ test "the subnet mask comes before the routers, however they're listed" {
   expect option_pieces(packed.packet) == [(53, 1), (1, 4), (3, 4), (6, 8)]
 }
 
+test "going before the routers doesn't give an optional mask their room" {
+  packed = pack_reply(named, [optional(1, 4), required(3, 200), required(17, 100)], smallest)
+  expect packed.left_out == [1]
+}
+
 test "a long value goes in pieces, and reads back whole" {
   routes = optional(121, 600)
   packet = pack_reply(named, [routes], Client { size_limit: 1472 }).packet

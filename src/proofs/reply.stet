@@ -2,7 +2,7 @@
 
 part of reply
 
-// Whether some of the answers are in the order that a field should have, apart from option 82.
+// Whether some of the answers are in order of rank, apart from option 82.
 spec fn is_ranked(chosen: [Answer], answers: [Answer]) -> Bool {
   every j in 0..chosen.size {
     every i in 0..j {
@@ -10,6 +10,28 @@ spec fn is_ranked(chosen: [Answer], answers: [Answer]) -> Bool {
         or rules.rank(answers, chosen[i].code) < rules.rank(answers, chosen[j].code)
     }
   }
+}
+
+// Whether a layout is in the order that its options field should have, apart from option 82.
+spec fn is_in_sending_order(placed: [Placed], answers: [Answer]) -> Bool {
+  has_routers = writing.has_part(placed, :options, 3)
+  every j in 0..placed.size {
+    every i in 0..j {
+      placed[i].answer.code == 82
+        or rules.rank_in_field(answers, placed[i].answer.code, has_routers)
+          < rules.rank_in_field(answers, placed[j].answer.code, has_routers)
+    }
+  }
+}
+
+proof fn field_is_in_order(bytes: [u8], placed: [Placed], field: layout.Field, answers: [Answer]) {
+  require writing.has_sendable_codes(placed) and is_in_sending_order(placed, answers)
+  require writing.follows_layout(bytes, placed, field)
+  require every each in placed { answers.has(each.answer) }
+  require has_valid_codes(answers)
+  require field == :options or not writing.has_part(placed, field, 1)
+
+  claim rules.is_in_order(bytes, answers)
 }
 
 proof fn required_are_ranked(answers: [Answer], count: Int) {
