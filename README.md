@@ -74,7 +74,7 @@ These hold for every input. src/format.stet says what a well-formed packet is an
 - Every well-formed nested value is accepted, and nothing else is. Its sub-options come in order, each with its code, its value and its enterprise number. `dhcp_sub_options` reads 43 and 175 as padded, 82 as plain and 125 by enterprise.
 - A reply is well formed, has an end option in each field that holds options, and is never larger than the size limit that was passed in. `dhcp_size_limit` gives the client's option 57 less 28 bytes, and at least 548.
 - Decoding a reply gives back its header, so a boot file or a server name is never overwritten.
-- Each answer is either in the reply, whole, or listed as left out. Decoding gives back exactly the included values.
+- Each answer is either in the reply, whole, or listed as left out, once and in the order given. Decoding gives back exactly the included values.
 - A required answer is never left out. A valid call gets a reply exactly when there's a way to send its required answers, whatever the optional ones are.
 - An optional answer is left out exactly when there's no way to send it beside the required answers and the earlier ones that were included. That counts every permitted way to move and cut them, to the last byte.
 - In each field, required answers come first, then the others, then option 52 and then relay information (82). Otherwise they're in the order given, except that the subnet mask (1) moves up to just before the routers (3).
@@ -87,7 +87,7 @@ The proofs stop at the C interface, and don't cover running out of memory or how
 ## What's only tested
 
 - That src/rules.stet matches NOTES.md. A slow model, written separately, tries every arrangement of replies that are nearly full, with any codes, and has to leave out the same answers.
-- Which arrangement is chosen when several would do, such as that the last answers move first and that a value isn't cut if whole ones can move. Also that `left_out` is in the order given, with no code twice.
+- Which arrangement is chosen when several would do, such as that the last answers move first and that a value isn't cut if whole ones can move.
 - `dhcp_reply_header`, which failure a bad packet or a bad call gets, and that src/format.stet matches the RFCs. These have examples that were worked by hand.
 - The C interface, on the largest inputs and on damaged packets, with valgrind if it's installed.
 

@@ -132,6 +132,9 @@ export fn pack_reply(head: Header, answers: [Answer], client: Client) -> Packed 
   // Each answer is in it whole, or is optional and listed as left out.
   claim if succeeds { reply.accounts_for(result, answers) }
 
+  // That list is in the order given, with no code twice.
+  claim if succeeds { rules.is_in_given_order(result.left_out, answers) }
+
   // In each field, required answers come first and relay information last. Only the subnet mask
   // moves up, to precede the routers.
   claim if succeeds {

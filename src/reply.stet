@@ -91,6 +91,7 @@ pub fn pack(head: Header, answers: [Answer], client: Client) -> Packed fails Ref
 
   claim if succeeds { format.has_ends(result.packet) }
   claim if succeeds { accounts_for(result, answers) }
+  claim if succeeds { rules.is_in_given_order(result.left_out, answers) }
   claim (succeeds or fails :no_room) == is_valid_call(head, answers, client)
   claim if fails :no_room { 241 + required_size(answers) > client.size_limit }
   claim if succeeds and 241 + total_size(answers) <= client.size_limit {
@@ -190,6 +191,8 @@ fn choose(answers: [Answer], room: Room, joins_pieces: Bool) -> Choice? {
       and is_ranked(all, answers)
   }
 
+  claim if result is some(choice) { rules.is_in_given_order(choice.left_out, answers) }
+
   spec free = arranging.free_in(room)
   claim (result is not none) == rules.has_room(rules.required(answers), free, joins_pieces)
   claim if result is some(choice) {
@@ -213,6 +216,8 @@ fn choose(answers: [Answer], room: Room, joins_pieces: Bool) -> Choice? {
     }
 
     invariant is_split(answers, i, chosen, left_out)
+    invariant rules.is_in_given_order(left_out, answers)
+    invariant every code in left_out { rules.position(answers, code) < i }
     invariant every j in 0..i {
       rules.is_decided_by_room(j, left_out, answers, free, joins_pieces)
     }

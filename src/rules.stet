@@ -51,6 +51,17 @@ pub spec fn is_in_order(field: [u8], answers: [Answer]) -> Bool {
   }
 }
 
+pub spec fn position(answers: [Answer], code: u8) -> Int {
+  answers.find_where(answer => answer.code == code) else answers.size
+}
+
+// Whether some codes are in the order that their answers were given, with none twice.
+pub spec fn is_in_given_order(codes: [u8], answers: [Answer]) -> Bool {
+  every j in 1..codes.size {
+    position(answers, codes[j - 1]) < position(answers, codes[j])
+  }
+}
+
 // ## Fields
 
 // Whether an answer has to be in the options field, where every client and relay looks.
