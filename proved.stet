@@ -1,6 +1,7 @@
-// Laws about packing a reply and then reading it, which call the exports as a daemon would.
+// Laws about several calls together, which call the exports as a daemon would.
 
-import ./dhcp { find_option, pack_reply, read_reply }
+import ./dhcp { find_option, pack_reply, read_reply, read_request, reply_header }
+import ./src/format
 import ./src/header { Header }
 import ./src/layout { Answer }
 import ./src/reply { Client }
@@ -36,4 +37,38 @@ pub fn optional_answers_do_no_harm(head: Header, answers: [Answer], client: Clie
   _ = pack_reply(head, answers.filter(answer => answer.is_required), client) catch _ { return true }
   _ = pack_reply(head, answers, client) catch e { return e != :no_room }
   true
+}
+
+// The daemon finds each of a request's options whole, and finds none that wasn't sent.
+pub fn option_in_request(packet: [u8], code: u8) -> List<u8>? {
+  claim (result is not none) == (format.is_message(packet, 1) and format.has_option(packet, code))
+  claim if result is some(value) { value == format.option_value(packet, code) }
+
+  request = read_request(packet) catch _ { return none }
+  copy try find_option(request, code)
+}
+
+// A reply that starts from `reply_header` can reach the client that asked, and be known by it.
+pub fn reply_to(packet: [u8], answers: [Answer], client: Client) -> List<u8>? {
+  // It has the request's htype and hlen, xid, flags, and giaddr and chaddr.
+  claim if result is some(sent) {
+    sent[1..3] == packet[1..3]
+      and sent[4..8] == packet[4..8]
+      and sent[10..12] == packet[10..12]
+      and sent[24..44] == packet[24..44]
+  }
+
+  // Its hops, secs and other addresses are zero.
+  claim if result is some(sent) {
+    every at in 3..24 { at is 4..=7 | 10 | 11 or sent[at] == 0 }
+  }
+
+  // Nothing in a request's header can have its reply refused.
+  claim if format.is_message(packet, 1) and answers.is_empty() and client.size_limit >= 300 {
+    result is not none
+  }
+
+  request = read_request(packet) catch _ { return none }
+  packed = pack_reply(reply_header(request), answers, client) catch _ { return none }
+  packed.packet
 }
