@@ -71,6 +71,7 @@ These hold for every input. src/format.stet says what a well-formed packet is an
 
 - No call panics, and reading and packing always finish.
 - Every well-formed message is accepted, and nothing else is. Each option is read as one value, with its pieces from all three fields in order, and `dhcp_find_option` gives that value.
+- When a packet or a call is refused, it really has the fault that the failure names.
 - Every well-formed nested value is accepted, and nothing else is. Its sub-options come in order, each with its code, its value and its enterprise number. `dhcp_sub_options` reads 43 and 175 as padded, 82 as plain and 125 by enterprise.
 - A reply is well formed, has an end option in each field that holds options, and is never larger than the size limit that was passed in. `dhcp_size_limit` gives the client's option 57 less 28 bytes, and at least 548.
 - A reply that's packed with the header from `dhcp_reply_header` has the request's transaction, flags, relay address and hardware address, and zeros for its other numbers and addresses.
@@ -89,7 +90,7 @@ The proofs stop at the C interface, and don't cover running out of memory or how
 
 - That src/rules.stet matches NOTES.md. A slow model, written separately, tries every arrangement of replies that are nearly full, with any codes, and has to leave out the same answers.
 - Which arrangement is chosen when several would do, such as that the last answers move first and that a value isn't cut if whole ones can move.
-- Which failure a bad packet or a bad call gets, and that src/format.stet matches the RFCs. These have examples that were worked by hand.
+- Which fault is named when there are several, the code that comes with `truncated`, and that src/format.stet matches the RFCs. These have examples that were worked by hand.
 - The C interface, on the largest inputs and on damaged packets, with valgrind if it's installed.
 
 It hasn't been tried against real boot ROMs.

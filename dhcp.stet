@@ -18,6 +18,9 @@ export fn read_request(packet: [u8]) -> Message fails Malformed {
   // Every well-formed request is accepted, and nothing else is.
   claim succeeds == format.is_message(packet, 1)
 
+  // A failure names something that's really wrong with the packet.
+  claim if fails Malformed(reason) { message.is_reason(reason, packet, 1) }
+
   // The header is the packet's, with no name in a field that holds options.
   claim if succeeds { header.is_header_of(result.header, packet) }
 
@@ -31,6 +34,7 @@ export fn read_request(packet: [u8]) -> Message fails Malformed {
 // Reads a server's reply, as a client would.
 export fn read_reply(packet: [u8]) -> Message fails Malformed {
   claim succeeds == format.is_message(packet, 2)
+  claim if fails Malformed(reason) { message.is_reason(reason, packet, 2) }
   claim if succeeds { header.is_header_of(result.header, packet) }
   claim if succeeds { message.has_options_of(result, packet) }
   claim terminates
@@ -172,6 +176,9 @@ export fn pack_reply(head: Header, answers: [Answer], client: Client) -> Packed 
   // the cookie and the end take 241 bytes.
   claim (succeeds or fails :no_room) == reply.is_valid_call(head, answers, client)
   claim if fails :no_room { 241 + reply.required_size(answers) > client.size_limit }
+
+  // A refusal names something that's really wrong with the call.
+  claim if fails Refusal(reason) { reply.is_reason(reason, head, answers, client) }
 
   // Nothing is left out if it all fits there.
   claim if succeeds and 241 + rules.total_size(answers) <= client.size_limit {

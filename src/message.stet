@@ -39,9 +39,31 @@ pub spec fn has_options_of(message: Message, packet: [u8]) -> Bool {
   }
 }
 
+// Whether a packet has the fault that a failure names.
+pub spec fn is_reason(reason: Malformed, packet: [u8], op: u8) -> Bool {
+  if packet.size < 240 { return reason == :too_short }
+
+  main = format.main_options(packet)
+  boot_file = format.boot_file_options(packet)
+  server_name = format.server_name_options(packet)
+  match reason {
+    :too_short => false
+    :not_dhcp => packet[236..240] != [99, 130, 83, 99]
+    :wrong_direction => packet[0] != op
+    :bad_hardware_size => packet[2] > 16
+    :truncated(_) =>
+      not (format.is_field(main) and format.is_field(boot_file) and format.is_field(server_name))
+    :bad_overload => format.field_has(main, 52)
+      and (format.field_value(main, 52).size != 1 or format.overload_of(packet) > 3)
+    :misplaced(code) =>
+      code is 52 | 82 and (format.field_has(boot_file, code) or format.field_has(server_name, code))
+  }
+}
+
 // Reads a message whose first byte has to be `op`.
 pub fn read_message(bytes: [u8], op: u8) -> Message fails Malformed {
   claim succeeds == format.is_message(bytes, op)
+  claim if fails Malformed(reason) { is_reason(reason, bytes, op) }
   claim if succeeds { has_options_of(result, bytes) }
   claim if succeeds { header.is_header_of(result.header, bytes) }
 

@@ -65,6 +65,23 @@ pub spec fn is_valid_call(head: Header, answers: [Answer], client: Client) -> Bo
 // The bytes that the required answers take if they're all in the options field.
 pub spec fn required_size(answers: [Answer]) -> Int { total_size(rules.required(answers)) }
 
+// Whether a call has the fault that a refusal names.
+pub spec fn is_reason(reason: Refusal, head: Header, answers: [Answer], client: Client) -> Bool {
+  match reason {
+    :limit_too_small => client.size_limit < 300
+    :bad_hardware_size => head.hardware_size > 16
+    :bad_server_name => head.server_name.size > 63 or head.server_name.has(0)
+    :bad_boot_file => head.boot_file.size > 127 or head.boot_file.has(0)
+    :reserved_code(code) => code is 0 | 52 | 255 and answers.any(answer => answer.code == code)
+    :repeated_code(code) => is_repeated(code, answers)
+    :no_room => 241 + required_size(answers) > client.size_limit
+  }
+}
+
+spec fn is_repeated(code: u8, answers: [Answer]) -> Bool {
+  answers.count(answer => answer.code == code) >= 2
+}
+
 // Whether each answer is either in the packet, whole, or is optional and listed as left out, and
 // whether nothing else is in the packet or the list.
 pub spec fn accounts_for(packed: Packed, answers: [Answer]) -> Bool {
@@ -94,6 +111,7 @@ pub fn pack(head: Header, answers: [Answer], client: Client) -> Packed fails Ref
   claim if succeeds { rules.is_in_given_order(result.left_out, answers) }
   claim (succeeds or fails :no_room) == is_valid_call(head, answers, client)
   claim if fails :no_room { 241 + required_size(answers) > client.size_limit }
+  claim if fails Refusal(reason) { is_reason(reason, head, answers, client) }
   claim if succeeds and 241 + total_size(answers) <= client.size_limit {
     result.left_out.is_empty()
   }
@@ -262,10 +280,14 @@ fn check_header(head: Header) fails Refusal {
 
 fn check_codes(answers: [Answer]) fails Refusal {
   claim succeeds == has_valid_codes(answers)
+  claim if fails :repeated_code(code) { is_repeated(code, answers) }
 
   var is_seen = [false; 256]
   for i, answer in answers {
     invariant has_valid_codes(answers[..i])
+    invariant every other: u8 {
+      is_seen[other] == (answers[..i].count(earlier => earlier.code == other) > 0)
+    }
 
     code = answer.code
     if code is options.pad | codes.overload | options.end { fail :reserved_code(code) }
