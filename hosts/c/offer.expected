@@ -7,7 +7,7 @@ request deadbeef
   option 82: size 13
     sub-option 1: size 6
     sub-option 2: size 3
-reply of 537 bytes, to boot pxelinux.0
+reply of 542 bytes, to boot pxelinux.0
   option 53: size 1
   option 54: size 4
   option 51: size 4
@@ -15,7 +15,7 @@ reply of 537 bytes, to boot pxelinux.0
   option 3: size 4
   option 17: size 34
   option 6: size 8
-  option 121: size 203
+  option 121: size 208
   option 82: size 13
   option 15: size 23
   left out: 209
