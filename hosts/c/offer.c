@@ -35,9 +35,10 @@ static dhcp_PackedOrRefusal make_offer(const dhcp_Message *request) {
   header.next_server = (dhcp_U8Array4){{10, 0, 0, 2}};
   header.boot_file = (dhcp_U8List){(uint8_t *)boot_file, sizeof boot_file - 1, 0};
 
-  // A route to each building's network, 10.N.0.0/16, through 10.4.0.1.
-  uint8_t routes[BUILDINGS * 7];
-  for (size_t i = 0; i < sizeof routes; i++) {
+  // A route to each building's network, 10.N.0.0/16, through 10.4.0.1. The default route comes last,
+  // since a client that takes these ignores option 3 (RFC 3442).
+  uint8_t routes[BUILDINGS * 7 + 5] = {[BUILDINGS * 7] = 0, 10, 4, 0, 1};
+  for (size_t i = 0; i < BUILDINGS * 7; i++) {
     routes[i] = (uint8_t[]){16, 10, (uint8_t)(100 + i / 7), 10, 4, 0, 1}[i % 7];
   }
 
