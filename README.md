@@ -62,8 +62,9 @@ out/dhcp.h explains each type and each failure.
 - Put the boot file in the header if the client is a boot ROM. A field with no name in it may be borrowed, even if option 66 or 67 is among the answers.
 - Set `joins_pieces` for a client that you know follows RFC 3396. Short values can then be cut to fit.
 - The library keeps no state between calls. Running out of memory, or passing a `dhcp_Nesting` that isn't one of the three, aborts the process unless the call is inside `dhcp_TRY`.
+- Reading asks the system once for random bytes, to seed a hash table. On Linux that's `getrandom`, so allow it in the daemon's sandbox, or the first request aborts the process.
 
-An ordinary reply takes 5 to 30 µs to pack, and one that's offered all 253 codes about 2 ms. The slowest that we found takes 5 to 8 ms, when half of those codes each miss by a few bytes and `joins_pieces` is set. The largest request takes about half a millisecond to read.
+An ordinary reply takes 3 to 40 µs to pack, and one that's offered all 253 codes about 3 ms. The slowest that we found take 8 to 12 ms, when about half of those codes each miss by a few bytes and `joins_pieces` is set. The largest request takes about half a millisecond to read.
 
 ## What's proved
 
@@ -84,12 +85,12 @@ These hold for every input. src/format.stet says what a well-formed packet is an
 - Required answers stay in the options field if they all fit there. Options 1, 53 and 82 and empty values always do. No field is borrowed if what's included fits without it.
 - A value of up to 255 bytes is in one piece, unless `joins_pieces` is set.
 
-The proofs stop at the C interface, and don't cover running out of memory or how long a call takes. It's for the daemon to pass `dhcp_pack_reply` the client's real limit. No rule relies on a check at run time.
+The proofs stop at the C interface, and don't cover running out of memory, being refused random bytes, or how long a call takes. It's for the daemon to pass `dhcp_pack_reply` the client's real limit. No rule relies on a check at run time.
 
 ## What's only tested
 
 - That src/rules.stet matches NOTES.md. A slow model, written separately, tries every arrangement of replies that are nearly full, with any codes, and has to leave out the same answers.
-- Which arrangement is chosen when several would do, such as that the last answers move first and that a value isn't cut if whole ones can move.
+- Which arrangement is chosen when several would do. The model checks that no value is cut across fields if whole ones can move, and that an answer only moves if later ones can't make the room.
 - Which fault is named when there are several, the code that comes with `truncated`, and that src/format.stet matches the RFCs. These have examples that were worked by hand.
 - The C interface, on the largest inputs and on damaged packets, with valgrind if it's installed.
 
