@@ -64,7 +64,7 @@ out/dhcp.h explains each type and each failure.
 - The library keeps no state between calls. Running out of memory, or passing a `dhcp_Nesting` that isn't one of the three, aborts the process unless the call is inside `dhcp_TRY`.
 - Reading asks the system once for random bytes, to seed a hash table. On Linux that's `getrandom`, so allow it in the daemon's sandbox, or the first request aborts the process.
 
-An ordinary reply takes 3 to 40 µs to pack, and one that's offered all 253 codes about 3 ms. The slowest that we found take 8 to 12 ms, when about half of those codes each miss by a few bytes and `joins_pieces` is set. The largest request takes about half a millisecond to read.
+An ordinary reply takes 3 to 30 µs to pack, and one that's offered all 253 codes about 2 ms. The slowest that we found take about 8 ms, when half of those codes each miss by a few bytes and `joins_pieces` is set. The largest request takes about half a millisecond to read.
 
 ## What's proved
 

@@ -34,6 +34,10 @@ pub fn fill(items: [Sizes], room: Sizes, target: Int) -> List<Sizes>? {
   // It finds a way if there is one.
   claim if target > 0 and can_fill(items, room, target) { result is not none }
 
+  // Most searches that fail have too little to move at all, and this saves building their tables.
+  proof takes_at_most_all(items)
+  if items.sum(item => max(item.first, item.second)) < target { return none }
+
   var fillings = Fillings {}
   fillings.rows[0] = 1
 

@@ -45,3 +45,15 @@ spec fn can_take_either(items: [Sizes], first: Int, second: Int) -> Bool {
     and can_take(items, 0, second)
     and can_take(items, 0, 0)
 }
+
+proof fn takes_at_most_all(items: [Sizes]) {
+  claim every first: Int {
+    every second: Int {
+      if can_take(items, first, second) {
+        first + second <= items.sum(item => max(item.first, item.second))
+      }
+    }
+  }
+
+  if items.size > 0 { takes_at_most_all(items[1..]) }
+}
