@@ -93,5 +93,6 @@ The proofs stop at the C interface, and don't cover running out of memory, being
 - Which arrangement is chosen when several would do. The model checks that no value is cut across fields if whole ones can move, and that an answer only moves if later ones can't make the room.
 - Which fault is named when there are several, the code that comes with `truncated`, and that src/format.stet matches the RFCs. These have examples that were worked by hand.
 - The C interface, on the largest inputs and on damaged packets, with valgrind if it's installed.
+- That the demo's routes (121) are well formed, and end with a default route.
 
 It hasn't been tried against real boot ROMs.

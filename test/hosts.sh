@@ -18,6 +18,9 @@ head -n 3 hosts/c/discover.hex | dist/offer 2> dist/offer.txt || status=$?
 test "$status" = 1
 grep -q malformed dist/offer.txt
 
+compile routes
+dist/routes < hosts/c/discover.hex
+
 compile checks
 dist/checks
 if command -v valgrind > /dev/null; then

@@ -1,0 +1,60 @@
+// Tests the demo's routes (121), since people copy them. It reads the demo's request in hex from
+// standard input, and decodes the routes in the demo's reply as a client would (RFC 3442).
+#include <stdlib.h>
+#include <string.h>
+
+#define main demo_main
+#include "offer.c"
+#undef main
+
+#define EXPECT(condition) ((condition) ? (void)0 : failed(#condition, __LINE__))
+
+typedef struct {
+  uint8_t network[4], width, router[4];
+} Route;
+
+static void failed(const char *condition, int line) {
+  fprintf(stderr, "routes.c:%d: failed: %s\n", line, condition);
+  exit(1);
+}
+
+// A route is the width of its mask, the bytes of its network that the mask reaches, and its router.
+static Route read_route(dhcp_Bytes *rest) {
+  EXPECT(rest->size > 0 && rest->data[0] <= 32);
+  Route route = {.width = rest->data[0]};
+  size_t network_size = (route.width + 7) / 8, size = 1 + network_size + 4;
+  EXPECT(size <= rest->size);
+
+  memcpy(route.network, rest->data + 1, network_size);
+  memcpy(route.router, rest->data + 1 + network_size, 4);
+  *rest = (dhcp_Bytes){rest->data + size, rest->size - size};
+  return route;
+}
+
+static bool is_same(Route route, Route other) { return memcmp(&route, &other, sizeof route) == 0; }
+
+int main(void) {
+  static uint8_t packet[65535];
+  size_t size = 0;
+  while (size < sizeof packet && scanf("%2hhx", &packet[size]) == 1) size++;
+
+  dhcp_MessageOrMalformed request = dhcp_read_request((dhcp_Bytes){packet, size});
+  EXPECT(request.kind == dhcp_MessageOrMalformed_ok);
+  dhcp_PackedOrRefusal offer = make_offer(&request.ok);
+  EXPECT(offer.kind == dhcp_PackedOrRefusal_ok);
+  dhcp_MessageOrMalformed reply = dhcp_read_reply((dhcp_Bytes){offer.ok.packet.data, offer.ok.packet.size});
+  EXPECT(reply.kind == dhcp_MessageOrMalformed_ok);
+  dhcp_BytesOrNone routes = dhcp_find_option(&reply.ok, 121);
+  EXPECT(routes.is_some);
+
+  dhcp_Bytes rest = routes.value;
+  for (uint8_t building = 100; building <= 128; building++) {
+    EXPECT(is_same(read_route(&rest), (Route){{10, building, 0, 0}, 16, {10, 4, 0, 1}}));
+  }
+  EXPECT(is_same(read_route(&rest), (Route){{0, 0, 0, 0}, 0, {10, 4, 0, 1}}));
+  EXPECT(rest.size == 0);
+
+  dhcp_drop_Message(&reply.ok);
+  dhcp_drop_Packed(&offer.ok);
+  dhcp_drop_Message(&request.ok);
+}
