@@ -1,13 +1,7 @@
 # Notes
 
 ## Open questions
-- **Does "required ones are placed first" mean room or order?** We take it as both. Required options get room before any other, and come first in each field, with two exceptions. Relay information (82) is last, as RFC 3046 asks, and even an optional subnet mask (1) goes before the routers (3), as RFC 2132 does. If they fit in the options field they stay there, even where moving one would make room for an optional one, since some clients never read borrowed fields.
-- **May an optional answer push more required ones into the header?** We let it, but only once the required ones overflow the options field by themselves, when a client that doesn't read borrowed fields already misses one. A large optional answer can then move the lease time (51) and the routers (3) as well. The alternative is to leave it out.
-- **Does a reply need its boot file field if the boot file is only in option 67?** We take it that it doesn't, and likewise for the server name and option 66, as RFC 2132 intends. A boot ROM that ignores option 52 would read the options there as a file's name. The alternative is never to borrow the field when 66 or 67 is an answer.
-- **May an empty value or the subnet mask go in a borrowed field?** Neither does now, though no RFC forbids it. So an optional mask can be left out while the routers are sent, and a required empty option, such as 80, can cost a reply that one with a byte in it would have fitted. That only happens when the options field is within a few bytes of full.
 - **Should a value of over 255 bytes go to a client that may not join pieces?** It does, since there's no other way to send it, but such a client sees only part of it. The alternative is to leave it out unless `joins_pieces` is set.
-- **May a short option be cut to make it fit?** Many boot ROMs don't join pieces, and would take half a value for all of it. So a value of up to 255 bytes is only cut if the daemon says that the client joins them, as RFC 3396 advises.
-- **Does the client's size limit (57) count the IP and UDP headers?** Clients disagree. We take it that it does, since a reply that's 28 bytes shorter suits both kinds. A limit under 576 isn't legal, and counts as 576.
 
 ## Rules that must always hold
 1. No packet from the network can crash or hang the daemon.
@@ -20,8 +14,13 @@
 8. The routers never come before the subnet mask.
 
 ## Other rules
+- "Required ones are placed first" means both room and order. They get room before any other, and come first in each field, with two exceptions. Relay information (82) is last, as RFC 3046 asks, and even an optional subnet mask (1) goes before the routers (3), as RFC 2132 does.
+- If the required answers fit in the options field they stay there, even where moving one would make room for an optional one, since some clients never read borrowed fields. Once they overflow it by themselves, an optional answer may move more of them into the header.
 - If the required answers don't all fit, there's no reply.
-- The subnet mask (1), the message type (53), relay information (82) and empty values are never put in a borrowed field.
+- The subnet mask (1), the message type (53), relay information (82) and empty values are never put in a borrowed field. So an optional mask can be left out while the routers are sent, and a required empty option can cost a reply that one with a byte in it would have fitted.
+- Options 66 and 67 don't reserve a header field. Only a name in the field does.
+- A value of up to 255 bytes is only cut if the daemon sets `joins_pieces`.
+- The client's size limit (57) counts the IP and UDP headers. A limit under 576 isn't legal, and counts as 576.
 - No field is borrowed while everything fits in the options field. No value is cut across fields if moving whole ones is enough. Given that, each answer in turn, required ones first, stays in the options field if the later ones can make the room.
 - A reply is padded to 300 bytes, and a size limit under that is refused.
 - Answers are refused if two have the same code, or one has code 0, 52 or 255.
