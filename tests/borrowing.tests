@@ -111,21 +111,21 @@ test "relay information comes after option 52" {
 }
 
 test "a long value runs on into the header's fields" {
-  packet = packed_whole([required(53, 1), required(54, 4), optional(121, 470)])
+  packet = packed_whole([required(53, 1), required(54, 4), optional(121, 470)], joiner)
   expect option_pieces(packet) == [(53, 1), (54, 4), (121, 255), (121, 29), (52, 1)]
   expect boot_file_pieces(packet) == [(121, 125)] and server_name_pieces(packet) == [(121, 61)]
 }
 
 test "a long value only borrows the server name if it has to" {
-  packet = packed_whole([optional(121, 400)])
+  packet = packed_whole([optional(121, 400)], joiner)
   expect boot_file_pieces(packet) == [(121, 125)] and packet[44..108].all(byte => byte == 0)
 }
 
 test "a long value that's one byte too large leaves no trace" {
-  _ = packed_whole([optional(121, 486)])
-  packed = pack_reply(Header {}, [optional(121, 487)], smallest)
+  _ = packed_whole([optional(121, 486)], joiner)
+  packed = pack_reply(Header {}, [optional(121, 487)], joiner)
   expect packed.left_out == [121]
-  expect packed.packet == pack_reply(Header {}, [], smallest).packet
+  expect packed.packet == pack_reply(Header {}, [], joiner).packet
 }
 
 test "a short value is only cut for a client that joins pieces" {

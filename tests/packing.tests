@@ -75,7 +75,7 @@ test "going before the routers doesn't give an optional mask their room" {
 
 test "a long value goes in pieces, and reads back whole" {
   routes = optional(121, 600)
-  packet = pack_reply(named, [routes], Client { size_limit: 1472 }).packet
+  packet = pack_reply(named, [routes], Client { size_limit: 1472, joins_pieces: true }).packet
   expect option_pieces(packet) == [(121, 255), (121, 255), (121, 90)]
   expect read_reply(packet).options.get(121) == routes.value
 }

@@ -16,22 +16,24 @@ test "a long value's end fills one field, and another value is cut for the other
 }
 
 test "the ends of two long values fill both fields to the last byte" {
-  packet = packed_whole([optional(121, 316), optional(43, 380)], Client { size_limit: 758 })
+  packet =
+    packed_whole([optional(121, 316), optional(43, 380)], Client { ..joiner, size_limit: 758 })
   expect option_pieces(packet) == [(121, 255), (43, 255), (52, 1)]
   expect boot_file_pieces(packet) == [(43, 125)] and server_name_pieces(packet) == [(121, 61)]
 }
 
 test "a whole option fills one field, and a long value's end fills the other" {
-  packet = packed_whole([optional(15, 61), optional(121, 300), optional(17, 125)])
+  packet = packed_whole([optional(15, 61), optional(121, 300), optional(17, 125)], joiner)
   expect packet.size == 548 and server_name_pieces(packet) == [(15, 61)]
 
-  other = packed_whole([optional(15, 61), optional(121, 300), required(17, 125)])
+  other = packed_whole([optional(15, 61), optional(121, 300), required(17, 125)], joiner)
   expect boot_file_pieces(other) == [(121, 125)] and server_name_pieces(other) == [(15, 61)]
 }
 
 test "a long value with a short last piece is cut in place of a later one" {
   named = Header { server_name: ['s'] }
-  packed = pack_reply(named, [optional(121, 300), optional(43, 500)], Client { size_limit: 925 })
+  packed =
+    pack_reply(named, [optional(121, 300), optional(43, 500)], Client { ..joiner, size_limit: 925 })
   expect packed.left_out == [] and boot_file_pieces(packed.packet) == [(121, 125)]
 }
 

@@ -68,7 +68,7 @@ static void time_packing(const char *name, size_t count, size_t size, dhcp_Clien
 }
 
 static void check_refusals(void) {
-  dhcp_Client client = {.size_limit = 548};
+  dhcp_Client client = {.size_limit = 548, .joins_pieces = true};
   dhcp_Answer answers[] = {{17, {noise, 600}, true}, {17, {NULL, 0}, false}};
   dhcp_PackedOrRefusal packed = dhcp_pack_reply(&(dhcp_Header){0}, (dhcp_AnswerSlice){answers, 1}, &client);
   EXPECT(packed.kind == dhcp_PackedOrRefusal_failed && packed.failed.kind == dhcp_Refusal_no_room);
@@ -148,7 +148,7 @@ int main(void) {
   check_largest_request();
   check_damaged_requests();
 
-  dhcp_Client smallest = {.size_limit = 548}, largest = {.size_limit = MAX_PAYLOAD};
+  dhcp_Client smallest = {.size_limit = 548}, largest = {.size_limit = MAX_PAYLOAD, .joins_pieces = true};
   time_packing("20 answers that fit", 20, 10, smallest, 20);
   time_packing("30 answers that overflow", 30, 18, smallest, 24);
   time_packing("every code in 548 bytes", CODES, 1, smallest, 164);
