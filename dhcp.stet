@@ -153,6 +153,11 @@ export fn pack_reply(head: Header, answers: [Answer], client: Client) -> Packed 
       and not rules.is_moved(result.packet, 1)
   }
 
+  // A client that may not join pieces gets each option in one. It never sees relay information.
+  claim if succeeds and not client.joins_pieces {
+    every code: u8 { code == 82 or not rules.is_cut(result.packet, code) }
+  }
+
   spec required_fit = 241 + reply.required_size(answers) <= client.size_limit
 
   // Required answers stay in the options field if they fit there, and so do the few options that

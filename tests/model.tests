@@ -198,7 +198,7 @@ fn check_fields(case: Case, packet: [u8], included: [Answer]) {
   for answer in included {
     code = Int(answer.code)
     if is_pinned(answer, case) { expect not borrowed.any(piece => piece.0 == code) }
-    if answer.value.size <= 255 and not case.client.joins_pieces {
+    if not case.client.joins_pieces and (code != 82 or answer.value.size <= 255) {
       expect (main + borrowed).count(piece => piece.0 == code) == 1
     }
   }
