@@ -1,7 +1,7 @@
 # Notes
 
 ## Open questions
-- **Should a value of over 255 bytes go to a client that may not join pieces?** It does, since there's no other way to send it, but such a client sees only part of it. The alternative is to leave it out unless `joins_pieces` is set.
+None.
 
 ## Rules that must always hold
 1. No packet from the network can crash or hang the daemon.
@@ -10,8 +10,9 @@
 4. A boot file name or a server name is never overwritten by options.
 5. Each answer is either in the reply, whole, or listed as left out. Decoding the reply gives back exactly the included values.
 6. A required option is never left out, and never loses its room to an optional one.
-7. An option is only left out when there's no room for it in the fields that it may use, however it and the required and earlier options are moved or cut.
-8. The routers never come before the subnet mask.
+7. A client that isn't known to join pieces never gets any option but relay information (82) in more than one piece.
+8. Apart from the values of over 255 bytes that rule 7 keeps out, an answer is left out, or a valid call refused, only when there's no room for it in the fields that it may use, however it and the required and earlier options are moved or cut.
+9. The routers never come before the subnet mask.
 
 ## Other rules
 - "Required ones are placed first" means both room and order. They get room before any other, and come first in each field, with two exceptions. Relay information (82) is last, as RFC 3046 asks, and even an optional subnet mask (1) goes before the routers (3), as RFC 2132 does.
@@ -20,6 +21,7 @@
 - The subnet mask (1), the message type (53), relay information (82) and empty values are never put in a borrowed field. So an optional mask can be left out while the routers are sent, and a required empty option can cost a reply that one with a byte in it would have fitted.
 - Options 66 and 67 don't reserve a header field. Only a name in the field does.
 - A value of up to 255 bytes is only cut if the daemon sets `joins_pieces`.
+- Without `joins_pieces`, an optional answer of over 255 bytes is listed as left out, and the packet is the same as if it hadn't been given. A required one gets the refusal `needs_pieces`, which names the first given. That comes before `no_room`, and after every other refusal. Relay information (82) is exempt at any size, since the client never sees it.
 - The client's size limit (57) counts the IP and UDP headers. A limit under 576 isn't legal, and counts as 576.
 - No field is borrowed while everything fits in the options field. No value is cut across fields if moving whole ones is enough. Given that, each answer in turn, required ones first, stays in the options field if the later ones can make the room.
 - A reply is padded to 300 bytes, and a size limit under that is refused.

@@ -40,7 +40,7 @@ void answer(dhcp_Bytes received, void send_reply(const uint8_t *data, size_t siz
 
   send_reply(reply.ok.packet.data, reply.ok.packet.size);
   for (size_t i = 0; i < reply.ok.left_out.size; i++) {
-    fprintf(stderr, "no room for option %d\n", reply.ok.left_out.data[i]);
+    fprintf(stderr, "left out option %d\n", reply.ok.left_out.data[i]);
   }
   dhcp_drop_Packed(&reply.ok);
 }
@@ -60,7 +60,7 @@ out/dhcp.h explains each type and each failure.
 
 - List the answers most important first. The library adds only option 52, so it's for the daemon to follow the client's request list (55), and to echo options 61 and 82.
 - Put the boot file in the header if the client is a boot ROM. A field with no name in it may be borrowed, even if option 66 or 67 is among the answers.
-- Set `joins_pieces` for a client that you know follows RFC 3396. Short values can then be cut to fit.
+- Set `joins_pieces` for a client that you know follows RFC 3396. Values can then be over 255 bytes, and can be cut to fit. Without it, a value of over 255 bytes is left out, or if it's required, the call is refused with `needs_pieces` and its code. Relay information (82) may be that long for any client.
 - The library keeps no state between calls. Running out of memory, or passing a `dhcp_Nesting` that isn't one of the three, aborts the process unless the call is inside `dhcp_TRY`.
 - Reading asks the system once for random bytes, to seed a hash table. On Linux that's `getrandom`, so allow it in the daemon's sandbox, or the first request aborts the process.
 
@@ -78,12 +78,12 @@ These hold for every input. src/format.stet says what a well-formed packet is an
 - A reply that's packed with the header from `dhcp_reply_header` has the request's transaction, flags, relay address and hardware address, and zeros for its other numbers and addresses.
 - Decoding a reply gives back its header, so a boot file or a server name is never overwritten.
 - Each answer is either in the reply, whole, or listed as left out, once and in the order given. Decoding gives back exactly the included values.
-- A required answer is never left out. A valid call gets a reply exactly when there's a way to send its required answers, whatever the optional ones are.
-- An optional answer is left out exactly when there's no way to send it beside the required answers and the earlier ones that were included. That counts every permitted way to move and cut them, to the last byte.
+- Unless `joins_pieces` is set, every option is in one piece, except relay information (82) of over 255 bytes. Any other value of over 255 bytes is then too long for the client.
+- A required answer is never left out. If any is too long for the client, a call that's otherwise valid is refused with `needs_pieces`, which names the first. If none is, it gets a reply exactly when there's a way to send its required answers, whatever the optional ones are.
+- An optional answer is left out exactly when it's too long for the client, or there's no way to send it beside the required answers and the earlier ones that were included. That counts every permitted way to move and cut them, to the last byte.
 - In each field, required answers come first, then the others, then option 52 and then relay information (82). Otherwise they're in the order given, except that the subnet mask (1) moves up to just before the routers (3).
 - A client never reads the routers before the subnet mask.
 - Required answers stay in the options field if they all fit there. Options 1, 53 and 82 and empty values always do. No field is borrowed if what's included fits without it.
-- A value of up to 255 bytes is in one piece, unless `joins_pieces` is set.
 
 The proofs stop at the C interface, and don't cover running out of memory, being refused random bytes, or how long a call takes. It's for the daemon to pass `dhcp_pack_reply` the client's real limit. No rule relies on a check at run time.
 
@@ -91,7 +91,8 @@ The proofs stop at the C interface, and don't cover running out of memory, being
 
 - That src/rules.stet matches NOTES.md. A slow model, written separately, tries every arrangement of replies that are nearly full, with any codes, and has to leave out the same answers.
 - Which arrangement is chosen when several would do. The model checks that no value is cut across fields if whole ones can move, and that an answer only moves if later ones can't make the room.
-- Which fault is named when there are several, the code that comes with `truncated`, and that src/format.stet matches the RFCs. These have examples that were worked by hand.
+- That a value that's too long for the client leaves the packet the same, byte for byte, as if it hadn't been given.
+- Which of the other faults is named when there are several, the code that comes with `truncated`, and that src/format.stet matches the RFCs. These have examples that were worked by hand.
 - The C interface, on the largest inputs and on damaged packets, with valgrind if it's installed.
 - That the demo's routes (121) are well formed, and end with a default route.
 

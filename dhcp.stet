@@ -121,6 +121,9 @@ export fn reply_header(request: Message) -> Header {
 
 // Packs a reply. The required answers get room first. Each of the others, in the order given, is
 // then included if there's still room for all of it, and is otherwise listed as left out.
+//
+// A value of over 255 bytes needs a client that joins pieces, unless it's relay information (82).
+// For any other client it's left out and takes no room, or if it's required, there's no reply.
 export fn pack_reply(head: Header, answers: [Answer], client: Client) -> Packed fails Refusal {
   // A reply is never larger than the client's limit.
   claim if succeeds { 300 <= result.packet.size <= client.size_limit }
@@ -161,7 +164,8 @@ export fn pack_reply(head: Header, answers: [Answer], client: Client) -> Packed 
   spec required_fit = 241 + reply.required_size(answers) <= client.size_limit
 
   // Required answers stay in the options field if they fit there, and so do the few options that
-  // always have to. A short value is only cut for a client that joins pieces.
+  // always have to. A value is only cut for a client that joins pieces, or if it's long relay
+  // information.
   claim if succeeds {
     every answer in answers {
       (if rules.must_stay(answer, required_fit) { not rules.is_moved(result.packet, answer.code) })
@@ -177,31 +181,39 @@ export fn pack_reply(head: Header, answers: [Answer], client: Client) -> Packed 
       > client.size_limit
   }
 
-  // A valid call is never refused if the required answers fit in the options field. The header,
-  // the cookie and the end take 241 bytes.
-  claim (succeeds or fails :no_room) == reply.is_valid_call(head, answers, client)
+  // A valid call is only refused for a required answer that needs pieces, or if the required
+  // answers overflow the options field. The header, the cookie and the end take 241 bytes.
+  claim (succeeds or fails :no_room or fails :needs_pieces(_))
+    == reply.is_valid_call(head, answers, client)
   claim if fails :no_room { 241 + reply.required_size(answers) > client.size_limit }
 
   // A refusal names something that's really wrong with the call.
   claim if fails Refusal(reason) { reply.is_reason(reason, head, answers, client) }
 
-  // Nothing is left out if it all fits there.
-  claim if succeeds and 241 + rules.total_size(answers) <= client.size_limit {
-    result.left_out.is_empty()
+  spec sendable = rules.sendable(answers, client.joins_pieces)
+
+  // Nothing that the client can read is left out, if all of that fits there.
+  claim if succeeds and 241 + rules.total_size(sendable) <= client.size_limit {
+    every answer in sendable { not result.left_out.has(answer.code) }
   }
 
   spec free = rules.free_bytes(head, Int(client.size_limit))
 
-  // A valid call gets a reply exactly when there's a way to send its required answers.
+  // A valid call is refused for the first required answer that's too long for the client. If
+  // there's none, it gets a reply exactly when there's a way to send its required answers.
   claim if reply.is_valid_call(head, answers, client) {
-    succeeds == rules.has_room(rules.required(answers), free, client.joins_pieces)
+    if rules.first_required_too_long(answers, client.joins_pieces) is some(answer) {
+      fails :needs_pieces(code) and code == answer.code
+    } else {
+      succeeds == rules.has_room(rules.required(answers), free, client.joins_pieces)
+    }
   }
 
-  // An optional answer is left out exactly when there's no way to send it beside the required
-  // answers and the earlier ones that were included.
+  // An optional answer is left out exactly when it's too long for the client, or there's no way to
+  // send it beside the required answers and the earlier ones that were included.
   claim if succeeds {
     every i in 0..answers.size {
-      rules.is_decided_by_room(i, result.left_out, answers, free, client.joins_pieces)
+      rules.is_decided_rightly(i, result.left_out, answers, free, client.joins_pieces)
     }
   }
 

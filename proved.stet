@@ -35,7 +35,7 @@ pub fn optional_answers_do_no_harm(head: Header, answers: [Answer], client: Clie
   claim result
 
   _ = pack_reply(head, answers.filter(answer => answer.is_required), client) catch _ { return true }
-  _ = pack_reply(head, answers, client) catch e { return e != :no_room }
+  _ = pack_reply(head, answers, client) catch e { return e is not :no_room | :needs_pieces(_) }
   true
 }
 

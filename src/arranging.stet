@@ -154,7 +154,6 @@ fn freedom_of(answer: Answer, required_fit: Bool, joins_pieces: Bool) -> Freedom
   // one's sake.
   if answer.is_required and required_fit { return :stays }
 
-  // A long value has to go in pieces anyway. A client that doesn't join them would take part of a
-  // short one for all of it.
-  if joins_pieces or answer.value.size > options.max_piece { :can_be_cut } else { :moves_whole }
+  // A client that doesn't join pieces would take part of a value for all of it.
+  if joins_pieces { :can_be_cut } else { :moves_whole }
 }

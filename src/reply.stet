@@ -17,7 +17,8 @@ pub data Client {
   size_limit: u16,
 
   // Whether it's known to join an option's pieces (RFC 3396), which many boot ROMs don't. If so,
-  // a value of up to 255 bytes may be cut to fit. A longer one goes in pieces for any client.
+  // a value may be cut to fit. If not, one of over 255 bytes is never sent, except for relay
+  // information (82), which the client doesn't see.
   joins_pieces: Bool = false,
 }
 
@@ -26,7 +27,8 @@ pub data Packed {
   // The UDP payload.
   packet: List<u8>,
 
-  // The codes of the answers that there was no room for, in the order that they were given.
+  // The codes of the answers that had no room, or would need pieces that the client may not join,
+  // in the order that they were given.
   left_out: List<u8>,
 }
 
@@ -46,8 +48,11 @@ pub type Refusal =
   | repeated_code(u8)
   // The required answers don't all fit.
   | no_room
+  // The required answer with this code has over 255 bytes, and joins_pieces is off. It's the first
+  // such answer. This is reported ahead of no_room, and after all the others.
+  | needs_pieces(u8)
 
-// The answers that there's room for, and the codes of the rest.
+// The answers that are included, and the codes of the rest.
 data Choice { placed: List<Placed>, left_out: List<u8> }
 
 // Whether no two answers have the same code, and none has a code that's reserved.
@@ -57,7 +62,8 @@ pub spec fn has_valid_codes(answers: [Answer]) -> Bool {
   }
 }
 
-// Whether the daemon has asked for a reply that could be written, given the room.
+// Whether the daemon has asked for a reply that could be written, given the room and a client that
+// joins pieces.
 pub spec fn is_valid_call(head: Header, answers: [Answer], client: Client) -> Bool {
   client.size_limit >= 300 and header.is_sendable(head) and has_valid_codes(answers)
 }
@@ -75,6 +81,11 @@ pub spec fn is_reason(reason: Refusal, head: Header, answers: [Answer], client: 
     :reserved_code(code) => code is 0 | 52 | 255 and answers.any(answer => answer.code == code)
     :repeated_code(code) => is_repeated(code, answers)
     :no_room => 241 + required_size(answers) > client.size_limit
+    :needs_pieces(code) => answers.any(
+      answer => answer.code == code
+        and answer.is_required
+        and rules.is_too_long(answer, client.joins_pieces)
+    )
   }
 }
 
@@ -109,17 +120,24 @@ pub fn pack(head: Header, answers: [Answer], client: Client) -> Packed fails Ref
   claim if succeeds { format.has_ends(result.packet) }
   claim if succeeds { accounts_for(result, answers) }
   claim if succeeds { rules.is_in_given_order(result.left_out, answers) }
-  claim (succeeds or fails :no_room) == is_valid_call(head, answers, client)
+  claim (succeeds or fails :no_room or fails :needs_pieces(_))
+    == is_valid_call(head, answers, client)
   claim if fails :no_room { 241 + required_size(answers) > client.size_limit }
   claim if fails Refusal(reason) { is_reason(reason, head, answers, client) }
-  claim if succeeds and 241 + total_size(answers) <= client.size_limit {
-    result.left_out.is_empty()
+
+  spec sendable = rules.sendable(answers, client.joins_pieces)
+  claim if succeeds and 241 + total_size(sendable) <= client.size_limit {
+    every answer in sendable { not result.left_out.has(answer.code) }
   }
 
   claim if succeeds {
     rules.is_in_order(format.main_options(result.packet), answers)
       and rules.is_in_order(format.boot_file_options(result.packet), answers)
       and rules.is_in_order(format.server_name_options(result.packet), answers)
+  }
+
+  claim if succeeds and not client.joins_pieces {
+    every code: u8 { code == 82 or not rules.is_cut(result.packet, code) }
   }
 
   spec required_fit = 241 + required_size(answers) <= client.size_limit
@@ -138,18 +156,23 @@ pub fn pack(head: Header, answers: [Answer], client: Client) -> Packed fails Ref
 
   spec free = rules.free_bytes(head, Int(client.size_limit))
   claim if is_valid_call(head, answers, client) {
-    succeeds == rules.has_room(rules.required(answers), free, client.joins_pieces)
+    if rules.first_required_too_long(answers, client.joins_pieces) is some(answer) {
+      fails :needs_pieces(code) and code == answer.code
+    } else {
+      succeeds == rules.has_room(rules.required(answers), free, client.joins_pieces)
+    }
   }
 
   claim if succeeds {
     every i in 0..answers.size {
-      rules.is_decided_by_room(i, result.left_out, answers, free, client.joins_pieces)
+      rules.is_decided_rightly(i, result.left_out, answers, free, client.joins_pieces)
     }
   }
 
   if client.size_limit < writing.min_packet_size { fail :limit_too_small }
   check_header(head)
   check_codes(answers)
+  check_sizes(answers, client.joins_pieces)
 
   choice =
     choose(answers, room_for(head, client.size_limit), client.joins_pieces) else fail :no_room
@@ -158,6 +181,7 @@ pub fn pack(head: Header, answers: [Answer], client: Client) -> Packed fails Ref
   proof field_is_in_order(format.main_options(packet), placed, :options, answers)
   proof field_is_in_order(format.boot_file_options(packet), placed, :boot_file, answers)
   proof field_is_in_order(format.server_name_options(packet), placed, :server_name, answers)
+  proof cuts_follow_layout(packet, placed)
   Packed { packet, left_out: choice.left_out }
 }
 
@@ -189,9 +213,12 @@ fn with_mask_before_routers(placed: [Placed], answers: ProofOnly<[Answer]>) -> L
 // Returns none if the required answers don't fit.
 fn choose(answers: [Answer], room: Room, joins_pieces: Bool) -> Choice? {
   proved require has_valid_codes(answers)
+  proved require rules.first_required_too_long(answers, joins_pieces) is none
   claim if required_size(answers) <= room.options { result is not none }
-  claim if result is some(choice) and total_size(answers) <= room.options {
-    choice.left_out.is_empty()
+
+  spec sendable = rules.sendable(answers, joins_pieces)
+  claim if result is some(choice) and total_size(sendable) <= room.options {
+    every answer in sendable { not choice.left_out.has(answer.code) }
   }
 
   claim if result is some(choice) {
@@ -210,12 +237,15 @@ fn choose(answers: [Answer], room: Room, joins_pieces: Bool) -> Choice? {
   }
 
   claim if result is some(choice) { rules.is_in_given_order(choice.left_out, answers) }
+  claim if result is some(choice) {
+    every each in choice.placed { not rules.is_too_long(each.answer, joins_pieces) }
+  }
 
   spec free = arranging.free_in(room)
   claim (result is not none) == rules.has_room(rules.required(answers), free, joins_pieces)
   claim if result is some(choice) {
     every i in 0..answers.size {
-      rules.is_decided_by_room(i, choice.left_out, answers, free, joins_pieces)
+      rules.is_decided_rightly(i, choice.left_out, answers, free, joins_pieces)
     }
   }
 
@@ -228,16 +258,17 @@ fn choose(answers: [Answer], room: Room, joins_pieces: Bool) -> Choice? {
     invariant has_valid_codes(chosen) and is_ranked(chosen, answers)
     invariant chosen == rules.included(answers, i, left_out)
     invariant rules.required(chosen) == rules.required(answers)
-    invariant if total_size(answers) <= room.options {
-      left_out.is_empty()
-        and total_size(chosen) + optional_size(answers[i..]) == total_size(answers)
+    invariant if total_size(sendable) <= room.options {
+      (every other in sendable { not left_out.has(other.code) })
+        and total_size(chosen) + optional_size(answers[i..], joins_pieces) == total_size(sendable)
     }
 
+    invariant every other in chosen { not rules.is_too_long(other, joins_pieces) }
     invariant is_split(answers, i, chosen, left_out)
     invariant rules.is_in_given_order(left_out, answers)
     invariant every code in left_out { rules.position(answers, code) < i }
     invariant every j in 0..i {
-      rules.is_decided_by_room(j, left_out, answers, free, joins_pieces)
+      rules.is_decided_rightly(j, left_out, answers, free, joins_pieces)
     }
 
     if answer.is_required { continue }
@@ -245,7 +276,8 @@ fn choose(answers: [Answer], room: Room, joins_pieces: Bool) -> Choice? {
     // Everything is arranged afresh, so that no answer is left out because of where others went.
     prove every other in chosen { other.code != answer.code }
     chosen.push(answer)
-    if arranging.arrange(chosen, room, joins_pieces) is some(larger) {
+    if not is_too_long(answer, joins_pieces)
+        and arranging.arrange(chosen, room, joins_pieces) is some(larger) {
       placed = larger
       proof arranging.layout_has_room(placed, chosen, room, joins_pieces)
     } else {
@@ -258,6 +290,14 @@ fn choose(answers: [Answer], room: Room, joins_pieces: Bool) -> Choice? {
   placed = arranging.keep_earliest(placed, room)
   prove placed.map(each => each.answer) == chosen
   Choice { placed, left_out }
+}
+
+// A client that doesn't join pieces would take one of them for the whole value. Relay information
+// is for the relay that sent it, which takes it out of the reply.
+fn is_too_long(answer: Answer, joins_pieces: Bool) -> Bool {
+  answer.value.size > options.max_piece
+    and not joins_pieces
+    and answer.code != codes.relay_information
 }
 
 fn room_for(head: Header, size_limit: u16) -> Room {
@@ -293,5 +333,17 @@ fn check_codes(answers: [Answer]) fails Refusal {
     if code is options.pad | codes.overload | options.end { fail :reserved_code(code) }
     if is_seen[code] { fail :repeated_code(code) }
     is_seen[code] = true
+  }
+}
+
+fn check_sizes(answers: [Answer], joins_pieces: Bool) fails Refusal {
+  claim if rules.first_required_too_long(answers, joins_pieces) is some(answer) {
+    fails :needs_pieces(code) and code == answer.code
+  } else {
+    succeeds
+  }
+
+  for answer in answers {
+    if answer.is_required and is_too_long(answer, joins_pieces) { fail :needs_pieces(answer.code) }
   }
 }

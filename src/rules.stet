@@ -69,8 +69,23 @@ pub spec fn must_stay(answer: Answer, required_fit: Bool) -> Bool {
   answer.code is 1 | 53 | 82 or answer.value.size == 0 or (answer.is_required and required_fit)
 }
 
+// Long relay information goes in pieces for any client, since only the relay reads it.
 pub spec fn may_be_cut(answer: Answer, joins_pieces: Bool) -> Bool {
-  joins_pieces or answer.value.size > 255
+  joins_pieces or (answer.code == 82 and answer.value.size > 255)
+}
+
+// Whether an answer can't be sent to this client, however much room there is.
+pub spec fn is_too_long(answer: Answer, joins_pieces: Bool) -> Bool {
+  answer.value.size > 255 and not may_be_cut(answer, joins_pieces)
+}
+
+pub spec fn first_required_too_long(answers: [Answer], joins_pieces: Bool) -> Answer? {
+  answers.first_where(answer => answer.is_required and is_too_long(answer, joins_pieces))
+}
+
+// The answers that only a lack of room could keep out of a reply.
+pub spec fn sendable(answers: [Answer], joins_pieces: Bool) -> [Answer] {
+  answers.filter(answer => not is_too_long(answer, joins_pieces))
 }
 
 // Whether a packet has any of this option in a borrowed field.
@@ -165,8 +180,9 @@ pub spec fn has_room(answers: [Answer], free: ByField, joins_pieces: Bool) -> Bo
     or any splits: List<ByField> { is_arrangement(splits, answers, free, joins_pieces) }
 }
 
-// Whether an optional answer was left out just if it had no room beside those included before it.
-pub spec fn is_decided_by_room(
+// Whether an optional answer was left out just if it was too long for the client, or had no room
+// beside those included before it.
+pub spec fn is_decided_rightly(
   at: Int,
   left_out: [u8],
   answers: [Answer],
@@ -178,5 +194,6 @@ pub spec fn is_decided_by_room(
   answer = answers[at]
   answer.is_required
     or left_out.has(answer.code)
-      != has_room(included(answers, at, left_out) + [answer], free, joins_pieces)
+      == (is_too_long(answer, joins_pieces)
+        or not has_room(included(answers, at, left_out) + [answer], free, joins_pieces))
 }

@@ -71,7 +71,22 @@ test "a long value is listed in its place among those that had no room" {
 }
 
 test "there's no reply if a required value would need pieces" {
-  expect pack_reply(head, [required(53, 1), required(43, 300)], one_frame) fails _
+  answers = [required(53, 1), required(43, 300)]
+  expect pack_reply(head, answers, one_frame) fails :needs_pieces(43)
+}
+
+test "a mistake in the call is named before a value that would need pieces" {
+  answers = [required(53, 1), required(43, 300)]
+  expect pack_reply(head, answers + [required(53, 1)], one_frame) fails :repeated_code(53)
+  expect pack_reply(head, answers + [optional(52, 300)], one_frame) fails :reserved_code(52)
+  expect pack_reply(Header { hardware_size: 17 }, answers, one_frame) fails :bad_hardware_size
+  expect pack_reply(head, answers, Client { size_limit: 299 }) fails :limit_too_small
+}
+
+test "the first value that would need pieces is named, and not the lack of room" {
+  answers = [required(53, 1), required(43, 300), required(17, 256)]
+  expect pack_reply(head, answers, smallest) fails :needs_pieces(43)
+  expect pack_reply(head, answers, joining(smallest)) fails :no_room
 }
 
 test "long relay information goes in pieces for any client" {

@@ -35,6 +35,11 @@ fn cost(answer: Answer) -> Int {
   size + if size <= 255 { 2 } else if size <= 510 { 4 } else { 6 }
 }
 
+// Returns whether an answer would reach the client in pieces that it may not join.
+fn needs_pieces(answer: Answer, joins_pieces: Bool) -> Bool {
+  not joins_pieces and answer.value.size > 255 and answer.code != 82
+}
+
 // Returns whether an answer has to be in the options field.
 fn is_pinned(answer: Answer, case: Case) -> Bool {
   required_fit = case.answers.filter(other => other.is_required).sum(cost) <= free_bytes(case)[0]
@@ -50,7 +55,7 @@ type Pieces = [Int; 3]
 fn ways_to_send(answer: Answer, case: Case) -> List<Pieces> {
   most = (cost(answer) - answer.value.size) / 2
   if is_pinned(answer, case) { return [[most, 0, 0]] }
-  if case.only_moves_whole or (most == 1 and not case.client.joins_pieces) {
+  if case.only_moves_whole or not case.client.joins_pieces {
     return [[most, 0, 0], [0, 1, 0], [0, 0, 1]]
   }
 
@@ -128,13 +133,18 @@ fn random_case(edit rng: random.Rng) -> Case {
     [0, 63, 127, 190][rng.below(4)] - rng.below(9)
   }
 
-  size_limit = u16(max(300, 241 + answers.sum(cost) - shortfall))
+  // Half of the replies have room for the values that can't be sent, and the rest are tight
+  // without.
+  joins_pieces = rng.below(2) == 0
+  counts_all = rng.below(2) == 0
+  total = answers.filter(answer => counts_all or not needs_pieces(answer, joins_pieces)).sum(cost)
+  size_limit = u16(max(300, 241 + total - shortfall))
   head = Header {
     boot_file: if rng.below(4) == 0 { ['f'] } else { [] },
     server_name: if rng.below(4) == 0 { ['s'] } else { [] },
   }
 
-  Case { head, answers, client: Client { size_limit, joins_pieces: rng.below(2) == 0 } }
+  Case { head, answers, client: Client { size_limit, joins_pieces } }
 }
 
 fn check_reads_back(case: Case, packet: [u8], included: [Answer]) {
@@ -206,6 +216,12 @@ fn check_fields(case: Case, packet: [u8], included: [Answer]) {
 
 fn check(case: Case) {
   required = case.answers.filter(answer => answer.is_required)
+  joins_pieces = case.client.joins_pieces
+  if required.first_where(answer => needs_pieces(answer, joins_pieces)) is some(long) {
+    expect pack_reply(case.head, case.answers, case.client) fails :needs_pieces(long.code)
+    return
+  }
+
   packed = pack_reply(case.head, case.answers, case.client) catch e {
     expect e == :no_room and not has_room(required, case)
     expect pack_reply(case.head, required, case.client) fails :no_room
@@ -215,7 +231,7 @@ fn check(case: Case) {
   expect has_room(required, case)
   var included = copy required, left_out = List<u8>()
   for answer in case.answers.filter(answer => not answer.is_required) {
-    if has_room(included + [answer], case) {
+    if not needs_pieces(answer, joins_pieces) and has_room(included + [answer], case) {
       included.push(answer)
     } else {
       left_out.push(answer.code)
@@ -225,6 +241,10 @@ fn check(case: Case) {
   expect packed.left_out == left_out
   check_reads_back(case, packed.packet, included)
   check_fields(case, packed.packet, included)
+
+  // A value that can't be sent leaves no trace in the packet.
+  sendable = case.answers.filter(answer => not needs_pieces(answer, joins_pieces))
+  expect pack_reply(case.head, sendable, case.client).packet == packed.packet
 }
 
 test "replies that are nearly full keep every rule" (seed: u64) {

@@ -73,6 +73,14 @@ static void check_refusals(void) {
   dhcp_PackedOrRefusal packed = dhcp_pack_reply(&(dhcp_Header){0}, (dhcp_AnswerSlice){answers, 1}, &client);
   EXPECT(packed.kind == dhcp_PackedOrRefusal_failed && packed.failed.kind == dhcp_Refusal_no_room);
 
+  client.joins_pieces = false;
+  packed = dhcp_pack_reply(&(dhcp_Header){0}, (dhcp_AnswerSlice){answers, 1}, &client);
+  EXPECT(packed.kind == dhcp_PackedOrRefusal_failed && packed.failed.kind == dhcp_Refusal_needs_pieces);
+  EXPECT(packed.failed.needs_pieces == 17);
+
+  // Daemons log these numbers, so a new refusal mustn't change them.
+  EXPECT(dhcp_Refusal_no_room == 6 && dhcp_Refusal_needs_pieces == 7);
+
   packed = dhcp_pack_reply(&(dhcp_Header){0}, (dhcp_AnswerSlice){answers, 2}, &client);
   EXPECT(packed.kind == dhcp_PackedOrRefusal_failed && packed.failed.kind == dhcp_Refusal_repeated_code);
   EXPECT(packed.failed.repeated_code == 17);
@@ -160,4 +168,9 @@ int main(void) {
   // The options field takes 64,755 bytes in 254 pieces, and the borrowed fields 125 and 61.
   time_packing("the largest value", 1, 64941, largest, 1);
   time_packing("a value that's a byte too large", 1, 64942, largest, 0);
+
+  // For a client that may not join pieces, only relay information can be over 255 bytes.
+  largest.joins_pieces = false;
+  time_packing("every code in one piece", CODES, 255, largest, CODES);
+  time_packing("every code, when each would need pieces", CODES, 256, largest, 1);
 }

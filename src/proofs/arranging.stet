@@ -36,11 +36,10 @@ spec fn is_rival(splits: [ByField], unspilled: [Placed], excess: Int, room: Room
     and splits.sum(split => cost(split).server_name) <= room.server_name
 }
 
-// Either every value that may move may be cut, or only long ones may.
+// Either every value that may move may be cut, or none may.
 spec fn is_for_one_client(unspilled: [Placed]) -> Bool {
-  (every whole in unspilled { whole.freedom != :moves_whole }) or every whole in unspilled {
-    whole.freedom != :can_be_cut or whole.answer.value.size > 255
-  }
+  (every whole in unspilled { whole.freedom != :moves_whole })
+    or every whole in unspilled { whole.freedom != :can_be_cut }
 }
 
 // Whether a split takes all of a value's last piece out of the options field.

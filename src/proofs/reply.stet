@@ -34,6 +34,22 @@ proof fn field_is_in_order(bytes: [u8], placed: [Placed], field: layout.Field, a
   claim rules.is_in_order(bytes, answers)
 }
 
+// A packet only has an option in pieces if its value is long, or the layout was free to cut it.
+proof fn cuts_follow_layout(packet: [u8], placed: [Placed]) {
+  require writing.has_sendable_codes(placed) and format.is_message(packet, 2)
+  require writing.follows_layout(format.main_options(packet), placed, :options)
+  require writing.follows_layout(format.boot_file_options(packet), placed, :boot_file)
+  require writing.follows_layout(format.server_name_options(packet), placed, :server_name)
+
+  claim every code: u8 {
+    if rules.is_cut(packet, code) {
+      any each in placed {
+        each.answer.code == code and (each.freedom == :can_be_cut or each.answer.value.size > 255)
+      }
+    }
+  }
+}
+
 proof fn required_are_ranked(answers: [Answer], count: Int) {
   require has_valid_codes(answers) and 0 <= count <= answers.size
 
@@ -55,10 +71,15 @@ proof fn earlier_choices_stand(answers: [Answer], at: Int, left_out: [u8]) {
   }
 }
 
-spec fn optional_size(answers: [Answer]) -> Int {
+// The bytes that are taken by the optional answers that the client can read.
+spec fn optional_size(answers: [Answer], joins_pieces: Bool) -> Int {
   claim result >= 0
 
-  answers.sum(answer => if answer.is_required { 0 } else { format.option_size(answer.value.size) })
+  answers.sum(answer => if answer.is_required or rules.is_too_long(answer, joins_pieces) {
+    0
+  } else {
+    format.option_size(answer.value.size)
+  })
 }
 
 // Whether the required answers are chosen, and each of the first few others is chosen or left out.
