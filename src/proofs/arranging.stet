@@ -219,7 +219,6 @@ proof fn one_wasteful_split(
       :whole,
     )
   } else {
-    prove moves_last_piece(splits[at], unspilled[at]) and unspilled[at].answer.value.size <= 255
     prove every whole in unspilled { whole.freedom != :moves_whole }
     short_values_straddle(splits, unspilled, excess, joined)
   }
