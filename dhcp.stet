@@ -145,9 +145,9 @@ export fn pack_reply(head: Header, answers: [Answer], client: Client) -> Packed 
   // In each field, required answers come first and relay information last. Only the subnet mask
   // moves up, to precede the routers.
   claim if succeeds {
-    rules.is_in_order(format.main_options(result.packet), answers)
-      and rules.is_in_order(format.boot_file_options(result.packet), answers)
-      and rules.is_in_order(format.server_name_options(result.packet), answers)
+    rules.is_in_order(format.main_options(result.packet), answers, [])
+      and rules.is_in_order(format.boot_file_options(result.packet), answers, [])
+      and rules.is_in_order(format.server_name_options(result.packet), answers, [])
   }
 
   // A client never reads its routers before its subnet mask (RFC 2132, section 3.3).

@@ -111,7 +111,10 @@ pub spec fn accounts_for(packed: Packed, answers: [Answer]) -> Bool {
     }
 }
 
-pub fn pack(head: Header, answers: [Answer], client: Client) -> Packed fails Refusal {
+// Room goes by the order of the answers. Within each field, the optional ones whose codes are in
+// `preferred` come ahead of the other optional ones, by each code's first mention there.
+pub fn pack(head: Header, answers: [Answer], client: Client, preferred: [u8] = []) -> Packed
+    fails Refusal {
   claim if succeeds { 300 <= result.packet.size <= client.size_limit }
   claim if succeeds {
     format.is_message(result.packet, 2) and header.is_header_of(head, result.packet)
@@ -131,9 +134,9 @@ pub fn pack(head: Header, answers: [Answer], client: Client) -> Packed fails Ref
   }
 
   claim if succeeds {
-    rules.is_in_order(format.main_options(result.packet), answers)
-      and rules.is_in_order(format.boot_file_options(result.packet), answers)
-      and rules.is_in_order(format.server_name_options(result.packet), answers)
+    rules.is_in_order(format.main_options(result.packet), answers, preferred)
+      and rules.is_in_order(format.boot_file_options(result.packet), answers, preferred)
+      and rules.is_in_order(format.server_name_options(result.packet), answers, preferred)
   }
 
   claim if succeeds and not client.joins_pieces {
@@ -176,21 +179,64 @@ pub fn pack(head: Header, answers: [Answer], client: Client) -> Packed fails Ref
 
   choice =
     choose(answers, room_for(head, client.size_limit), client.joins_pieces) else fail :no_room
-  placed = with_mask_before_routers(choice.placed, proof_only(answers))
+  sorted = with_preferred_first(choice.placed, preferred, proof_only(answers))
+  placed = with_mask_before_routers(sorted, proof_only(answers), proof_only(preferred))
   packet = writing.write_reply(head, placed)
-  proof field_is_in_order(format.main_options(packet), placed, :options, answers)
-  proof field_is_in_order(format.boot_file_options(packet), placed, :boot_file, answers)
-  proof field_is_in_order(format.server_name_options(packet), placed, :server_name, answers)
+  proof field_is_in_order(format.main_options(packet), placed, :options, answers, preferred)
+  proof field_is_in_order(format.boot_file_options(packet), placed, :boot_file, answers, preferred)
+  proof field_is_in_order(
+    format.server_name_options(packet),
+    placed,
+    :server_name,
+    answers,
+    preferred,
+  )
   proof cuts_follow_layout(packet, placed)
   Packed { packet, left_out: choice.left_out }
 }
 
+// The sort is stable, so the required answers keep their order, and so do those that aren't
+// preferred.
+fn with_preferred_first(
+  take placed: List<Placed>,
+  preferred: [u8],
+  answers: ProofOnly<[Answer]>,
+) -> List<Placed> {
+  proved require writing.has_sendable_codes(placed) and has_valid_codes(answers)
+  proved require every each in placed { answers.has(each.answer) }
+  proved require is_ranked(placed.map(each => each.answer), answers, [])
+  claim is_permutation(result, old placed) and writing.has_sendable_codes(result)
+  claim is_ranked(result.map(each => each.answer), answers, preferred)
+
+  if preferred.is_empty() { return placed }
+
+  mentions = first_mentions(preferred)
+  placed.sort_by_int(each => if each.answer.is_required { -1 } else { mentions[each.answer.code] })
+  placed
+}
+
+// Returns where each code first comes in a list, or else the list's size. A client can send a list
+// of 64 KB, which is too long to search at each step of a sort.
+fn first_mentions(list: [u8]) -> [Int; 256] {
+  claim every code: u8 {
+    result[code] == (list.find_where(other => other == code) else list.size)
+  }
+
+  var mentions = [Int(list.size); 256]
+  for i, code in reverse list { mentions[code] = i }
+  mentions
+}
+
 // A client has to read its subnet mask before its routers (RFC 2132, section 3.3), whichever is the
 // more important. The mask is always in the options field, which is read first.
-fn with_mask_before_routers(placed: [Placed], answers: ProofOnly<[Answer]>) -> List<Placed> {
+fn with_mask_before_routers(
+  placed: [Placed],
+  answers: ProofOnly<[Answer]>,
+  preferred: ProofOnly<[u8]>,
+) -> List<Placed> {
   proved require writing.has_sendable_codes(placed)
-  proved require is_ranked(placed.map(each => each.answer), answers)
-  claim writing.has_sendable_codes(result) and is_in_sending_order(result, answers)
+  proved require is_ranked(placed.map(each => each.answer), answers, preferred)
+  claim writing.has_sendable_codes(result) and is_in_sending_order(result, answers, preferred)
   claim (every each in result { placed.has(each) }) and every each in placed { result.has(each) }
   claim every code: u8 {
     result.any(each => each.answer.code == code) == placed.any(each => each.answer.code == code)
@@ -233,7 +279,7 @@ fn choose(answers: [Answer], room: Room, joins_pieces: Bool) -> Choice? {
     all = rules.included(answers, answers.size, choice.left_out)
     arranging.is_layout_of(choice.placed, all, room, joins_pieces)
       and rules.required(all) == rules.required(answers)
-      and is_ranked(all, answers)
+      and is_ranked(all, answers, [])
   }
 
   claim if result is some(choice) { rules.is_in_given_order(choice.left_out, answers) }
@@ -255,7 +301,7 @@ fn choose(answers: [Answer], room: Room, joins_pieces: Bool) -> Choice? {
   proof arranging.layout_has_room(placed, chosen, room, joins_pieces)
   for i, answer in answers {
     invariant arranging.is_layout_of(placed, chosen, room, joins_pieces)
-    invariant has_valid_codes(chosen) and is_ranked(chosen, answers)
+    invariant has_valid_codes(chosen) and is_ranked(chosen, answers, [])
     invariant chosen == rules.included(answers, i, left_out)
     invariant rules.required(chosen) == rules.required(answers)
     invariant if total_size(sendable) <= room.options {

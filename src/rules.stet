@@ -22,30 +22,34 @@ pub spec fn included(answers: [Answer], count: Int, left_out: [u8]) -> [Answer] 
 
 // ## Order
 
-// Required answers come first, then the others, then option 52, and then relay information. Apart
-// from that, they're in the order that they were given.
-pub spec fn rank(answers: [Answer], code: u8) -> Int {
-  if code == 82 { return 2 * answers.size + 1 }
-  i = answers.find_where(answer => answer.code == code) else return 2 * answers.size
-  if answers[i].is_required { i } else { answers.size + i }
+// Required answers come first, then the others, then option 52, and then relay information.
+// Optional answers with preferred codes go ahead of the rest, by first mention. Apart from that,
+// they're in the order that they were given.
+pub spec fn rank(answers: [Answer], code: u8, preferred: [u8]) -> Int {
+  after_answers = 2 * answers.size + preferred.size
+  if code == 82 { return after_answers + 1 }
+  i = answers.find_where(answer => answer.code == code) else return after_answers
+  if answers[i].is_required { return i }
+  answers.size + (preferred.find_where(other => other == code) else (preferred.size + i))
 }
 
 // The subnet mask moves up to just before the routers, if it would follow them in a field. Ranks
 // are doubled to leave it a place.
-pub spec fn rank_in_field(answers: [Answer], code: u8, has_routers: Bool) -> Int {
+pub spec fn rank_in_field(answers: [Answer], code: u8, has_routers: Bool, preferred: [u8]) -> Int {
   if code == 1 and has_routers {
-    min(2 * rank(answers, 1), 2 * rank(answers, 3) - 1)
+    min(2 * rank(answers, 1, preferred), 2 * rank(answers, 3, preferred) - 1)
   } else {
-    2 * rank(answers, code)
+    2 * rank(answers, code, preferred)
   }
 }
 
-pub spec fn is_in_order(field: [u8], answers: [Answer]) -> Bool {
+pub spec fn is_in_order(field: [u8], answers: [Answer], preferred: [u8]) -> Bool {
   has_routers = field_has(field, 3)
   every first: u8 {
     every second: u8 {
       if first != second and precedes(field, first, second) {
-        rank_in_field(answers, first, has_routers) < rank_in_field(answers, second, has_routers)
+        rank_in_field(answers, first, has_routers, preferred)
+          < rank_in_field(answers, second, has_routers, preferred)
       }
     }
   }

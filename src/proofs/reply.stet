@@ -3,35 +3,42 @@
 part of reply
 
 // Whether some of the answers are in order of rank, apart from option 82.
-spec fn is_ranked(chosen: [Answer], answers: [Answer]) -> Bool {
+spec fn is_ranked(chosen: [Answer], answers: [Answer], preferred: [u8]) -> Bool {
   every j in 0..chosen.size {
     every i in 0..j {
       chosen[i].code == 82
-        or rules.rank(answers, chosen[i].code) < rules.rank(answers, chosen[j].code)
+        or rules.rank(answers, chosen[i].code, preferred)
+          < rules.rank(answers, chosen[j].code, preferred)
     }
   }
 }
 
 // Whether a layout is in the order that its options field should have, apart from option 82.
-spec fn is_in_sending_order(placed: [Placed], answers: [Answer]) -> Bool {
+spec fn is_in_sending_order(placed: [Placed], answers: [Answer], preferred: [u8]) -> Bool {
   has_routers = writing.has_part(placed, :options, 3)
   every j in 0..placed.size {
     every i in 0..j {
       placed[i].answer.code == 82
-        or rules.rank_in_field(answers, placed[i].answer.code, has_routers)
-          < rules.rank_in_field(answers, placed[j].answer.code, has_routers)
+        or rules.rank_in_field(answers, placed[i].answer.code, has_routers, preferred)
+          < rules.rank_in_field(answers, placed[j].answer.code, has_routers, preferred)
     }
   }
 }
 
-proof fn field_is_in_order(bytes: [u8], placed: [Placed], field: layout.Field, answers: [Answer]) {
-  require writing.has_sendable_codes(placed) and is_in_sending_order(placed, answers)
+proof fn field_is_in_order(
+  bytes: [u8],
+  placed: [Placed],
+  field: layout.Field,
+  answers: [Answer],
+  preferred: [u8],
+) {
+  require writing.has_sendable_codes(placed) and is_in_sending_order(placed, answers, preferred)
   require writing.follows_layout(bytes, placed, field)
   require every each in placed { answers.has(each.answer) }
   require has_valid_codes(answers)
   require field == :options or not writing.has_part(placed, field, 1)
 
-  claim rules.is_in_order(bytes, answers)
+  claim rules.is_in_order(bytes, answers, preferred)
 }
 
 // A packet only has an option in pieces if its value is long, or the layout was free to cut it.
@@ -53,9 +60,9 @@ proof fn cuts_follow_layout(packet: [u8], placed: [Placed]) {
 proof fn required_are_ranked(answers: [Answer], count: Int) {
   require has_valid_codes(answers) and 0 <= count <= answers.size
 
-  claim is_ranked(rules.required(answers[..count]), answers)
+  claim is_ranked(rules.required(answers[..count]), answers, [])
   claim every answer in rules.required(answers[..count]) {
-    answer.code == 82 or rules.rank(answers, answer.code) < count
+    answer.code == 82 or rules.rank(answers, answer.code, []) < count
   }
 
   if count > 0 { required_are_ranked(answers, count - 1) }
