@@ -4,6 +4,7 @@
 // A panic would end the daemon, and anyone on the network can send it a packet.
 must not panic
 
+import ./src/answering { Answered }
 import ./src/codes
 import ./src/format
 import ./src/header { Header }
@@ -117,6 +118,24 @@ export fn reply_header(request: Message) -> Header {
     relay_address: request.header.relay_address,
     hardware_address: request.header.hardware_address,
   }
+}
+
+// Answers a request from the daemon's whole table, which comes most important first. The reply fits
+// both the client's limit and `max_payload`, the largest UDP payload that the network carries.
+//
+// It sends the required answers, which always include the message type (53), and the optional ones
+// whose codes are in the request list (55) or in `send_anyway`. If the request lists nothing, it
+// sends them all. They get room as in pack_reply, and then go in the client's order.
+export fn answer_request(
+  request: Message,
+  head: Header,
+  answers: [Answer],
+  send_anyway: [u8],
+  max_payload: u16,
+  joins_pieces: Bool,
+) -> Answered fails Refusal {
+  client = Client { size_limit: min(size_limit(request), max_payload), joins_pieces }
+  answering.answer(request, head, answers, send_anyway, client)
 }
 
 // Packs a reply. The required answers get room first. Each of the others, in the order given, is

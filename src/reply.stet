@@ -42,7 +42,8 @@ pub type Refusal =
   | bad_server_name
   // The boot file's name has more than 127 bytes, or a zero byte.
   | bad_boot_file
-  // An answer has this code, 0, 52 or 255, which only the library may write.
+  // An answer has this code, which only the library may write. Those are 0, 52 and 255, and for
+  // answer_request also 61 and 82.
   | reserved_code(u8)
   // Two answers have this code, so a client would join them into one value.
   | repeated_code(u8)
@@ -51,6 +52,9 @@ pub type Refusal =
   // The required answer with this code has over 255 bytes, and joins_pieces is off. It's the first
   // such answer. This is reported ahead of no_room, and after all the others.
   | needs_pieces(u8)
+  // No answer is a message type (53) of exactly one byte. Only answer_request asks for one. This is
+  // reported ahead of needs_pieces and no_room, and after all the others.
+  | no_message_type
 
 // The answers that are included, and the codes of the rest.
 data Choice { placed: List<Placed>, left_out: List<u8> }
@@ -86,6 +90,7 @@ pub spec fn is_reason(reason: Refusal, head: Header, answers: [Answer], client: 
         and answer.is_required
         and rules.is_too_long(answer, client.joins_pieces)
     )
+    :no_message_type => false
   }
 }
 
@@ -172,9 +177,7 @@ pub fn pack(head: Header, answers: [Answer], client: Client, preferred: [u8] = [
     }
   }
 
-  if client.size_limit < writing.min_packet_size { fail :limit_too_small }
-  check_header(head)
-  check_codes(answers)
+  check_call(head, answers, client, also_reserved: [])
   check_sizes(answers, client.joins_pieces)
 
   choice =
@@ -356,6 +359,14 @@ fn room_for(head: Header, size_limit: u16) -> Room {
   }
 }
 
+// Refuses a call whose reply couldn't be written, however much room there was.
+pub fn check_call(head: Header, answers: [Answer], client: Client, also_reserved: [u8])
+    fails Refusal {
+  if client.size_limit < writing.min_packet_size { fail :limit_too_small }
+  check_header(head)
+  check_codes(answers, also_reserved)
+}
+
 fn check_header(head: Header) fails Refusal {
   claim succeeds == header.is_sendable(head)
 
@@ -364,8 +375,9 @@ fn check_header(head: Header) fails Refusal {
   if not header.is_valid_name(head.boot_file, header.boot_file_room) { fail :bad_boot_file }
 }
 
-fn check_codes(answers: [Answer]) fails Refusal {
-  claim succeeds == has_valid_codes(answers)
+fn check_codes(answers: [Answer], also_reserved: [u8]) fails Refusal {
+  claim succeeds
+    == (has_valid_codes(answers) and every answer in answers { not also_reserved.has(answer.code) })
   claim if fails :repeated_code(code) { is_repeated(code, answers) }
 
   var is_seen = [false; 256]
@@ -376,7 +388,10 @@ fn check_codes(answers: [Answer]) fails Refusal {
     }
 
     code = answer.code
-    if code is options.pad | codes.overload | options.end { fail :reserved_code(code) }
+    if code is options.pad | codes.overload | options.end or also_reserved.has(code) {
+      fail :reserved_code(code)
+    }
+
     if is_seen[code] { fail :repeated_code(code) }
     is_seen[code] = true
   }

@@ -36,3 +36,5 @@ fn pieces(field: [u8]) -> List<(Int, Int)> {
   expect field[at + 1..].all(byte => byte == 0)
   found
 }
+
+pub fn option_codes(reply: [u8]) -> List<Int> { option_pieces(reply).map(piece => piece.0) }

@@ -1,0 +1,57 @@
+// Answers a request from the daemon's whole table, by choosing what to give the packer.
+
+import ./codes
+import ./header { Header }
+import ./layout { Answer }
+import ./message { Message }
+import ./reply { Client, Refusal }
+
+// A reply that's ready to send, and the codes of what isn't in it.
+pub data Answered {
+  // The UDP payload.
+  packet: List<u8>,
+
+  // What was wanted but had no room, or would need pieces that the client may not join, in the
+  // order given.
+  left_out: List<u8>,
+
+  // The optional answers that weren't wanted, in the order given.
+  not_asked_for: List<u8>,
+}
+
+pub fn answer(
+  request: Message,
+  head: Header,
+  answers: [Answer],
+  send_anyway: [u8],
+  client: Client,
+) -> Answered fails Refusal {
+  // The whole table is checked, so that a bad one fails for every client alike.
+  reply.check_call(head, answers, client, also_reserved: [
+    codes.client_identifier,
+    codes.relay_information,
+  ])
+  message_type =
+    answers.first_where(answer => answer.code == codes.message_type) else fail :no_message_type
+  if message_type.value.size != 1 { fail :no_message_type }
+
+  asked: [u8] = request.options.get(codes.request_list) else []
+  var wanted: List<Answer> = [Answer { ..message_type, is_required: true }]
+  var not_asked_for = List<u8>()
+  for answer in answers {
+    if answer.code == codes.message_type { continue }
+
+    if is_wanted(answer, asked, send_anyway) {
+      wanted.push(answer)
+    } else {
+      not_asked_for.push(answer.code)
+    }
+  }
+
+  packed = reply.pack(head, wanted, client, preferred: asked)
+  Answered { packet: packed.packet, left_out: packed.left_out, not_asked_for }
+}
+
+fn is_wanted(answer: Answer, asked: [u8], send_anyway: [u8]) -> Bool {
+  answer.is_required or asked.is_empty() or asked.has(answer.code) or send_anyway.has(answer.code)
+}
