@@ -126,6 +126,10 @@ export fn reply_header(request: Message) -> Header {
 // It sends the required answers, which always include the message type (53), and the optional ones
 // whose codes are in the request list (55) or in `send_anyway`. If the request lists nothing, it
 // sends them all. They get room as in pack_reply, and then go in the client's order.
+//
+// It echoes the request's client identifier (61) as the first optional answer, and its relay
+// information (82) unless the required answers would then have no room. The table can't have
+// either.
 export fn answer_request(
   request: Message,
   head: Header,

@@ -4,15 +4,15 @@ import ./codes
 import ./header { Header }
 import ./layout { Answer }
 import ./message { Message }
-import ./reply { Client, Refusal }
+import ./reply { Client, Packed, Refusal }
 
 // A reply that's ready to send, and the codes of what isn't in it.
 pub data Answered {
   // The UDP payload.
   packet: List<u8>,
 
-  // What was wanted but had no room, or would need pieces that the client may not join, in the
-  // order given.
+  // What was wanted but had no room, or would need pieces that the client may not join. Relay
+  // information (82) comes first, then the client identifier (61), and then the order given.
   left_out: List<u8>,
 
   // The optional answers that weren't wanted, in the order given.
@@ -37,6 +37,10 @@ pub fn answer(
 
   asked: [u8] = request.options.get(codes.request_list) else []
   var wanted: List<Answer> = [Answer { ..message_type, is_required: true }]
+  if request.options.get(codes.client_identifier) is some(value) {
+    wanted.push(Answer { code: codes.client_identifier, value })
+  }
+
   var not_asked_for = List<u8>()
   for answer in answers {
     if answer.code == codes.message_type { continue }
@@ -48,8 +52,26 @@ pub fn answer(
     }
   }
 
-  packed = reply.pack(head, wanted, client, preferred: asked)
+  relay = request.options.get(codes.relay_information)
+  packed = pack_with_relay(head, wanted, relay, client, [codes.client_identifier] + asked)
   Answered { packet: packed.packet, left_out: packed.left_out, not_asked_for }
+}
+
+// Relay information counts as required, but a reply without it is better than none (RFC 3046,
+// section 2.2).
+fn pack_with_relay(
+  head: Header,
+  wanted: [Answer],
+  relay: [u8]?,
+  client: Client,
+  preferred: [u8],
+) -> Packed fails Refusal {
+  value = relay else return reply.pack(head, wanted, client, preferred)
+  echo = Answer { code: codes.relay_information, value, is_required: true }
+  reply.pack(head, wanted + [echo], client, preferred) catch :no_room {
+    without = reply.pack(head, wanted, client, preferred)
+    Packed { packet: without.packet, left_out: [echo.code] + without.left_out }
+  }
 }
 
 fn is_wanted(answer: Answer, asked: [u8], send_anyway: [u8]) -> Bool {
