@@ -9,7 +9,7 @@ import /src/reply { Client }
 import ./answers { optional }
 import ./packets { boot_file_pieces, option_pieces, server_name_pieces }
 
-data Case {
+pub data Case {
   head: Header,
   answers: List<Answer>,
   client: Client,
@@ -36,7 +36,7 @@ fn cost(answer: Answer) -> Int {
 }
 
 // Returns whether an answer would reach the client in pieces that it may not join.
-fn needs_pieces(answer: Answer, joins_pieces: Bool) -> Bool {
+pub fn needs_pieces(answer: Answer, joins_pieces: Bool) -> Bool {
   not joins_pieces and answer.value.size > 255 and answer.code != 82
 }
 
@@ -94,7 +94,7 @@ fn has_arrangement(answers: [Answer], free: FreeBySet, case: Case) -> Bool {
 }
 
 // Returns whether there's any way to send all of these.
-fn has_room(answers: [Answer], case: Case) -> Bool {
+pub fn has_room(answers: [Answer], case: Case) -> Bool {
   var free = free_bytes(case)
   if answers.sum(cost) <= free[0] { return true }
 
@@ -118,7 +118,7 @@ fn random_codes(edit rng: random.Rng, count: Int) -> List<u8> {
   codes
 }
 
-fn random_case(edit rng: random.Rng) -> Case {
+pub fn random_case(edit rng: random.Rng) -> Case {
   var answers = List<Answer>()
   count = 2 + rng.below(7)
   for code in random_codes(edit rng, count) {
@@ -214,7 +214,7 @@ fn check_fields(case: Case, packet: [u8], included: [Answer]) {
   }
 }
 
-fn check(case: Case) {
+pub fn check(case: Case) {
   required = case.answers.filter(answer => answer.is_required)
   joins_pieces = case.client.joins_pieces
   if required.first_where(answer => needs_pieces(answer, joins_pieces)) is some(long) {

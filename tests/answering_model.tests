@@ -1,0 +1,152 @@
+// Compares answer_request with its rules, on replies that are close to full. The model of the
+// packer says what has room. What's included has to be placed and cut as pack_reply would do it.
+
+import random
+import /dhcp { answer_request, pack_reply, read_reply }
+import /src/answering { Answered }
+import /src/layout { Answer }
+import ./answers { optional, required }
+import ./model { Case, has_room, needs_pieces }
+import ./packets { boot_file_pieces, option_pieces, server_name_pieces }
+import ./requests { listing, request_with }
+
+// The case has the header, the table and the limit that the reply has to keep to.
+data Call { case: Case, echoes: List<Answer>, asked: List<u8>, send_anyway: List<u8> }
+
+// Draws mostly from the table's own codes, with repeats.
+fn random_list(edit rng: random.Rng, table: [Answer], most: Int) -> List<u8> {
+  var list = List<u8>()
+  for _ in 0..rng.below(most + 1) {
+    list.push(match rng.below(8) {
+      0 => u8(rng.below(256))
+      1 => u8([0, 1, 3, 52, 53, 61, 82, 255][rng.below(8)])
+      else => table[rng.below(table.size)].code
+    })
+  }
+
+  list
+}
+
+fn random_call(edit rng: random.Rng) -> Call {
+  var case = model.random_case(edit rng), echoes = List<Answer>()
+  case.answers.retain(answer => answer.code is not 53 | 61 | 82)
+  message_type = Answer { ..optional(53, 1), is_required: rng.below(2) == 0 }
+  case.answers.insert(rng.below(case.answers.size + 1), message_type)
+
+  // A mask and routers are only both in a few of the packer's cases.
+  for code in [u8(1), 3] {
+    if rng.below(2) == 0 and not case.answers.any(answer => answer.code == code) {
+      case.answers.insert(rng.below(case.answers.size + 1), optional(code, 4))
+    }
+  }
+
+  for code in [u8(82), 61] {
+    size = rng.below([1, 20, 64, 130, 400][rng.below(5)])
+    if rng.below(3) > 0 {
+      echoes.push(Answer { ..optional(code, size), is_required: code == 82 })
+    }
+  }
+
+  asked = random_list(edit rng, case.answers, 20)
+  send_anyway = random_list(edit rng, case.answers, 3)
+  Call { case, echoes, asked, send_anyway }
+}
+
+// The limit is the client's half of the times that it can be, and otherwise the network's.
+fn answered(call: Call, table: [Answer]) -> Answered {
+  client = call.case.client
+  is_clients = client.size_limit >= 548 and client.size_limit % 2 == 0
+  takes: u16 = if is_clients { client.size_limit + 28 } else { 65_535 }
+  takes_bytes = takes.be_bytes()
+  request =
+    request_with(call.echoes + [listing(call.asked), Answer { code: 57, value: takes_bytes }])
+  max_payload: u16 = if is_clients { 65_535 } else { client.size_limit }
+  answer_request(request, call.case.head, table, call.send_anyway, max_payload, client.joins_pieces)
+}
+
+fn is_unwanted(answer: Answer, call: Call) -> Bool {
+  not answer.is_required
+    and answer.code != 53
+    and call.asked.size > 0
+    and not (call.asked + call.send_anyway).has(answer.code)
+}
+
+// Returns a field's pieces in the order that the client should get them.
+fn in_clients_order(pieces: [(Int, Int)], call: Call) -> List<(Int, Int)> {
+  table = call.case.answers
+  optional_codes = table.filter(answer => not answer.is_required).map(answer => answer.code)
+  order = concat([
+    [53],
+    table.filter(answer => answer.is_required).map(answer => answer.code),
+    [61],
+    call.asked.filter(code => optional_codes.has(code)),
+    optional_codes,
+    [52, 82],
+  ])
+
+  var sorted = pieces.sorted_by(piece => order.find(u8(piece.0)) else panic("it wasn't given"))
+  if sorted.find_where(piece => piece.0 == 3) is some(routers) {
+    rest = sorted.split_off(routers)
+    sorted += rest.filter(piece => piece.0 == 1) + rest.filter(piece => piece.0 != 1)
+  }
+
+  sorted
+}
+
+fn fields(packet: [u8], case: Case) -> List<List<(Int, Int)>> {
+  [
+    option_pieces(packet),
+    if case.head.boot_file.is_empty() and packet[108] != 0 { boot_file_pieces(packet) } else { [] },
+    if case.head.server_name.is_empty() and packet[44] != 0 {
+      server_name_pieces(packet)
+    } else {
+      []
+    },
+  ]
+}
+
+fn check(call: Call) {
+  table = call.case.answers
+  wanted = table.filter(answer => not is_unwanted(answer, call))
+  own = Case {
+    ..call.case,
+    answers: [required(53, 1)] + wanted.filter(answer => answer.code != 53),
+  }
+
+  own_required = own.answers.filter(answer => answer.is_required)
+  if own_required.first_where(answer => needs_pieces(answer, own.client.joins_pieces))
+      is some(long) {
+    expect answered(call, table) fails :needs_pieces(long.code)
+    return
+  }
+
+  if not has_room(own_required, own) {
+    expect answered(call, table) fails :no_room
+    return
+  }
+
+  var case = Case { ..own, answers: call.echoes + own.answers }, left_out = List<u8>()
+  if not has_room(case.answers.filter(answer => answer.is_required), case) {
+    case.answers.retain(answer => answer.code != 82)
+    left_out.push(82)
+  }
+
+  model.check(case)
+  by_hand = pack_reply(case.head, case.answers, case.client)
+  reply = answered(call, table)
+  expect reply.left_out == left_out + by_hand.left_out
+  expect reply.not_asked_for
+    == table.filter(answer => is_unwanted(answer, call)).map(answer => answer.code)
+  expect reply.packet.size == by_hand.packet.size
+  expect read_reply(reply.packet) == read_reply(by_hand.packet)
+  expect fields(reply.packet, case)
+    == fields(by_hand.packet, case).map(pieces => in_clients_order(pieces, call))
+
+  // An unwanted answer leaves no trace in the packet.
+  expect answered(call, wanted).packet == reply.packet
+}
+
+test "answers that nearly fill a reply keep every rule" (seed: u64) {
+  var rng = random.new(seed)
+  for _ in 0..50 { check(random_call(edit rng)) }
+}
