@@ -122,3 +122,23 @@ test "long relay information goes back in pieces to any client" {
 test "there's still no reply if the daemon's own required answers don't fit" {
   expect answered([optional(82, 13)], full_table() + [required(15, 70)]) fails :no_room
 }
+
+test "the demo's offer is the one that it used to pack by hand" {
+  table = [
+    required(53, 1),
+    required(54, 4),
+    required(51, 4),
+    required(1, 4),
+    required(3, 4),
+    required(17, 34),
+    optional(6, 8),
+    optional(121, 208),
+    optional(15, 23),
+    optional(209, 77),
+  ]
+  reply = answered(boot_rom(), table, send_anyway: [209])
+  expect reply.packet.size == 542
+  expect option_codes(reply.packet) == [53, 54, 51, 1, 3, 17, 6, 121, 52, 82]
+  expect server_name_pieces(reply.packet) == [(15, 23)]
+  expect reply.left_out == [209] and reply.not_asked_for == []
+}

@@ -28,7 +28,7 @@ static void show_request(const dhcp_Message *request) {
   }
 }
 
-static dhcp_PackedOrRefusal make_offer(const dhcp_Message *request) {
+static dhcp_AnsweredOrRefusal make_offer(const dhcp_Message *request) {
   static char boot_file[] = "pxelinux.0";
   dhcp_Header header = dhcp_reply_header(request);
   header.your_address = (dhcp_U8Array4){{10, 4, 0, 50}};
@@ -42,9 +42,8 @@ static dhcp_PackedOrRefusal make_offer(const dhcp_Message *request) {
     routes[i] = (uint8_t[]){16, 10, (uint8_t)(100 + i / 7), 10, 4, 0, 1}[i % 7];
   }
 
-  // These are in order of importance. The last two are echoed if the request had them.
-  dhcp_BytesOrNone client_id = dhcp_find_option(request, 61), relay = dhcp_find_option(request, 82);
-  dhcp_Answer answers[12] = {
+  // These are in order of importance.
+  dhcp_Answer answers[] = {
     {.code = 53, .value = BYTES(2), .is_required = true},
     {.code = 54, .value = BYTES(10, 0, 0, 1), .is_required = true},
     {.code = 51, .value = BYTES(0, 0, 0x70, 0x80), .is_required = true},
@@ -56,17 +55,16 @@ static dhcp_PackedOrRefusal make_offer(const dhcp_Message *request) {
     {.code = 15, .value = TEXT("labs.university.example")},
     {.code = 209, .value = TEXT("pxelinux.cfg/main-campus/engineering/computer-lab-4/default-with-amharic-menu")},
   };
-  size_t count = COUNT(answers) - 2;
-  if (client_id.is_some) answers[count++] = (dhcp_Answer){61, client_id.value, true};
-  if (relay.is_some) answers[count++] = (dhcp_Answer){82, relay.value, true};
 
-  uint16_t limit = dhcp_size_limit(request);
-  dhcp_Client client = {.size_limit = limit < FRAME_PAYLOAD ? limit : FRAME_PAYLOAD};
-  return dhcp_pack_reply(&header, (dhcp_AnswerSlice){answers, count}, &client);
+  // PXELINUX reads its settings' path (209) from the ROM's reply, but the ROM doesn't ask for it.
+  dhcp_Bytes send_anyway = BYTES(209);
+  bool joins_pieces = false;
+  return dhcp_answer_request(request, &header, (dhcp_AnswerSlice){answers, COUNT(answers)}, send_anyway,
+                             FRAME_PAYLOAD, joins_pieces);
 }
 
-static bool show_reply(const dhcp_Packed *packed) {
-  dhcp_Bytes packet = {packed->packet.data, packed->packet.size};
+static bool show_reply(const dhcp_Answered *offer) {
+  dhcp_Bytes packet = {offer->packet.data, offer->packet.size};
   dhcp_MessageOrMalformed reply = dhcp_read_reply(packet);
   if (reply.kind == dhcp_MessageOrMalformed_failed) return false;
 
@@ -75,7 +73,10 @@ static bool show_reply(const dhcp_Packed *packed) {
   for (size_t i = 0; i < reply.ok.options.size; i++) {
     printf("  option %d: size %zu\n", reply.ok.options.data[i].key, reply.ok.options.data[i].value.size);
   }
-  for (size_t i = 0; i < packed->left_out.size; i++) printf("  left out: %d\n", packed->left_out.data[i]);
+  for (size_t i = 0; i < offer->left_out.size; i++) printf("  left out: %d\n", offer->left_out.data[i]);
+  for (size_t i = 0; i < offer->not_asked_for.size; i++) {
+    printf("  not asked for: %d\n", offer->not_asked_for.data[i]);
+  }
   dhcp_drop_Message(&reply.ok);
   return true;
 }
@@ -96,14 +97,14 @@ int main(void) {
   }
 
   show_request(&request.ok);
-  dhcp_PackedOrRefusal offer = make_offer(&request.ok);
+  dhcp_AnsweredOrRefusal offer = make_offer(&request.ok);
   dhcp_drop_Message(&request.ok);
-  if (offer.kind == dhcp_PackedOrRefusal_failed) {
+  if (offer.kind == dhcp_AnsweredOrRefusal_failed) {
     fprintf(stderr, "there's no reply (reason %d)\n", offer.failed.kind);
     return 1;
   }
 
   bool is_shown = show_reply(&offer.ok);
-  dhcp_drop_Packed(&offer.ok);
+  dhcp_drop_Answered(&offer.ok);
   return is_shown ? 0 : 1;
 }

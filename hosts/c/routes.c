@@ -40,8 +40,8 @@ int main(void) {
 
   dhcp_MessageOrMalformed request = dhcp_read_request((dhcp_Bytes){packet, size});
   EXPECT(request.kind == dhcp_MessageOrMalformed_ok);
-  dhcp_PackedOrRefusal offer = make_offer(&request.ok);
-  EXPECT(offer.kind == dhcp_PackedOrRefusal_ok);
+  dhcp_AnsweredOrRefusal offer = make_offer(&request.ok);
+  EXPECT(offer.kind == dhcp_AnsweredOrRefusal_ok);
   dhcp_MessageOrMalformed reply = dhcp_read_reply((dhcp_Bytes){offer.ok.packet.data, offer.ok.packet.size});
   EXPECT(reply.kind == dhcp_MessageOrMalformed_ok);
   dhcp_BytesOrNone routes = dhcp_find_option(&reply.ok, 121);
@@ -55,6 +55,6 @@ int main(void) {
   EXPECT(rest.size == 0);
 
   dhcp_drop_Message(&reply.ok);
-  dhcp_drop_Packed(&offer.ok);
+  dhcp_drop_Answered(&offer.ok);
   dhcp_drop_Message(&request.ok);
 }
