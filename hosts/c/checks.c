@@ -79,7 +79,7 @@ static void check_refusals(void) {
   EXPECT(packed.failed.needs_pieces == 17);
 
   // Daemons log these numbers, so a new refusal mustn't change them.
-  EXPECT(dhcp_Refusal_no_room == 6 && dhcp_Refusal_needs_pieces == 7);
+  EXPECT(dhcp_Refusal_no_room == 6 && dhcp_Refusal_needs_pieces == 7 && dhcp_Refusal_no_message_type == 8);
 
   packed = dhcp_pack_reply(&(dhcp_Header){0}, (dhcp_AnswerSlice){answers, 2}, &client);
   EXPECT(packed.kind == dhcp_PackedOrRefusal_failed && packed.failed.kind == dhcp_Refusal_repeated_code);
@@ -87,6 +87,43 @@ static void check_refusals(void) {
 
   dhcp_MessageOrMalformed request = dhcp_read_request((dhcp_Bytes){NULL, 0});
   EXPECT(request.kind == dhcp_MessageOrMalformed_failed && request.failed.kind == dhcp_Malformed_too_short);
+}
+
+// Returns a request that's as large as UDP allows, and takes the largest reply. It's filled with one
+// option, whose value is a run of zeros and then every other code, counting down.
+static dhcp_Message request_filled_with(uint8_t code) {
+  static uint8_t packet[MAX_PAYLOAD] = {1, [236] = 99, 130, 83, 99, 57, 2, 255, 255};
+  size_t at = OPTIONS_AT + 4;
+  for (; at + 257 <= sizeof packet; at += 257) memcpy(packet + at, (uint8_t[]){code, 255}, 2);
+  for (size_t i = 0; i < 255; i++) packet[at - 255 + i] = (uint8_t)(255 - i);
+
+  dhcp_MessageOrMalformed request = dhcp_read_request((dhcp_Bytes){packet, at});
+  EXPECT(request.kind == dhcp_MessageOrMalformed_ok);
+  return request.ok;
+}
+
+// The table has the message type, and then every other code that it may, with values of this size.
+static void time_answering(const char *name, uint8_t filler, size_t size, uint16_t max_payload, size_t included) {
+  dhcp_Answer answers[CODES] = {{53, {noise, 1}, true}};
+  size_t count = 1;
+  for (size_t i = 0; i < CODES; i++) {
+    uint8_t code = nth_code(i);
+    if (code != 53 && code != 61 && code != 82) answers[count++] = (dhcp_Answer){code, {noise + i, size}, false};
+  }
+
+  dhcp_Message request = request_filled_with(filler);
+  double start = microseconds();
+  dhcp_AnsweredOrRefusal answered = dhcp_answer_request(
+      &request, &(dhcp_Header){0}, (dhcp_AnswerSlice){answers, count}, (dhcp_Bytes){NULL, 0}, max_payload, true);
+  printf("%9.1f us to answer %s\n", microseconds() - start, name);
+  EXPECT(answered.kind == dhcp_AnsweredOrRefusal_ok && answered.ok.packet.size <= max_payload);
+
+  dhcp_MessageOrMalformed reply = dhcp_read_reply((dhcp_Bytes){answered.ok.packet.data, answered.ok.packet.size});
+  EXPECT(reply.kind == dhcp_MessageOrMalformed_ok && reply.ok.options.size == included);
+  EXPECT(included + answered.ok.left_out.size == count + (filler != 55) && answered.ok.not_asked_for.size == 0);
+  dhcp_drop_Message(&reply.ok);
+  dhcp_drop_Answered(&answered.ok);
+  dhcp_drop_Message(&request);
 }
 
 // The request is as large as UDP allows, and each of its pieces has one byte.
@@ -173,4 +210,12 @@ int main(void) {
   largest.joins_pieces = false;
   time_packing("every code in one piece", CODES, 255, largest, CODES);
   time_packing("every code, when each would need pieces", CODES, 256, largest, 1);
+
+  time_answering("the longest request list", 55, 255, MAX_PAYLOAD, 251);
+  time_answering("the longest request list, when half just miss", 55, 18, 2560, 125);
+
+  // An echo takes 65,021 bytes. That leaves 242 and the borrowed fields, which hold one more answer.
+  time_answering("the longest identifier", 61, 255, MAX_PAYLOAD, 3);
+  time_answering("the longest relay information", 82, 255, MAX_PAYLOAD, 3);
+  time_answering("the longest relay information, on Ethernet", 82, 255, 1472, 6);
 }
