@@ -182,8 +182,10 @@ pub fn pack(head: Header, answers: [Answer], client: Client, preferred: [u8] = [
 
   choice =
     choose(answers, room_for(head, client.size_limit), client.joins_pieces) else fail :no_room
+  spec as_chosen = choice.placed
   sorted = with_preferred_first(choice.placed, preferred, proof_only(answers))
   placed = with_mask_before_routers(sorted, proof_only(answers), proof_only(preferred))
+  prove is_reordering(placed, as_chosen)
   packet = writing.write_reply(head, placed)
   proof field_is_in_order(format.main_options(packet), placed, :options, answers, preferred)
   proof field_is_in_order(format.boot_file_options(packet), placed, :boot_file, answers, preferred)
@@ -195,7 +197,10 @@ pub fn pack(head: Header, answers: [Answer], client: Client, preferred: [u8] = [
     preferred,
   )
   proof cuts_follow_layout(packet, placed)
-  Packed { packet, left_out: choice.left_out }
+  proof pinned_answers_stay(packet, placed, answers, required_fit, client.joins_pieces)
+  packed = Packed { packet, left_out: choice.left_out }
+  proof all_are_accounted_for(packed, as_chosen, answers)
+  packed
 }
 
 // The sort is stable, so the required answers keep their order, and so do those that aren't
@@ -208,7 +213,7 @@ fn with_preferred_first(
   proved require writing.has_sendable_codes(placed) and has_valid_codes(answers)
   proved require every each in placed { answers.has(each.answer) }
   proved require is_ranked(placed.map(each => each.answer), answers, [])
-  claim is_permutation(result, old placed) and writing.has_sendable_codes(result)
+  claim writing.has_sendable_codes(result) and is_reordering(result, old placed)
   claim is_ranked(result.map(each => each.answer), answers, preferred)
 
   if preferred.is_empty() { return placed }
@@ -226,7 +231,16 @@ fn first_mentions(list: [u8]) -> [Int; 256] {
   }
 
   var mentions = [Int(list.size); 256]
-  for i, code in reverse list { mentions[code] = i }
+  for i, code in reverse list {
+    invariant every other: u8 {
+      i <= mentions[other] <= list.size
+        and (mentions[other] == list.size or list[mentions[other]] == other)
+        and every j in i..mentions[other] { list[j] != other }
+    }
+
+    mentions[code] = i
+  }
+
   mentions
 }
 
@@ -240,14 +254,7 @@ fn with_mask_before_routers(
   proved require writing.has_sendable_codes(placed)
   proved require is_ranked(placed.map(each => each.answer), answers, preferred)
   claim writing.has_sendable_codes(result) and is_in_sending_order(result, answers, preferred)
-  claim (every each in result { placed.has(each) }) and every each in placed { result.has(each) }
-  claim every code: u8 {
-    result.any(each => each.answer.code == code) == placed.any(each => each.answer.code == code)
-  }
-
-  claim every field: layout.Field {
-    layout.field_size(result, field) == layout.field_size(placed, field)
-  }
+  claim is_reordering(result, placed)
 
   var ordered = copy placed
   mask = placed.find_where(each => each.answer.code == codes.subnet_mask) else return ordered
@@ -362,6 +369,17 @@ fn room_for(head: Header, size_limit: u16) -> Room {
 // Refuses a call whose reply couldn't be written, however much room there was.
 pub fn check_call(head: Header, answers: [Answer], client: Client, also_reserved: [u8])
     fails Refusal {
+  claim succeeds
+    == (is_valid_call(head, answers, client)
+      and every answer in answers { not also_reserved.has(answer.code) })
+  claim not (fails :no_room or fails :needs_pieces(_) or fails :no_message_type)
+  claim if fails Refusal(reason) {
+    is_reason(reason, head, answers, client)
+      or (reason is :reserved_code(code)
+        and also_reserved.has(code)
+        and answers.any(answer => answer.code == code))
+  }
+
   if client.size_limit < writing.min_packet_size { fail :limit_too_small }
   check_header(head)
   check_codes(answers, also_reserved)

@@ -25,6 +25,18 @@ spec fn is_in_sending_order(placed: [Placed], answers: [Answer], preferred: [u8]
   }
 }
 
+// Whether two layouts differ only in their order.
+spec fn is_reordering(after: [Placed], before: [Placed]) -> Bool {
+  (every each in after { before.has(each) })
+    and (every each in before { after.has(each) })
+    and (every code: u8 {
+      after.any(each => each.answer.code == code) == before.any(each => each.answer.code == code)
+    })
+    and every field: layout.Field {
+      layout.field_size(after, field) == layout.field_size(before, field)
+    }
+}
+
 proof fn field_is_in_order(
   bytes: [u8],
   placed: [Placed],
@@ -55,6 +67,40 @@ proof fn cuts_follow_layout(packet: [u8], placed: [Placed]) {
       }
     }
   }
+}
+
+proof fn pinned_answers_stay(
+  packet: [u8],
+  placed: [Placed],
+  answers: [Answer],
+  required_fit: Bool,
+  joins_pieces: Bool,
+) {
+  require has_valid_codes(answers)
+  require every each in placed {
+    answers.has(each.answer) and arranging.has_its_freedom(each, required_fit, joins_pieces)
+  }
+
+  require writing.follows_layout(format.boot_file_options(packet), placed, :boot_file)
+  require writing.follows_layout(format.server_name_options(packet), placed, :server_name)
+
+  claim every answer in answers {
+    if rules.must_stay(answer, required_fit) { not rules.is_moved(packet, answer.code) }
+  }
+}
+
+proof fn all_are_accounted_for(packed: Packed, placed: [Placed], answers: [Answer]) {
+  require has_valid_codes(answers)
+  require is_split(answers, answers.size, placed.map(each => each.answer), packed.left_out)
+  require every code: u8 {
+    format.has_option(packed.packet, code) == placed.any(each => each.answer.code == code)
+  }
+
+  require every each in placed {
+    format.option_value(packed.packet, each.answer.code) == each.answer.value
+  }
+
+  claim accounts_for(packed, answers)
 }
 
 proof fn required_are_ranked(answers: [Answer], count: Int) {
