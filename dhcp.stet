@@ -5,6 +5,7 @@
 must not panic
 
 import ./src/answering { Answered }
+import ./src/answering_rules
 import ./src/codes
 import ./src/format
 import ./src/header { Header }
@@ -138,8 +139,79 @@ export fn answer_request(
   max_payload: u16,
   joins_pieces: Bool,
 ) -> Answered fails Refusal {
+  spec takes = Client { size_limit: min(size_limit(request), max_payload), joins_pieces }
+  spec free = rules.free_bytes(head, Int(takes.size_limit))
+
+  // Nothing that a request lists or carries can cost it its reply. Apart from its size limit, only
+  // the daemon's own header and table decide whether there is one, and which refusal there is if
+  // not.
+  claim if not answering_rules.is_well_formed(head, answers, takes) {
+    fails Refusal(reason) and answering_rules.is_mistake(reason, head, answers, takes)
+  } else if not answering_rules.has_message_type(answers) {
+    fails :no_message_type
+  } else if rules.first_required_too_long(answers, joins_pieces) is some(answer) {
+    fails :needs_pieces(code) and code == answer.code
+  } else if rules.has_room(answering_rules.own_required(answers), free, joins_pieces) {
+    succeeds
+  } else {
+    fails :no_room
+  }
+
+  // A reply is well formed, is within both limits, and has the header that was given. Its routers
+  // never precede its subnet mask, and a client that may not join pieces gets each option in one.
+  claim if succeeds { answering_rules.is_readable(result.packet, head, takes) }
+
+  // Each answer and each echo is in it whole, or on exactly one of the two lists.
+  claim if succeeds { answering_rules.accounts_for(result, request, answers) }
+
+  // The required answers and the message type are always in it.
+  claim if succeeds {
+    every answer in answers {
+      if answer.is_required or answer.code == 53 { format.has_option(result.packet, answer.code) }
+    }
+  }
+
+  // The unwanted answers are the ones that are listed as not asked for, so none of them is sent.
+  claim if succeeds {
+    result.not_asked_for == answering_rules.unwanted_codes(request, answers, send_anyway)
+  }
+
+  spec without_relay = answering_rules.wanted(request, answers, send_anyway)
+  spec with_relay = answering_rules.echo(request, 82) + without_relay
+  spec relay_fits = rules.has_room(rules.required(with_relay), free, joins_pieces)
+
+  // The left-out list has 82, then 61, and then the others in the order given.
+  claim if succeeds { rules.is_in_given_order(result.left_out, with_relay) }
+
+  // Relay information is left out exactly when there's no way to send it with the required answers.
+  claim if succeeds { result.left_out.has(82) == not relay_fits }
+
+  // The rules of pack_reply decide the rest, and each field is in the client's order.
+  claim if succeeds {
+    answering_rules.is_packed_from(
+      result.packet,
+      result.left_out,
+      if relay_fits { with_relay } else { without_relay },
+      request,
+      head,
+      takes,
+    )
+  }
+
+  claim terminates
+
   client = Client { size_limit: min(size_limit(request), max_payload), joins_pieces }
-  answering.answer(request, head, answers, send_anyway, client)
+  answering.check_table(head, answers, client)
+  proof answering.wanted_are_valid(request, answers, send_anyway, joins_pieces)
+  packed = answering.pack(request, head, answering.wanted(request, answers, send_anyway), client)
+  answered = Answered {
+    packet: packed.packet,
+    left_out: packed.left_out,
+    not_asked_for: answering.not_asked_for(request, answers, send_anyway),
+  }
+
+  proof answering.table_is_accounted_for(answered, request, answers, send_anyway)
+  answered
 }
 
 // Packs a reply. The required answers get room first. Each of the others, in the order given, is

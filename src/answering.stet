@@ -1,10 +1,15 @@
-// Answers a request from the daemon's whole table, by choosing what to give the packer.
+// The steps of answering a request from the daemon's whole table.
 
+part proofs/answering
+
+import ./answering_rules
 import ./codes
+import ./format
 import ./header { Header }
 import ./layout { Answer }
 import ./message { Message }
 import ./reply { Client, Packed, Refusal }
+import ./rules
 
 // A reply that's ready to send, and the codes of what isn't in it.
 pub data Answered {
@@ -19,61 +24,98 @@ pub data Answered {
   not_asked_for: List<u8>,
 }
 
-pub fn answer(
-  request: Message,
-  head: Header,
-  answers: [Answer],
-  send_anyway: [u8],
-  client: Client,
-) -> Answered fails Refusal {
-  // The whole table is checked, so that a bad one fails for every client alike.
-  reply.check_call(head, answers, client, also_reserved: [
-    codes.client_identifier,
-    codes.relay_information,
-  ])
-  message_type =
-    answers.first_where(answer => answer.code == codes.message_type) else fail :no_message_type
-  if message_type.value.size != 1 { fail :no_message_type }
-
-  asked: [u8] = request.options.get(codes.request_list) else []
-  var wanted: List<Answer> = [Answer { ..message_type, is_required: true }]
-  if request.options.get(codes.client_identifier) is some(value) {
-    wanted.push(Answer { code: codes.client_identifier, value })
+// Checks the answers that aren't wanted too, so that a bad table fails for every client alike.
+pub fn check_table(head: Header, answers: [Answer], client: Client) fails Refusal {
+  claim if answering_rules.is_well_formed(head, answers, client) {
+    if answering_rules.has_message_type(answers) { succeeds } else { fails :no_message_type }
+  } else {
+    fails Refusal(reason) and answering_rules.is_mistake(reason, head, answers, client)
   }
 
-  var not_asked_for = List<u8>()
-  for answer in answers {
-    if answer.code == codes.message_type { continue }
-
-    if is_wanted(answer, asked, send_anyway) {
-      wanted.push(answer)
-    } else {
-      not_asked_for.push(answer.code)
-    }
+  echoed = [codes.client_identifier, codes.relay_information]
+  reply.check_call(head, answers, client, also_reserved: echoed)
+  if not answers.any(answer => answer.code == codes.message_type and answer.value.size == 1) {
+    fail :no_message_type
   }
-
-  relay = request.options.get(codes.relay_information)
-  packed = pack_with_relay(head, wanted, relay, client, [codes.client_identifier] + asked)
-  Answered { packet: packed.packet, left_out: packed.left_out, not_asked_for }
 }
 
-// Relay information counts as required, but a reply without it is better than none (RFC 3046,
-// section 2.2).
-fn pack_with_relay(
-  head: Header,
-  wanted: [Answer],
-  relay: [u8]?,
-  client: Client,
-  preferred: [u8],
-) -> Packed fails Refusal {
-  value = relay else return reply.pack(head, wanted, client, preferred)
-  echo = Answer { code: codes.relay_information, value, is_required: true }
-  reply.pack(head, wanted + [echo], client, preferred) catch :no_room {
-    without = reply.pack(head, wanted, client, preferred)
-    Packed { packet: without.packet, left_out: [echo.code] + without.left_out }
+// Returns what the reply should have apart from relay information, most important first.
+pub fn wanted(request: Message, answers: [Answer], send_anyway: [u8]) -> List<Answer> {
+  claim result == answering_rules.wanted(request, answers, send_anyway)
+
+  var first = List<Answer>()
+  if answers.first_where(answer => answer.code == codes.message_type) is some(message_type) {
+    first.push(Answer { ..message_type, is_required: true })
   }
+
+  if request.options.get(codes.client_identifier) is some(value) {
+    first.push(Answer { code: codes.client_identifier, value })
+  }
+
+  asked = request_list(request)
+  first + answers.filter(
+    answer => answer.code != codes.message_type and is_wanted(answer, asked, send_anyway)
+  )
+}
+
+pub fn not_asked_for(request: Message, answers: [Answer], send_anyway: [u8]) -> List<u8> {
+  claim result == answering_rules.unwanted_codes(request, answers, send_anyway)
+
+  asked = request_list(request)
+  answers.filter(answer => not is_wanted(answer, asked, send_anyway)).map(answer => answer.code)
 }
 
 fn is_wanted(answer: Answer, asked: [u8], send_anyway: [u8]) -> Bool {
-  answer.is_required or asked.is_empty() or asked.has(answer.code) or send_anyway.has(answer.code)
+  answer.is_required
+    or answer.code == codes.message_type
+    or asked.is_empty()
+    or asked.has(answer.code)
+    or send_anyway.has(answer.code)
+}
+
+fn request_list(request: Message) -> [u8] { request.options.get(codes.request_list) else [] }
+
+// Packs the wanted answers in the client's order, with the request's relay information. That counts
+// as required, but a reply without it is better than none (RFC 3046, section 2.2).
+pub fn pack(request: Message, head: Header, wanted: [Answer], client: Client) -> Packed
+    fails Refusal {
+  proved require reply.is_valid_call(head, wanted, client)
+  proved require every answer in wanted { answer.code != 82 }
+
+  spec free = rules.free_bytes(head, Int(client.size_limit))
+  claim if rules.first_required_too_long(wanted, client.joins_pieces) is some(answer) {
+    fails :needs_pieces(code) and code == answer.code
+  } else if rules.has_room(rules.required(wanted), free, client.joins_pieces) {
+    succeeds
+  } else {
+    fails :no_room
+  }
+
+  claim if succeeds { answering_rules.is_readable(result.packet, head, client) }
+  spec all = answering_rules.echo(request, 82) + wanted
+  claim if succeeds { accounts_for_wanted(result.packet, result.left_out, all) }
+  claim if succeeds { rules.is_in_given_order(result.left_out, all) }
+  spec has_room = rules.has_room(rules.required(all), free, client.joins_pieces)
+  claim if succeeds { result.left_out.has(82) == not has_room }
+  claim if succeeds {
+    answering_rules.is_packed_from(
+      result.packet,
+      result.left_out,
+      if has_room { all } else { wanted },
+      request,
+      head,
+      client,
+    )
+  }
+
+  preferred = [codes.client_identifier] + request_list(request)
+  value = request.options.get(codes.relay_information)
+    else return reply.pack(head, wanted, client, preferred)
+  relay = Answer { code: codes.relay_information, value, is_required: true }
+  proof relay_only_takes_room(relay, wanted, free, client.joins_pieces)
+  reply.pack(head, [relay] + wanted, client, preferred) catch :no_room {
+    without = reply.pack(head, wanted, client, preferred)
+    proof listing_relay_changes_nothing(without.left_out, relay, wanted)
+    Packed { packet: without.packet, left_out: [relay.code] + without.left_out }
+  }
 }

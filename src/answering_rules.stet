@@ -1,0 +1,137 @@
+// What a request should get from the daemon's table, written from NOTES.md for the claims to use.
+// None of this is compiled, and it calls nothing of answering.stet's.
+
+import ./answering { Answered }
+import ./format
+import ./header { Header }
+import ./layout { Answer }
+import ./message { Message }
+import ./reply { Client, Refusal }
+import ./rules
+
+// ## What's wanted
+
+pub spec fn request_list(request: Message) -> [u8] { request.options.get(55) else [] }
+
+pub spec fn is_wanted(answer: Answer, asked: [u8], send_anyway: [u8]) -> Bool {
+  answer.is_required
+    or answer.code == 53
+    or asked.size == 0
+    or asked.has(answer.code)
+    or send_anyway.has(answer.code)
+}
+
+// The table's message type, marked as required, or nothing if it has none.
+pub spec fn message_type(answers: [Answer]) -> [Answer] {
+  answer = answers.first_where(answer => answer.code == 53) else return []
+  [Answer { ..answer, is_required: true }]
+}
+
+// The answers that the daemon itself requires, which no request has any say in.
+pub spec fn own_required(answers: [Answer]) -> [Answer] {
+  message_type(answers) + answers.filter(answer => answer.code != 53 and answer.is_required)
+}
+
+// One of the request's options as an answer, or nothing if it wasn't sent.
+pub spec fn echo(request: Message, code: u8) -> [Answer] {
+  value = request.options.get(code) else return []
+  [Answer { code, value, is_required: code == 82 }]
+}
+
+// All that's wanted apart from relay information, most important first.
+pub spec fn wanted(request: Message, answers: [Answer], send_anyway: [u8]) -> [Answer] {
+  message_type(answers)
+    + echo(request, 61)
+    + answers.filter(
+      answer => answer.code != 53 and is_wanted(answer, request_list(request), send_anyway)
+    )
+}
+
+pub spec fn unwanted_codes(request: Message, answers: [Answer], send_anyway: [u8]) -> [u8] {
+  answers
+    .filter(answer => not is_wanted(answer, request_list(request), send_anyway))
+    .map(answer => answer.code)
+}
+
+// ## The reply
+
+// Whether a packet is a well-formed reply with this header, which this client can take and read.
+pub spec fn is_readable(packet: [u8], head: Header, client: Client) -> Bool {
+  300 <= packet.size <= client.size_limit
+    and format.is_message(packet, 2)
+    and format.has_ends(packet)
+    and header.is_header_of(head, packet)
+    and not format.precedes(format.main_options(packet), 3, 1)
+    and not rules.is_moved(packet, 1)
+    and (client.joins_pieces or every code: u8 { code == 82 or not rules.is_cut(packet, code) })
+}
+
+// Whether each answer and each echo is in the packet, whole, or on exactly one of the lists, and
+// whether nothing else is in any of them.
+pub spec fn accounts_for(answered: Answered, request: Message, answers: [Answer]) -> Bool {
+  all = echo(request, 82) + echo(request, 61) + answers
+  (every answer in all {
+    places(answered, answer.code) == 1
+      and if format.has_option(answered.packet, answer.code) {
+        format.option_value(answered.packet, answer.code) == answer.value
+      }
+  })
+    and every code: u8 {
+      places(answered, code) == 0 or any answer in all { answer.code == code }
+    }
+}
+
+spec fn places(answered: Answered, code: u8) -> Int {
+  (if format.has_option(answered.packet, code) { 1 } else { 0 })
+    + (if answered.left_out.has(code) { 1 } else { 0 })
+    + (if answered.not_asked_for.has(code) { 1 } else { 0 })
+}
+
+// Whether these answers were included, placed and cut by pack_reply's rules, and each field is in
+// the client's order.
+pub spec fn is_packed_from(
+  packet: [u8],
+  left_out: [u8],
+  answers: [Answer],
+  request: Message,
+  head: Header,
+  client: Client,
+) -> Bool {
+  free = rules.free_bytes(head, Int(client.size_limit))
+  required_fit = reply.required_size(answers) <= free.options
+  preferred = [61] + request_list(request)
+  (every i in 0..answers.size {
+    rules.is_decided_rightly(i, left_out, answers, free, client.joins_pieces)
+  })
+    and (every answer in answers {
+      (if rules.must_stay(answer, required_fit) { not rules.is_moved(packet, answer.code) })
+        and (if rules.is_cut(packet, answer.code) { rules.may_be_cut(answer, client.joins_pieces) })
+    })
+    and (format.overload_of(packet) == 0
+      or rules.total_size(rules.included(answers, answers.size, left_out)) > free.options)
+    and rules.is_in_order(format.main_options(packet), answers, preferred)
+    and rules.is_in_order(format.boot_file_options(packet), answers, preferred)
+    and rules.is_in_order(format.server_name_options(packet), answers, preferred)
+}
+
+// ## Refusals
+
+pub spec fn has_message_type(answers: [Answer]) -> Bool {
+  any answer in answers { answer.code == 53 and answer.value.size == 1 }
+}
+
+// Whether the limit, the header and the whole table's codes are all as they should be.
+pub spec fn is_well_formed(head: Header, answers: [Answer], client: Client) -> Bool {
+  reply.is_valid_call(head, answers, client)
+    and every answer in answers { answer.code is not 61 | 82 }
+}
+
+// Whether a refusal names something that's really wrong with the limit, the header or the codes.
+pub spec fn is_mistake(reason: Refusal, head: Header, answers: [Answer], client: Client) -> Bool {
+  match reason {
+    :reserved_code(code) =>
+      code is 0 | 52 | 61 | 82 | 255 and answers.any(answer => answer.code == code)
+    :no_message_type | :needs_pieces(_) | :no_room => false
+    else => reply.is_reason(reason, head, answers, client)
+  }
+}

@@ -1,0 +1,125 @@
+// The terms and lemmas for the proof that a request gets what it should.
+
+part of answering
+
+// Whether each answer is in the packet, whole, or else listed as left out, and nothing else is in
+// either. Relay information is the only required one that may be left out.
+pub spec fn accounts_for_wanted(packet: [u8], left_out: [u8], answers: [Answer]) -> Bool {
+  (every answer in answers {
+    if format.has_option(packet, answer.code) {
+      format.option_value(packet, answer.code) == answer.value and not left_out.has(answer.code)
+    } else {
+      left_out.has(answer.code) and (answer.code == 82 or not answer.is_required)
+    }
+  })
+    and every code: u8 {
+      if format.has_option(packet, code) or left_out.has(code) {
+        any answer in answers { answer.code == code }
+      }
+    }
+}
+
+proof fn relay_only_takes_room(
+  relay: Answer,
+  wanted: [Answer],
+  free: rules.ByField,
+  joins_pieces: Bool,
+) {
+  require relay.code == 82 and relay.is_required
+
+  spec own = rules.required(wanted)
+  claim rules.required([relay] + wanted) == [relay] + own
+  claim rules.first_required_too_long([relay] + wanted, joins_pieces)
+    == rules.first_required_too_long(wanted, joins_pieces)
+  claim every splits: List<rules.ByField> {
+    if rules.is_arrangement(splits, [relay] + own, free, joins_pieces)
+        and rules.total_size(own) > free.options {
+      rules.is_arrangement(splits[1..], own, free, joins_pieces)
+    }
+  }
+
+  claim if rules.has_room([relay] + own, free, joins_pieces) {
+    rules.has_room(own, free, joins_pieces)
+  }
+}
+
+proof fn listing_relay_changes_nothing(left_out: [u8], relay: Answer, wanted: [Answer]) {
+  require relay.code == 82 and every answer in wanted { answer.code != 82 }
+  require rules.is_in_given_order(left_out, wanted) and not left_out.has(82)
+
+  claim rules.is_in_given_order([relay.code] + left_out, [relay] + wanted)
+  claim every count in 0..=wanted.size {
+    rules.included(wanted, count, [relay.code] + left_out)
+      == rules.included(wanted, count, left_out)
+  }
+}
+
+// Choosing the wanted answers keeps their codes apart, and the required ones as they were.
+pub proof fn wanted_are_valid(
+  request: Message,
+  answers: [Answer],
+  send_anyway: [u8],
+  joins_pieces: Bool,
+) {
+  require reply.has_valid_codes(answers) and every answer in answers { answer.code is not 61 | 82 }
+  require answering_rules.has_message_type(answers)
+
+  spec chosen = answering_rules.wanted(request, answers, send_anyway)
+  claim reply.has_valid_codes(chosen) and every answer in chosen { answer.code != 82 }
+  claim rules.required(chosen) == answering_rules.own_required(answers)
+  claim rules.first_required_too_long(chosen, joins_pieces)
+    == rules.first_required_too_long(answers, joins_pieces)
+
+  asked = answering_rules.request_list(request)
+  required_are_wanted(answers, asked, send_anyway, joins_pieces)
+  first = answering_rules.message_type(answers) + answering_rules.echo(request, 61)
+  rest = answers.filter(
+    answer => answer.code != 53 and answering_rules.is_wanted(answer, asked, send_anyway)
+  )
+  prove chosen == first + rest
+  prove rules.required(first) == answering_rules.message_type(answers)
+  prove rules.required(chosen) == rules.required(first) + rules.required(rest)
+  prove rules.first_required_too_long(first, joins_pieces) is none
+  prove rules.first_required_too_long(chosen, joins_pieces)
+    == rules.first_required_too_long(rest, joins_pieces)
+}
+
+proof fn required_are_wanted(
+  answers: [Answer],
+  asked: [u8],
+  send_anyway: [u8],
+  joins_pieces: Bool,
+) {
+  require every answer in answers { answer.code != 53 or answer.value.size == 1 }
+
+  spec rest = answers.filter(
+    answer => answer.code != 53 and answering_rules.is_wanted(answer, asked, send_anyway)
+  )
+  claim rules.required(rest) == answers.filter(answer => answer.code != 53 and answer.is_required)
+  claim rules.first_required_too_long(rest, joins_pieces)
+    == rules.first_required_too_long(answers, joins_pieces)
+
+  if answers.size > 0 {
+    required_are_wanted(answers[1..], asked, send_anyway, joins_pieces)
+  }
+}
+
+pub proof fn table_is_accounted_for(
+  answered: Answered,
+  request: Message,
+  answers: [Answer],
+  send_anyway: [u8],
+) {
+  require reply.has_valid_codes(answers) and every answer in answers { answer.code is not 61 | 82 }
+  require accounts_for_wanted(
+    answered.packet,
+    answered.left_out,
+    answering_rules.echo(request, 82) + answering_rules.wanted(request, answers, send_anyway),
+  )
+  require answered.not_asked_for == answering_rules.unwanted_codes(request, answers, send_anyway)
+
+  claim answering_rules.accounts_for(answered, request, answers)
+  claim every answer in answers {
+    if answer.is_required or answer.code == 53 { format.has_option(answered.packet, answer.code) }
+  }
+}
