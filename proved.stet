@@ -1,9 +1,14 @@
 // Laws about several calls together, which call the exports as a daemon would.
 
-import ./dhcp { find_option, pack_reply, read_reply, read_request, reply_header }
+import ./dhcp {
+  answer_request, find_option, pack_reply, read_reply, read_request, reply_header, size_limit,
+}
+import ./src/answering
+import ./src/answering_rules
 import ./src/format
 import ./src/header { Header }
 import ./src/layout { Answer }
+import ./src/message { Message }
 import ./src/reply { Client }
 
 // Decoding a reply gives back exactly the included values, whichever option is asked for.
@@ -71,4 +76,36 @@ pub fn reply_to(packet: [u8], answers: [Answer], client: Client) -> List<u8>? {
   request = read_request(packet) catch _ { return none }
   packed = pack_reply(reply_header(request), answers, client) catch _ { return none }
   packed.packet
+}
+
+// Taking the answers that weren't asked for out of the table leaves the packet as it was.
+pub fn unwanted_answers_leave_no_trace(
+  request: Message,
+  head: Header,
+  answers: [Answer],
+  send_anyway: [u8],
+  max_payload: u16,
+  joins_pieces: Bool,
+) -> Bool {
+  claim result
+
+  whole = answer_request(request, head, answers, send_anyway, max_payload, joins_pieces) catch _ {
+    return true
+  }
+
+  fewer = answers.filter(answer => not whole.not_asked_for.has(answer.code))
+  proof answering.only_wanted_answers_count(request, answers, send_anyway)
+  prove answering.wanted(request, fewer, send_anyway)
+    == answering.wanted(request, answers, send_anyway)
+  spec client = Client { size_limit: min(size_limit(request), max_payload), joins_pieces }
+  prove answering_rules.is_well_formed(head, fewer, client)
+    and answering_rules.has_message_type(fewer)
+  proof answering.wanted_are_valid(request, answers, send_anyway, joins_pieces)
+  proof answering.wanted_are_valid(request, fewer, send_anyway, joins_pieces)
+  again = answer_request(request, head, fewer, send_anyway, max_payload, joins_pieces) catch _ {
+    return false
+  }
+
+  prove again.packet == whole.packet
+  again.packet == whole.packet
 }

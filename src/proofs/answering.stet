@@ -123,3 +123,36 @@ pub proof fn table_is_accounted_for(
     if answer.is_required or answer.code == 53 { format.has_option(answered.packet, answer.code) }
   }
 }
+
+pub proof fn only_wanted_answers_count(request: Message, answers: [Answer], send_anyway: [u8]) {
+  require reply.has_valid_codes(answers)
+
+  spec unwanted = answering_rules.unwanted_codes(request, answers, send_anyway)
+  spec fewer = answers.filter(answer => not unwanted.has(answer.code))
+  claim answering_rules.wanted(request, fewer, send_anyway)
+    == answering_rules.wanted(request, answers, send_anyway)
+  claim reply.has_valid_codes(fewer)
+  claim answering_rules.has_message_type(fewer) == answering_rules.has_message_type(answers)
+
+  asked = answering_rules.request_list(request)
+  prove every answer in answers {
+    unwanted.has(answer.code) != answering_rules.is_wanted(answer, asked, send_anyway)
+  }
+
+  prove fewer == answers.filter(answer => answering_rules.is_wanted(answer, asked, send_anyway))
+  filtering_keeps_wanted(answers, asked, send_anyway)
+}
+
+proof fn filtering_keeps_wanted(answers: [Answer], asked: [u8], send_anyway: [u8]) {
+  spec fewer = answers.filter(answer => answering_rules.is_wanted(answer, asked, send_anyway))
+  claim fewer.first_where(answer => answer.code == 53)
+    == answers.first_where(answer => answer.code == 53)
+  claim fewer.filter(
+    answer => answer.code != 53 and answering_rules.is_wanted(answer, asked, send_anyway)
+  )
+    == answers.filter(
+      answer => answer.code != 53 and answering_rules.is_wanted(answer, asked, send_anyway)
+    )
+
+  if answers.size > 0 { filtering_keeps_wanted(answers[1..], asked, send_anyway) }
+}
