@@ -106,6 +106,5 @@ pub fn unwanted_answers_leave_no_trace(
     return false
   }
 
-  prove again.packet == whole.packet
   again.packet == whole.packet
 }

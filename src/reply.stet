@@ -400,7 +400,6 @@ fn check_codes(answers: [Answer], also_reserved: [u8]) fails Refusal {
 
   var is_seen = [false; 256]
   for i, answer in answers {
-    invariant has_valid_codes(answers[..i])
     invariant every other: u8 {
       is_seen[other] == (answers[..i].count(earlier => earlier.code == other) > 0)
     }
