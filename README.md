@@ -1,6 +1,6 @@
 # dhcp
 
-A library for a DHCP daemon in C that boots diskless computers. It reads requests, joins options that were sent in pieces, and decodes nested ones. It packs the daemon's answers into the client's size limit, borrows the header's unused `file` and `sname` fields when room runs out, and lists what it left out. The daemon keeps the sockets and the addresses.
+A library for a DHCP daemon in C that boots diskless computers. It reads requests, joins options that were sent in pieces, and decodes nested ones. It picks what the client asked for from the daemon's table of answers, packs that into the client's size limit, borrows the header's unused `file` and `sname` fields when room runs out, and lists what it left out. The daemon keeps the sockets and the addresses.
 
 ## Build it, and try the demo
 
@@ -8,9 +8,11 @@ A library for a DHCP daemon in C that boots diskless computers. It reads request
     cc -O2 -iquote out hosts/c/offer.c out/libdhcp.a -o out/offer
     out/offer < hosts/c/discover.hex
 
-The demo reads a boot ROM's request and packs an offer that's too large for it. The domain name (15) goes in the server name field, and option 209 is left out.
+The demo reads a boot ROM's request and answers it from a table that's too large for it. The domain name (15) goes in the server name field. Option 209 is to be sent though the ROM doesn't ask for it, but has no room and is left out.
 
 ## Call it
+
+`dhcp_answer_request` answers a request from the site's whole table. It follows the client's request list (55), echoes options 61 and 82, and works out the size limit.
 
 ```c
 #include <stdio.h>
@@ -27,13 +29,16 @@ void answer(dhcp_Bytes received, void send_reply(const uint8_t *data, size_t siz
     {.code = 53, .value = {(const uint8_t[]){2}, 1}, .is_required = true},
     {.code = 54, .value = {(const uint8_t[]){10, 0, 0, 1}, 4}, .is_required = true},
     {.code = 6, .value = {(const uint8_t[]){10, 0, 0, 3}, 4}},
+    {.code = 209, .value = {(const uint8_t *)"pxelinux.cfg/lab", 16}},
   };
 
-  uint16_t limit = dhcp_size_limit(&request.ok);
-  dhcp_Client client = {.size_limit = limit < 1472 ? limit : 1472};  // One Ethernet frame.
-  dhcp_PackedOrRefusal reply = dhcp_pack_reply(&header, (dhcp_AnswerSlice){answers, 3}, &client);
+  dhcp_Bytes send_anyway = {(const uint8_t[]){209}, 1};
+  uint16_t max_payload = 1472;  // One Ethernet frame.
+  bool joins_pieces = false;
+  dhcp_AnsweredOrRefusal reply = dhcp_answer_request(
+      &request.ok, &header, (dhcp_AnswerSlice){answers, 4}, send_anyway, max_payload, joins_pieces);
   dhcp_drop_Message(&request.ok);
-  if (reply.kind == dhcp_PackedOrRefusal_failed) {
+  if (reply.kind == dhcp_AnsweredOrRefusal_failed) {
     fprintf(stderr, "no reply (reason %d)\n", reply.failed.kind);
     return;
   }
@@ -42,38 +47,45 @@ void answer(dhcp_Bytes received, void send_reply(const uint8_t *data, size_t siz
   for (size_t i = 0; i < reply.ok.left_out.size; i++) {
     fprintf(stderr, "left out option %d\n", reply.ok.left_out.data[i]);
   }
-  dhcp_drop_Packed(&reply.ok);
+  dhcp_drop_Answered(&reply.ok);
 }
 ```
 
 | Call | What it gives | Free it with |
 |-|-|-|
+| `dhcp_answer_request` | The packet, the codes that were left out, and those that weren't asked for | `dhcp_drop_Answered` |
 | `dhcp_read_request`, `dhcp_read_reply` | The header, and each option's whole value | `dhcp_drop_Message` |
 | `dhcp_find_option` | One value, borrowed from the message | |
 | `dhcp_sub_options` | The options nested in 43, 82, 125 or 175, borrowed from the message | `dhcp_drop_SubOptionList` |
 | `dhcp_read_nested` | The same for any value, in the nesting that you name | `dhcp_drop_SubOptionList` |
 | `dhcp_size_limit` | The largest UDP payload that the client takes | |
 | `dhcp_reply_header` | The fields that a reply copies from its request | |
-| `dhcp_pack_reply` | The packet, and the codes that were left out | `dhcp_drop_Packed` |
+| `dhcp_pack_reply` | A packet of just the answers and the limit that you give, and the codes that were left out | `dhcp_drop_Packed` |
 
 out/dhcp.h explains each type and each failure.
 
-- List the answers most important first. The library adds only option 52, so it's for the daemon to follow the client's request list (55), and to echo options 61 and 82.
+- List the answers most important first, since room goes by that order. The table needs a message type (53) of one byte, and can't have 61 or 82.
+- An optional answer is only wanted if the client lists it, it's in `send_anyway`, or the client lists nothing.
+- The client identifier (61) is echoed as the first optional answer. Relay information (82) is echoed unless the required answers would then have no room. It's then listed as left out, which is worth logging, since a relay may drop a reply without it.
+- `dhcp_pack_reply` doesn't see the request, and adds only option 52. With it, it's for the daemon to follow the request list, echo 61 and 82, and pass the client's real limit.
 - Put the boot file in the header if the client is a boot ROM. A field with no name in it may be borrowed, even if option 66 or 67 is among the answers.
 - Set `joins_pieces` for a client that you know follows RFC 3396. Values can then be over 255 bytes, and can be cut to fit. Without it, a value of over 255 bytes is left out, or if it's required, the call is refused with `needs_pieces` and its code. Relay information (82) may be that long for any client.
 - The library keeps no state between calls. Running out of memory, or passing a `dhcp_Nesting` that isn't one of the three, aborts the process unless the call is inside `dhcp_TRY`.
 - Reading asks the system once for random bytes, to seed a hash table. On Linux that's `getrandom`, so allow it in the daemon's sandbox, or the first request aborts the process.
 
-An ordinary reply takes 3 to 30 µs to pack, and one that's offered all 253 codes about 2 ms. The slowest that we found take about 8 ms, when half of those codes each miss by a few bytes and `joins_pieces` is set. The largest request takes about half a millisecond to read.
+An ordinary reply takes 3 to 30 µs to pack, and one that's offered all 253 codes about 2 ms. The slowest that we found take about 8 ms, when half of those codes each miss by a few bytes and `joins_pieces` is set. The largest request takes about half a millisecond to read, and the longest request list adds about as much to answering it.
 
 ## What's proved
 
-These hold for every input. src/format.stet says what a well-formed packet is and what it means, and src/rules.stet says where an answer may go and what counts as room. The claims are in dhcp.stet and proved.stet.
+These hold for every input. src/format.stet says what a well-formed packet is and what it means, src/rules.stet says where an answer may go and what counts as room, and src/answering_rules.stet says what a request should get from a table. The claims are in dhcp.stet and proved.stet.
 
-- No call panics, and reading and packing always finish.
+- No call panics, and reading, packing and answering always finish.
 - Every well-formed message is accepted, and nothing else is. Each option is read as one value, with its pieces from all three fields in order, and `dhcp_find_option` gives that value.
 - When a packet or a call is refused, it really has the fault that the failure names.
 - Every well-formed nested value is accepted, and nothing else is. Its sub-options come in order, each with its code, its value and its enterprise number. `dhcp_sub_options` reads 43 and 175 as padded, 82 as plain and 125 by enterprise.
+
+Of `dhcp_pack_reply`:
+
 - A reply is well formed, has an end option in each field that holds options, and is never larger than the size limit that was passed in. `dhcp_size_limit` gives the client's option 57 less 28 bytes, and at least 548.
 - A reply that's packed with the header from `dhcp_reply_header` has the request's transaction, flags, relay address and hardware address, and zeros for its other numbers and addresses.
 - Decoding a reply gives back its header, so a boot file or a server name is never overwritten.
@@ -85,12 +97,23 @@ These hold for every input. src/format.stet says what a well-formed packet is an
 - A client never reads the routers before the subnet mask.
 - Required answers stay in the options field if they all fit there. Options 1, 53 and 82 and empty values always do. No field is borrowed if what's included fits without it.
 
-The proofs stop at the C interface, and don't cover running out of memory, being refused random bytes, or how long a call takes. It's for the daemon to pass `dhcp_pack_reply` the client's real limit. No rule relies on a check at run time.
+Of `dhcp_answer_request`:
+
+- A reply is well formed, has its header and its end options, and is within both the client's limit and the network's. Its routers never come before its subnet mask, and unless `joins_pieces` is set, every option but 82 is in one piece.
+- Nothing that a request lists or carries to be echoed can cost it its reply. A bad limit, header or code is refused first, even in an unwanted answer, then a table with no one-byte message type, and then the first required answer that's too long for the client. Any other call gets a reply exactly when there's a way to send the daemon's own required answers.
+- Each answer and each echo is in the reply, byte for byte, or on exactly one of the two lists, and there's no other option but 52. The required answers and the message type are always in the reply.
+- The not-asked-for list is just the unwanted answers, in the order given. Taking them out of the table leaves the packet the same.
+- Relay information is left out exactly when there's no way to send it with the required answers. The left-out list has 82, then 61, and then the others in the order given.
+- The rules of `dhcp_pack_reply` for what's left out, moved and cut hold of the echoes and the wanted answers, with 53 as the first required answer and 61 as the first optional one.
+- Each field has the required answers, then 61, then the optional ones that the client listed by first mention, then the rest as given, then 52 and then 82. Only the subnet mask moves up.
+
+The proofs stop at the C interface, and don't cover running out of memory, being refused random bytes, or how long a call takes. No rule relies on a check at run time.
 
 ## What's only tested
 
 - That src/rules.stet matches NOTES.md. A slow model, written separately, tries every arrangement of replies that are nearly full, with any codes, and has to leave out the same answers.
 - Which arrangement is chosen when several would do. The model checks that no value is cut across fields if whole ones can move, and that an answer only moves if later ones can't make the room.
+- That src/answering_rules.stet matches NOTES.md, and that `dhcp_answer_request` picks the same arrangement as `dhcp_pack_reply` would. A second model checks both on random tables and requests.
 - That a value that's too long for the client leaves the packet the same, byte for byte, as if it hadn't been given.
 - Which of the other faults is named when there are several, the code that comes with `truncated`, and that src/format.stet matches the RFCs. These have examples that were worked by hand.
 - The C interface, on the largest inputs and on damaged packets, with valgrind if it's installed.
