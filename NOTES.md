@@ -1,7 +1,7 @@
 # Notes
 
 ## Open questions
-None.
+- Is it right that option 67 isn't copied to the header when the name would push out something required? The ticket asks for the reply that the daemon would get by naming the file itself, but that can be a refusal, against rule 10, or lack relay information (82), against rule 6. The rules win, so a ROM that only reads the header won't boot from such a reply. That goes for a required 67 too, since it's the option that's required and not the copy.
 
 ## Rules that must always hold
 1. No packet from the network can crash or hang the daemon.
@@ -15,13 +15,15 @@ None.
 9. The routers never come before the subnet mask.
 10. Nothing that a request lists, or carries to be echoed, can cost the client its reply. A valid call gets one whenever the daemon's own required answers can be sent within the limit.
 11. No unwanted answer is sent, or changes the packet.
+12. A boot file that the daemon put in the header is never changed, whatever option 67 says.
+13. A name that's copied to the header is the whole value of option 67, never a part of it.
 
 ## Other rules
 - "Required ones are placed first" means both room and order. They get room before any other, and come first in each field, with two exceptions. Relay information (82) is last, as RFC 3046 asks, and even an optional subnet mask (1) goes before the routers (3), as RFC 2132 does.
 - If the required answers fit in the options field they stay there, even where moving one would make room for an optional one, since some clients never read borrowed fields. Once they overflow it by themselves, an optional answer may move more of them into the header.
 - If the daemon's required answers don't all fit, there's no reply.
 - The subnet mask (1), the message type (53), relay information (82) and empty values are never put in a borrowed field. So an optional mask can be left out while the routers are sent, and a required empty option can cost a reply that one with a byte in it would have fitted.
-- Options 66 and 67 don't reserve a header field. Only a name in the field does.
+- Options 66 and 67 don't reserve a header field. Only a name in the field does, including one that `answer_request` copies there.
 - A value of up to 255 bytes is only cut if the daemon sets `joins_pieces`.
 - Without `joins_pieces`, an optional answer of over 255 bytes is listed as left out, and the packet is the same as if it hadn't been given. A required one gets the refusal `needs_pieces`, which names the first given. That comes before `no_room`, and after every other refusal. Relay information (82) is exempt at any size, since the client never sees it.
 - The client's size limit (57) counts the IP and UDP headers. A limit under 576 isn't legal, and counts as 576.
@@ -35,6 +37,8 @@ None.
 These are for `answer_request`, which applies the rules above to the echoes and the wanted answers.
 - The message type (53) counts as required, and as given first, however it's marked.
 - An optional answer is wanted if its code is in the request list (55) or the send-anyway list, or if the request list is missing or empty. The rest are listed as not asked for, in the order given, whatever their size. Listed codes that have no answer are ignored.
+- If the header has no boot file, a wanted option 67 is copied there, so long as it has 1 to 127 bytes and none is zero. The reply and both lists are then as if the daemon had put the name there. So it can take the room of optional answers, even 61, earlier ones or 67 itself, and stays in the header if 67 is left out.
+- The name isn't copied if the required answers need its field, or if relay information (82) would be sent without the name and left out with it. The reply is then packed with the header as given, and neither list says so.
 - The client identifier (61) and relay information (82) go back byte for byte, asked for or not, even if empty or badly nested. 61 counts as the first optional answer. 82 counts as required, so it can move required answers into the header. If there's no room for them even so, the reply is packed as if the request had no 82.
 - Room goes by the daemon's order. The left-out list has 82, then 61, then the others in the order given.
 - Each field has the required answers as given, then 61, then the optional answers in the request list by first mention, then the other optional ones as given, then 52 and then 82. The subnet mask still moves up to just before the routers.
