@@ -131,6 +131,10 @@ export fn reply_header(request: Message) -> Header {
 // It echoes the request's client identifier (61) as the first optional answer, and its relay
 // information (82) unless the required answers would then have no room. The table can't have
 // either.
+//
+// If the header has no boot file, a wanted option 67 goes there as well, so long as it has 1 to 127
+// bytes and none is zero. It isn't copied if the required answers or the relay information could
+// then no longer be sent.
 export fn answer_request(
   request: Message,
   head: Header,
@@ -203,7 +207,9 @@ export fn answer_request(
   client = Client { size_limit: min(size_limit(request), max_payload), joins_pieces }
   answering.check_table(head, answers, client)
   proof answering.wanted_are_valid(request, answers, send_anyway, joins_pieces)
-  packed = answering.pack(request, head, answering.wanted(request, answers, send_anyway), client)
+  wanted = answering.wanted(request, answers, send_anyway)
+  sent_head = answering.with_boot_file(request, head, wanted, client)
+  packed = answering.pack(request, sent_head, wanted, client)
   answered = Answered {
     packet: packed.packet,
     left_out: packed.left_out,

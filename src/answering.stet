@@ -75,6 +75,30 @@ fn is_wanted(answer: Answer, asked: [u8], send_anyway: [u8]) -> Bool {
 
 fn request_list(request: Message) -> [u8] { request.options.get(codes.request_list) else [] }
 
+// Older boot ROMs never read option 67, so it goes in a header that has no boot file. The name
+// keeps options out of its field, and is given up if that would cost the client its reply or its
+// relay information.
+pub fn with_boot_file(request: Message, head: Header, wanted: [Answer], client: Client) -> Header {
+  require client.size_limit >= 300
+
+  if not head.boot_file.is_empty() { return head }
+  name = wanted.first_where(answer => answer.code == codes.boot_file)?.value else return head
+  if name.is_empty() or not header.is_valid_name(name, header.boot_file_room) { return head }
+
+  var required = wanted.filter(answer => answer.is_required)
+  if relay_echo(request) is some(relay) and reply.has_room(head, [relay] + required, client) {
+    required.insert(0, relay)
+  }
+
+  named = Header { ..head, boot_file: name }
+  if reply.has_room(named, required, client) { named } else { head }
+}
+
+fn relay_echo(request: Message) -> Answer? {
+  value = try request.options.get(codes.relay_information)
+  Answer { code: codes.relay_information, value, is_required: true }
+}
+
 // Packs the wanted answers in the client's order, with the request's relay information. That counts
 // as required, but a reply without it is better than none (RFC 3046, section 2.2).
 pub fn pack(request: Message, head: Header, wanted: [Answer], client: Client) -> Packed
@@ -109,9 +133,7 @@ pub fn pack(request: Message, head: Header, wanted: [Answer], client: Client) ->
   }
 
   preferred = [codes.client_identifier] + request_list(request)
-  value = request.options.get(codes.relay_information)
-    else return reply.pack(head, wanted, client, preferred)
-  relay = Answer { code: codes.relay_information, value, is_required: true }
+  relay = relay_echo(request) else return reply.pack(head, wanted, client, preferred)
   proof relay_only_takes_room(relay, wanted, free, client.joins_pieces)
   reply.pack(head, [relay] + wanted, client, preferred) catch :no_room {
     without = reply.pack(head, wanted, client, preferred)

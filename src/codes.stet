@@ -8,6 +8,7 @@ pub const message_type: u8 = 53
 pub const request_list: u8 = 55
 pub const max_message_size: u8 = 57
 pub const client_identifier: u8 = 61
+pub const boot_file: u8 = 67
 pub const relay_information: u8 = 82
 pub const vendor_identified: u8 = 125
 pub const ipxe: u8 = 175

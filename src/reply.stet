@@ -356,6 +356,13 @@ fn is_too_long(answer: Answer, joins_pieces: Bool) -> Bool {
     and answer.code != codes.relay_information
 }
 
+// Returns whether there's any way to send all of these answers with this header.
+pub fn has_room(head: Header, answers: [Answer], client: Client) -> Bool {
+  require client.size_limit >= writing.min_packet_size
+
+  arranging.arrange(answers, room_for(head, client.size_limit), client.joins_pieces) is not none
+}
+
 fn room_for(head: Header, size_limit: u16) -> Room {
   require size_limit >= writing.min_packet_size
 

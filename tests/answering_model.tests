@@ -4,6 +4,7 @@
 import random
 import /dhcp { answer_request, pack_reply, read_reply }
 import /src/answering { Answered }
+import /src/header { Header }
 import /src/layout { Answer }
 import ./answers { optional, required }
 import ./model { Case, has_room, needs_pieces }
@@ -105,6 +106,21 @@ fn fields(packet: [u8], case: Case) -> List<List<(Int, Int)>> {
   ]
 }
 
+// Returns the header to send. An empty boot file is filled from a wanted 67, unless that would take
+// the room of something required.
+fn sent_header(case: Case) -> Header {
+  answer = case.answers.first_where(answer => answer.code == 67) else return case.head
+  is_name = 1 <= answer.value.size <= 127 and answer.value.all(byte => byte != 0)
+  if not is_name or case.head.boot_file.size > 0 { return case.head }
+
+  named = Case { ..case, head: Header { ..case.head, boot_file: answer.value } }
+  if has_room(case.answers.filter(other => other.is_required), named) {
+    named.head
+  } else {
+    case.head
+  }
+}
+
 fn check(call: Call) {
   table = call.case.answers
   wanted = table.filter(answer => not is_unwanted(answer, call))
@@ -131,6 +147,7 @@ fn check(call: Call) {
     left_out.push(82)
   }
 
+  case.head = sent_header(case)
   model.check(case)
   by_hand = pack_reply(case.head, case.answers, case.client)
   reply = answered(call, table)

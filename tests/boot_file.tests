@@ -1,0 +1,154 @@
+// The table's boot file (67), which also goes in a header that has none.
+
+import /dhcp { answer_request, pack_reply, read_reply }
+import /src/answering { Answered }
+import /src/header { Header }
+import /src/layout { Answer }
+import /src/reply { Client }
+import ./answers { optional, required }
+import ./packets { boot_file_pieces, option_codes, server_name_pieces }
+import ./requests { listing, request_with }
+
+const pxelinux = Answer { code: 67, value: "pxelinux.0" }
+
+fn answered(
+  options: [Answer],
+  answers: [Answer],
+  head: Header = Header {},
+  send_anyway: [u8] = [],
+  joins_pieces: Bool = false,
+) -> Answered {
+  answer_request(request_with(options), head, answers, send_anyway, 1472, joins_pieces)
+}
+
+fn boot_file_in(packet: [u8]) -> Text { read_reply(packet).header.boot_file.utf8_lossy() }
+
+fn has_everything(reply: Answered) -> Bool { reply.left_out == [] and reply.not_asked_for == [] }
+
+fn table_with(boot_file: Answer) -> List<Answer> {
+  [required(53, 1), optional(1, 4), optional(3, 4), boot_file]
+}
+
+test "a boot file that's asked for, sent anyway or not ruled out goes in the header too" {
+  reply = each(
+    answered([listing([1, 3, 67])], table_with(pxelinux)),
+    answered([listing([1, 3])], table_with(pxelinux), send_anyway: [67]),
+    answered([], table_with(pxelinux)),
+    answered([listing([])], table_with(pxelinux)),
+  )
+  expect reply.packet.size == 300 and option_codes(reply.packet) == [53, 1, 3, 67]
+  expect boot_file_in(reply.packet) == "pxelinux.0" and has_everything(reply)
+}
+
+test "so does a required one" {
+  reply = answered([listing([1, 3])], table_with(Answer { ..pxelinux, is_required: true }))
+  expect option_codes(reply.packet) == [53, 67, 1, 3]
+  expect boot_file_in(reply.packet) == "pxelinux.0" and has_everything(reply)
+}
+
+test "a boot file that isn't wanted isn't copied" {
+  reply = answered([listing([1, 3])], table_with(pxelinux))
+  expect option_codes(reply.packet) == [53, 1, 3] and boot_file_in(reply.packet) == ""
+  expect reply.left_out == [] and reply.not_asked_for == [67]
+}
+
+test "the daemon's own boot file is never changed" {
+  head = Header { boot_file: copy "rescue.0".bytes }
+  reply = answered([listing([1, 3, 67])], table_with(pxelinux), head)
+  expect reply.packet.size == 300 and option_codes(reply.packet) == [53, 1, 3, 67]
+  expect boot_file_in(reply.packet) == "rescue.0" and has_everything(reply)
+  expect read_reply(reply.packet).options.get(67) == pxelinux.value
+}
+
+test "only a value that can be a name is copied" {
+  longest = "a".repeat(127)
+  too_long = "a".repeat(128)
+  cases: List<(Str, Int, Str)> = [
+    ("a", 300, "a"),
+    (longest, 385, longest),
+    (too_long, 386, ""),
+    ("", 300, ""),
+    ("pxelinux.0\u{0}", 300, ""),
+    ("pxe\u{0}linux.0", 300, ""),
+  ]
+  for (value, size, name) in cases {
+    reply = answered([listing([1, 3, 67])], table_with(Answer { code: 67, value }))
+    expect reply.packet.size == size and option_codes(reply.packet) == [53, 1, 3, 67]
+    expect boot_file_in(reply.packet) == name and has_everything(reply)
+  }
+}
+
+test "a copied name keeps optional answers out of its field" {
+  table = [required(53, 1), pxelinux, optional(121, 250), optional(17, 40), optional(119, 100)]
+  reply = answered([listing([17, 67, 119, 121])], table)
+  expect reply.packet.size == 511 and boot_file_in(reply.packet) == "pxelinux.0"
+  expect option_codes(reply.packet) == [53, 67, 121, 52]
+  expect server_name_pieces(reply.packet) == [(17, 40)]
+  expect reply.left_out == [119] and reply.not_asked_for == []
+}
+
+test "the name is in the header even if option 67 is left out" {
+  table = [required(53, 1), optional(121, 255), optional(17, 40), pxelinux]
+  reply = answered([listing([17, 67, 121])], table, Header { server_name: copy "boot".bytes })
+  expect reply.packet.size == 543 and option_codes(reply.packet) == [53, 17, 121]
+  expect boot_file_in(reply.packet) == "pxelinux.0"
+  expect reply.left_out == [67] and reply.not_asked_for == []
+}
+
+test "option 66 isn't copied, and pack_reply copies nothing" {
+  table = [required(53, 1), Answer { code: 66, value: "10.0.0.2" }, pxelinux]
+  reply = answered([listing([66, 67])], table)
+  expect reply.packet.size == 300 and option_codes(reply.packet) == [53, 66, 67]
+  expect read_reply(reply.packet).header == Header { boot_file: pxelinux.value }
+  expect has_everything(reply)
+
+  packed = pack_reply(Header {}, table, Client { size_limit: 548 })
+  expect packed.packet[240..] == reply.packet[240..] and boot_file_in(packed.packet) == ""
+}
+
+// These overflow the options field. The server name field takes a value of up to 61 bytes.
+fn overflowing(boot_file: Answer, size: Size) -> List<Answer> {
+  [required(53, 1), required(17, 255), required(43, size), boot_file]
+}
+
+test "the name doesn't cost the client its reply" {
+  boot_file = Answer { ..pxelinux, is_required: each(false, true) }
+  asked = [listing([67])]
+  expect boot_file_in(answered(asked, overflowing(boot_file, 61)).packet) == "pxelinux.0"
+
+  reply = answered(asked, overflowing(boot_file, 62))
+  expect option_codes(reply.packet) == [53, 17, 67, 52] and has_everything(reply)
+  expect boot_file_pieces(reply.packet) == [(43, 62)]
+
+  expect answered(asked, overflowing(boot_file, 126)) fails :no_room
+}
+
+test "the name is copied if cutting a required answer frees its field" {
+  reply = answered([], overflowing(pxelinux, 62), joins_pieces: true)
+  expect boot_file_in(reply.packet) == "pxelinux.0" and has_everything(reply)
+}
+
+// These fit in the options field, and relay information may move 43 to the boot file field.
+fn nearly_full(boot_file: Answer) -> List<Answer> {
+  [required(53, 1), required(17, 200), required(43, 70), boot_file]
+}
+
+test "the name doesn't take the room of relay information" {
+  boot_file = Answer { ..pxelinux, is_required: each(false, true) }
+  beside = answered([optional(82, 25)], nearly_full(boot_file))
+  expect boot_file_in(beside.packet) == "pxelinux.0" and has_everything(beside)
+
+  instead = answered([optional(82, 40)], nearly_full(boot_file))
+  expect option_codes(instead.packet) == [53, 17, 67, 52, 82] and has_everything(instead)
+  expect boot_file_pieces(instead.packet) == [(43, 70)]
+}
+
+test "relay information that has no room anyway doesn't keep the name out" {
+  reply = answered([optional(82, 98)], nearly_full(pxelinux))
+  expect boot_file_in(reply.packet) == "pxelinux.0" and reply.left_out == [82]
+}
+
+test "the identifier is optional, so the name can take its room" {
+  reply = answered([optional(61, 70)], nearly_full(pxelinux))
+  expect boot_file_in(reply.packet) == "pxelinux.0" and reply.left_out == [61]
+}
