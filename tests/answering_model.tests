@@ -53,6 +53,24 @@ fn random_call(edit rng: random.Rng) -> Call {
   Call { case, echoes, asked, send_anyway }
 }
 
+// Makes one of the answers option 67. Most keep their size, so the reply is still close to full.
+fn random_call_with_boot_file(edit rng: random.Rng) -> Call {
+  var call = random_call(edit rng)
+  call.case.answers.retain(answer => answer.code != 67)
+  at = rng.below(call.case.answers.size)
+  replaced = call.case.answers[at]
+  value: [u8] = match rng.below(8) {
+    0 => "pxelinux.0\u{0}"
+    1 => optional(67, [0, 1, 127, 128][rng.below(4)]).value
+    else => optional(67, min(replaced.value.size, 127)).value
+  }
+
+  call.case.answers.insert(at, Answer { code: 67, value, is_required: rng.below(4) == 0 })
+  if replaced.code != 53 { _ = call.case.answers.remove(at + 1) }
+  if rng.below(2) == 0 { call.asked.push(67) }
+  call
+}
+
 // The limit is the client's half of the times that it can be, and otherwise the network's.
 fn answered(call: Call, table: [Answer]) -> Answered {
   client = call.case.client
@@ -166,4 +184,9 @@ fn check(call: Call) {
 test "answers that nearly fill a reply keep every rule" (seed: u64) {
   var rng = random.new(seed)
   for _ in 0..50 { check(random_call(edit rng)) }
+}
+
+test "so do those with a boot file among them" (seed: u64) {
+  var rng = random.new(seed)
+  for _ in 0..50 { check(random_call_with_boot_file(edit rng)) }
 }
