@@ -103,12 +103,15 @@ static dhcp_Message request_filled_with(uint8_t code) {
 }
 
 // The table has the message type, and then every other code that it may, with values of this size.
+// Option 67 is all zeros, which can't be a name, so both of the header's fields can be borrowed.
 static void time_answering(const char *name, uint8_t filler, size_t size, uint16_t max_payload, size_t included) {
+  static const uint8_t zeros[255];
   dhcp_Answer answers[CODES] = {{53, {noise, 1}, true}};
   size_t count = 1;
   for (size_t i = 0; i < CODES; i++) {
     uint8_t code = nth_code(i);
-    if (code != 53 && code != 61 && code != 82) answers[count++] = (dhcp_Answer){code, {noise + i, size}, false};
+    dhcp_Bytes value = {code == 67 ? zeros : noise + i, size};
+    if (code != 53 && code != 61 && code != 82) answers[count++] = (dhcp_Answer){code, value, false};
   }
 
   dhcp_Message request = request_filled_with(filler);
@@ -121,6 +124,38 @@ static void time_answering(const char *name, uint8_t filler, size_t size, uint16
   dhcp_MessageOrMalformed reply = dhcp_read_reply((dhcp_Bytes){answered.ok.packet.data, answered.ok.packet.size});
   EXPECT(reply.kind == dhcp_MessageOrMalformed_ok && reply.ok.options.size == included);
   EXPECT(included + answered.ok.left_out.size == count + (filler != 55) && answered.ok.not_asked_for.size == 0);
+  dhcp_drop_Message(&reply.ok);
+  dhcp_drop_Answered(&answered.ok);
+  dhcp_drop_Message(&request);
+}
+
+// The table has the longest name as option 67, and every other code that it may, with 16 bytes. All
+// but 67 are required, and take 4,485 bytes of the options field.
+static void time_naming(const char *name, uint8_t filler, uint16_t max_payload, bool is_copied) {
+  uint8_t boot_file[127];
+  memset(boot_file, 'a', sizeof boot_file);
+  dhcp_Answer answers[CODES] = {{53, {noise, 1}, true}, {67, {boot_file, sizeof boot_file}, false}};
+  size_t count = 2;
+  for (size_t i = 0; i < CODES; i++) {
+    uint8_t code = nth_code(i);
+    if (code != 53 && code != 61 && code != 67 && code != 82) answers[count++] = (dhcp_Answer){code, {noise + i, 16}, true};
+  }
+
+  dhcp_Header header = {0};
+  dhcp_Message request = request_filled_with(filler);
+  double start = microseconds();
+  dhcp_AnsweredOrRefusal answered = dhcp_answer_request(
+      &request, &header, (dhcp_AnswerSlice){answers, count}, (dhcp_Bytes){NULL, 0}, max_payload, true);
+  printf("%9.1f us to answer %s\n", microseconds() - start, name);
+  EXPECT(answered.kind == dhcp_AnsweredOrRefusal_ok && answered.ok.packet.size <= max_payload);
+
+  // The daemon may use its header again for another client.
+  EXPECT(header.boot_file.size == 0);
+
+  dhcp_MessageOrMalformed reply = dhcp_read_reply((dhcp_Bytes){answered.ok.packet.data, answered.ok.packet.size});
+  EXPECT(reply.kind == dhcp_MessageOrMalformed_ok);
+  EXPECT(reply.ok.header.boot_file.size == (is_copied ? sizeof boot_file : 0));
+  EXPECT(!is_copied || memcmp(reply.ok.header.boot_file.data, boot_file, sizeof boot_file) == 0);
   dhcp_drop_Message(&reply.ok);
   dhcp_drop_Answered(&answered.ok);
   dhcp_drop_Message(&request);
@@ -218,4 +253,11 @@ int main(void) {
   time_answering("the longest identifier", 61, 255, MAX_PAYLOAD, 3);
   time_answering("the longest relay information", 82, 255, MAX_PAYLOAD, 3);
   time_answering("the longest relay information, on Ethernet", 82, 255, 1472, 6);
+
+  time_naming("the longest request list, with a boot file", 55, MAX_PAYLOAD, true);
+  time_naming("the longest relay information, with a boot file", 82, MAX_PAYLOAD, true);
+
+  // The server name field can take 61 bytes off the options field, which also needs 3 for option 52.
+  time_naming("with a boot file that just has room", 55, 241 + 4485 + 3 - 61, true);
+  time_naming("with a boot file whose field is needed", 55, 241 + 4485 + 3 - 62, false);
 }
