@@ -161,9 +161,24 @@ export fn answer_request(
     fails :no_room
   }
 
-  // A reply is well formed, is within both limits, and has the header that was given. Its routers
-  // never precede its subnet mask, and a client that may not join pieces gets each option in one.
-  claim if succeeds { answering_rules.is_readable(result.packet, head, takes) }
+  spec without_relay = answering_rules.wanted(request, answers, send_anyway)
+  spec filled_in = answering_rules.sent_header(request, head, without_relay, takes)
+
+  // A reply is well formed, is within both limits, and has the header that was given, with any boot
+  // file that's copied. Its routers never precede its subnet mask, and a client that may not join
+  // pieces gets each option in one.
+  claim if succeeds { answering_rules.is_readable(result.packet, filled_in, takes) }
+
+  // A boot file that the daemon put in the header is never changed.
+  claim if succeeds and head.boot_file.size > 0 { header.is_header_of(head, result.packet) }
+
+  // The header only ever gains a name that's the whole value of a wanted option 67.
+  claim if succeeds and not header.is_header_of(head, result.packet) {
+    not result.not_asked_for.has(67) and any answer in answers {
+      answer.code == 67
+        and header.is_header_of(Header { ..head, boot_file: answer.value }, result.packet)
+    }
+  }
 
   // Each answer and each echo is in it whole, or on exactly one of the two lists.
   claim if succeeds { answering_rules.accounts_for(result, request, answers) }
@@ -180,7 +195,6 @@ export fn answer_request(
     result.not_asked_for == answering_rules.unwanted_codes(request, answers, send_anyway)
   }
 
-  spec without_relay = answering_rules.wanted(request, answers, send_anyway)
   spec with_relay = answering_rules.echo(request, 82) + without_relay
   spec relay_fits = rules.has_room(rules.required(with_relay), free, joins_pieces)
 
@@ -197,7 +211,7 @@ export fn answer_request(
       result.left_out,
       if relay_fits { with_relay } else { without_relay },
       request,
-      head,
+      filled_in,
       takes,
     )
   }
@@ -209,6 +223,7 @@ export fn answer_request(
   proof answering.wanted_are_valid(request, answers, send_anyway, joins_pieces)
   wanted = answering.wanted(request, answers, send_anyway)
   sent_head = answering.with_boot_file(request, head, wanted, client)
+  proof answering.name_is_from_table(request, head, answers, send_anyway, client)
   packed = answering.pack(request, sent_head, wanted, client)
   answered = Answered {
     packet: packed.packet,

@@ -79,7 +79,16 @@ fn request_list(request: Message) -> [u8] { request.options.get(codes.request_li
 // keeps options out of its field, and is given up if that would cost the client its reply or its
 // relay information.
 pub fn with_boot_file(request: Message, head: Header, wanted: [Answer], client: Client) -> Header {
-  require client.size_limit >= 300
+  proved require reply.is_valid_call(head, wanted, client)
+  claim result == answering_rules.sent_header(request, head, wanted, client)
+  claim header.is_sendable(result)
+
+  // The name makes no difference to whether there's a reply, or whether it has relay information.
+  claim answering_rules.required_have_room(wanted, result, client)
+    == answering_rules.required_have_room(wanted, head, client)
+  spec all = answering_rules.echo(request, 82) + wanted
+  claim answering_rules.required_have_room(all, result, client)
+    == answering_rules.required_have_room(all, head, client)
 
   if not head.boot_file.is_empty() { return head }
   name = wanted.first_where(answer => answer.code == codes.boot_file)?.value else return head
@@ -91,6 +100,7 @@ pub fn with_boot_file(request: Message, head: Header, wanted: [Answer], client: 
   }
 
   named = Header { ..head, boot_file: name }
+  proof name_only_takes_room(request, head, named, wanted, client)
   if reply.has_room(named, required, client) { named } else { head }
 }
 

@@ -53,6 +53,36 @@ pub spec fn unwanted_codes(request: Message, answers: [Answer], send_anyway: [u8
     .map(answer => answer.code)
 }
 
+// ## The header
+
+// The header that's sent. An empty boot file is filled from a wanted option 67 that can be a name,
+// so long as the required answers still have room, and so does relay information if it had any.
+pub spec fn sent_header(
+  request: Message,
+  head: Header,
+  wanted: [Answer],
+  client: Client,
+) -> Header {
+  answer = wanted.first_where(answer => answer.code == 67) else return head
+  is_name = 1 <= answer.value.size <= 127 and not answer.value.has(0)
+  if head.boot_file.size > 0 or not is_name { return head }
+
+  named = Header { ..head, boot_file: answer.value }
+  with_relay = echo(request, 82) + wanted
+  if required_have_room(wanted, named, client)
+      and required_have_room(with_relay, named, client)
+        == required_have_room(with_relay, head, client) {
+    named
+  } else {
+    head
+  }
+}
+
+pub spec fn required_have_room(answers: [Answer], head: Header, client: Client) -> Bool {
+  free = rules.free_bytes(head, Int(client.size_limit))
+  rules.has_room(rules.required(answers), free, client.joins_pieces)
+}
+
 // ## The reply
 
 // Whether a packet is a well-formed reply with this header, which this client can take and read.

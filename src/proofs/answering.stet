@@ -43,6 +43,37 @@ proof fn relay_only_takes_room(
   }
 }
 
+// What has room beside a name or relay information also has room without it.
+proof fn name_only_takes_room(
+  request: Message,
+  head: Header,
+  named: Header,
+  wanted: [Answer],
+  client: Client,
+) {
+  require head.boot_file.size == 0 and named.server_name == head.server_name
+
+  spec all = answering_rules.echo(request, 82) + wanted
+  claim rules.required(all) == answering_rules.echo(request, 82) + rules.required(wanted)
+  claim if answering_rules.required_have_room(wanted, named, client) {
+    answering_rules.required_have_room(wanted, head, client)
+  }
+
+  claim if answering_rules.required_have_room(all, named, client) {
+    answering_rules.required_have_room(all, head, client)
+      and answering_rules.required_have_room(wanted, named, client)
+  }
+
+  if answering_rules.echo(request, 82).first() is some(relay) {
+    relay_only_takes_room(
+      relay,
+      wanted,
+      rules.free_bytes(named, Int(client.size_limit)),
+      client.joins_pieces,
+    )
+  }
+}
+
 proof fn listing_relay_changes_nothing(left_out: [u8], relay: Answer, wanted: [Answer]) {
   require relay.code == 82 and every answer in wanted { answer.code != 82 }
   require rules.is_in_given_order(left_out, wanted) and not left_out.has(82)
@@ -101,6 +132,30 @@ proof fn required_are_wanted(
 
   if answers.size > 0 {
     required_are_wanted(answers[1..], asked, send_anyway, joins_pieces)
+  }
+}
+
+pub proof fn name_is_from_table(
+  request: Message,
+  head: Header,
+  answers: [Answer],
+  send_anyway: [u8],
+  client: Client,
+) {
+  require reply.has_valid_codes(answers)
+
+  spec chosen = answering_rules.wanted(request, answers, send_anyway)
+  spec sent = answering_rules.sent_header(request, head, chosen, client)
+  claim if sent != head {
+    not answering_rules.unwanted_codes(request, answers, send_anyway).has(67)
+      and any answer in answers {
+        answer.code == 67 and sent == Header { ..head, boot_file: answer.value }
+      }
+  }
+
+  if chosen.first_where(answer => answer.code == 67) is some(found) {
+    prove answers.has(found)
+      and answering_rules.is_wanted(found, answering_rules.request_list(request), send_anyway)
   }
 }
 
