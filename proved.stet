@@ -108,3 +108,63 @@ pub fn unwanted_answers_leave_no_trace(
 
   again.packet == whole.packet
 }
+
+// A wanted option 67 gets the reply and the lists that the daemon would get by putting it in an
+// empty header itself, unless that would lose the reply or its relay information.
+pub fn copying_is_like_naming_by_hand(
+  request: Message,
+  head: Header,
+  answers: [Answer],
+  send_anyway: [u8],
+  max_payload: u16,
+  joins_pieces: Bool,
+) -> Bool {
+  claim result
+
+  answer = answers.first_where(answer => answer.code == 67) else return true
+  if not head.boot_file.is_empty() { return true }
+
+  named = Header { ..head, boot_file: answer.value }
+  by_hand = answer_request(
+    request, named, answers, send_anyway, max_payload, joins_pieces,
+  ) catch _ {
+    return true
+  }
+
+  if by_hand.not_asked_for.has(67) { return true }
+
+  spec client = Client { size_limit: min(size_limit(request), max_payload), joins_pieces }
+  spec wanted = answering_rules.wanted(request, answers, send_anyway)
+  proof answering.wanted_are_valid(request, answers, send_anyway, joins_pieces)
+  proof answering.name_only_takes_room(request, head, named, wanted, client)
+  prove wanted.first_where(other => other.code == 67) == answer
+  copied = answer_request(request, head, answers, send_anyway, max_payload, joins_pieces) catch _ {
+    return false
+  }
+
+  prove answering_rules.required_have_room(wanted, named, client)
+  prove answering_rules.sent_header(request, named, wanted, client) == named
+  prove if by_hand.left_out.has(82) == copied.left_out.has(82) {
+    answering_rules.sent_header(request, head, wanted, client) == named
+  }
+
+  prove copied.not_asked_for == by_hand.not_asked_for
+  prove if copied.left_out.has(82) { by_hand.left_out.has(82) }
+  if by_hand.left_out.has(82) and not copied.left_out.has(82) { return true }
+
+  prove answering.with_boot_file(
+    request,
+    head,
+    answering.wanted(request, answers, send_anyway),
+    client,
+  ) == named
+  prove answering.with_boot_file(
+    request,
+    named,
+    answering.wanted(request, answers, send_anyway),
+    client,
+  ) == named
+  prove copied.packet == by_hand.packet
+  prove copied.left_out == by_hand.left_out by { cases by_hand.left_out.has(82) }
+  copied == by_hand
+}

@@ -44,7 +44,7 @@ proof fn relay_only_takes_room(
 }
 
 // What has room beside a name or relay information also has room without it.
-proof fn name_only_takes_room(
+pub proof fn name_only_takes_room(
   request: Message,
   head: Header,
   named: Header,
