@@ -100,8 +100,6 @@ pub fn unwanted_answers_leave_no_trace(
   spec client = Client { size_limit: min(size_limit(request), max_payload), joins_pieces }
   prove answering_rules.is_well_formed(head, fewer, client)
     and answering_rules.has_message_type(fewer)
-  proof answering.wanted_are_valid(request, answers, send_anyway, joins_pieces)
-  proof answering.wanted_are_valid(request, fewer, send_anyway, joins_pieces)
   again = answer_request(request, head, fewer, send_anyway, max_payload, joins_pieces) catch _ {
     return false
   }
