@@ -68,7 +68,9 @@ out/dhcp.h explains each type and each failure.
 - An optional answer is only wanted if the client lists it, it's in `send_anyway`, or the client lists nothing.
 - The client identifier (61) is echoed as the first optional answer. Relay information (82) is echoed unless the required answers would then have no room. It's then listed as left out, which is worth logging, since a relay may drop a reply without it.
 - `dhcp_pack_reply` doesn't see the request, and adds only option 52. With it, it's for the daemon to follow the request list, echo 61 and 82, and pass the client's real limit.
-- Put the boot file in the header if the client is a boot ROM. A field with no name in it may be borrowed, even if option 66 or 67 is among the answers.
+- Older boot ROMs only read the boot file from the header. If yours has none, `dhcp_answer_request` copies a wanted option 67 there, so long as it has 1 to 127 bytes and none is zero. So don't count a string's final zero in its size, and put 67 in `send_anyway` for a ROM that doesn't list it. Optional answers then can't borrow that field.
+- The name isn't copied if the required answers or the relay information need its field, and neither list says so. To have the name whatever it costs, put it in the header yourself.
+- `dhcp_pack_reply` copies no name, and neither call copies option 66. A field with no name in it may be borrowed, even if option 66 or 67 is among the answers.
 - Set `joins_pieces` for a client that you know follows RFC 3396. Values can then be over 255 bytes, and can be cut to fit. Without it, a value of over 255 bytes is left out, or if it's required, the call is refused with `needs_pieces` and its code. Relay information (82) may be that long for any client.
 - The library keeps no state between calls. Running out of memory, or passing a `dhcp_Nesting` that isn't one of the three, aborts the process unless the call is inside `dhcp_TRY`.
 - Reading asks the system once for random bytes, to seed a hash table. On Linux that's `getrandom`, so allow it in the daemon's sandbox, or the first request aborts the process.
@@ -99,12 +101,15 @@ Of `dhcp_pack_reply`:
 
 Of `dhcp_answer_request`:
 
-- A reply is well formed, has its header and its end options, and is within both the client's limit and the network's. Its routers never come before its subnet mask, and unless `joins_pieces` is set, every option but 82 is in one piece.
+- A reply is well formed, has its header (with any boot file that's copied) and its end options, and is within both the client's limit and the network's. Its routers never come before its subnet mask, and unless `joins_pieces` is set, every option but 82 is in one piece.
 - Nothing that a request lists or carries to be echoed can cost it its reply. A bad limit, header or code is refused first, even in an unwanted answer, then a table with no one-byte message type, and then the first required answer that's too long for the client. Any other call gets a reply exactly when there's a way to send the daemon's own required answers.
 - Each answer and each echo is in the reply, byte for byte, or on exactly one of the two lists, and there's no other option but 52. The required answers and the message type are always in the reply.
 - The not-asked-for list is just the unwanted answers, in the order given. Taking them out of the table leaves the packet the same.
 - Relay information is left out exactly when there's no way to send it with the required answers. The left-out list has 82, then 61, and then the others in the order given.
-- The rules of `dhcp_pack_reply` for what's left out, moved and cut hold of the echoes and the wanted answers, with 53 as the first required answer and 61 as the first optional one.
+- A boot file that the daemon put in the header is never changed. The header only ever gains the whole value of a wanted option 67.
+- That's copied exactly when the header has no boot file, the value has 1 to 127 bytes and none is zero, and the name leaves room for the required answers, and for relay information if that had any. So it never costs a client its reply or its relay information.
+- The packet and both lists are the same as if the daemon had put that value in the header itself, unless that call would be refused, or would leave out relay information that this one sends.
+- The rules of `dhcp_pack_reply` for what's left out, moved and cut hold of the echoes and the wanted answers, with 53 as the first required answer and 61 as the first optional one. A field with a copied name has no room for them.
 - Each field has the required answers, then 61, then the optional ones that the client listed by first mention, then the rest as given, then 52 and then 82. Only the subnet mask moves up.
 
 The proofs stop at the C interface, and don't cover running out of memory, being refused random bytes, or how long a call takes. No rule relies on a check at run time.
