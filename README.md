@@ -81,35 +81,39 @@ An ordinary reply takes 3 to 30 µs to pack, and one that's offered all 253 code
 
 These hold for every input. src/format.stet says what a well-formed packet is and what it means, src/rules.stet says where an answer may go and what counts as room, and src/answering_rules.stet says what a request should get from a table. The claims are in dhcp.stet and proved.stet.
 
+An option in a borrowed field counts as sent, and that field counts as having no name. A client that ignores option 52 misses such an option, and may take its bytes for a name.
+
 - No call panics, and reading, packing and answering always finish.
 - Every well-formed message is accepted, and nothing else is. Each option is read as one value, with its pieces from all three fields in order, and `dhcp_find_option` gives that value.
 - When a packet or a call is refused, it really has the fault that the failure names.
 - Every well-formed nested value is accepted, and nothing else is. Its sub-options come in order, each with its code, its value and its enterprise number. `dhcp_sub_options` reads 43 and 175 as padded, 82 as plain and 125 by enterprise.
+- `dhcp_size_limit` gives the client's option 57 less 28 bytes, but never under 548. Without a two-byte 57 it gives 548.
 
 Of `dhcp_pack_reply`:
 
-- A reply is well formed, has an end option in each field that holds options, and is never larger than the size limit that was passed in. `dhcp_size_limit` gives the client's option 57 less 28 bytes, and at least 548.
+- A reply is well formed, has an end option in each field that holds options, and is never larger than the size limit that was passed in.
 - A reply that's packed with the header from `dhcp_reply_header` has the request's transaction, flags, relay address and hardware address, and zeros for its other numbers and addresses.
 - Decoding a reply gives back its header, so a boot file or a server name is never overwritten.
 - Each answer is either in the reply, whole, or listed as left out, once and in the order given. Decoding gives back exactly the included values.
 - Unless `joins_pieces` is set, every option is in one piece, except relay information (82) of over 255 bytes. Any other value of over 255 bytes is then too long for the client.
 - A required answer is never left out. If any is too long for the client, a call that's otherwise valid is refused with `needs_pieces`, which names the first. If none is, it gets a reply exactly when there's a way to send its required answers, whatever the optional ones are.
 - An optional answer is left out exactly when it's too long for the client, or there's no way to send it beside the required answers and the earlier ones that were included. That counts every permitted way to move and cut them, to the last byte.
-- In each field, required answers come first, then the others, then option 52 and then relay information (82). Otherwise they're in the order given, except that the subnet mask (1) moves up to just before the routers (3).
-- A client never reads the routers before the subnet mask.
+- In each field, required answers come first, then the others, then option 52 and then relay information (82). Each group is in the order given. The one exception is the subnet mask (1), which moves up to just before the routers (3) if it would follow them.
+- If both are sent, the routers never come before the subnet mask. An optional mask can still be left out while the routers are sent.
 - Required answers stay in the options field if they all fit there. Options 1, 53 and 82 and empty values always do. No field is borrowed if what's included fits without it.
 
 Of `dhcp_answer_request`:
 
-- A reply is well formed, has its header (with any boot file that's copied) and its end options, and is within both the client's limit and the network's. Its routers never come before its subnet mask, and unless `joins_pieces` is set, every option but 82 is in one piece.
+- A reply is well formed, has its header (with any boot file that's copied) and its end options, and is no larger than `dhcp_size_limit` or `max_payload`. Its routers never come before its subnet mask, and unless `joins_pieces` is set, every option but 82 is in one piece.
 - Nothing that a request lists or carries to be echoed can cost it its reply. A bad limit, header or code is refused first, even in an unwanted answer, then a table with no one-byte message type, and then the first required answer that's too long for the client. Any other call gets a reply exactly when there's a way to send the daemon's own required answers.
 - Each answer and each echo is in the reply, byte for byte, or on exactly one of the two lists, and there's no other option but 52. The required answers and the message type are always in the reply.
 - The not-asked-for list is just the unwanted answers, in the order given. Taking them out of the table leaves the packet the same.
 - Relay information is left out exactly when there's no way to send it with the required answers. The left-out list has 82, then 61, and then the others in the order given.
-- A boot file that the daemon put in the header is never changed. The header only ever gains the whole value of a wanted option 67.
-- That's copied exactly when the header has no boot file, the value has 1 to 127 bytes and none is zero, and the name leaves room for the required answers, and for relay information if that had any. So it never costs a client its reply or its relay information.
-- The packet and both lists are the same as if the daemon had put that value in the header itself, unless that call would be refused, or would leave out relay information that this one sends.
-- The rules of `dhcp_pack_reply` for what's left out, moved and cut hold of the echoes and the wanted answers, with 53 as the first required answer and 61 as the first optional one. A field with a copied name has no room for them.
+- A boot file that the daemon put in the header is never changed. The only name that's ever added is the whole value of a wanted option 67.
+- If the header has no boot file, a wanted 67 is copied there exactly when it has 1 to 127 bytes, none is zero, and the name wouldn't cost the client its reply or its relay information. It can cost optional answers, and 61.
+- When the name is copied, the packet and both lists are the same as if the daemon had put it in the header itself.
+- The rules of `dhcp_pack_reply` for what's left out, moved and cut hold of the echoes and the wanted answers. 53 counts as the first required answer, and 61 as the first optional one.
+- Relay information that's sent counts as required too. So it can push the daemon's required answers, such as the lease time (51), into a borrowed field, even if they'd fit in the options field without it.
 - Each field has the required answers, then 61, then the optional ones that the client listed by first mention, then the rest as given, then 52 and then 82. Only the subnet mask moves up.
 
 The proofs stop at the C interface, and don't cover running out of memory, being refused random bytes, or how long a call takes. No rule relies on a check at run time.
