@@ -4,8 +4,11 @@ set -eu
 
 stet build --lib c dhcp.stet -o dist/c
 
+# Builds the named caller, with any other source files that follow its name.
 compile() {
-  cc -O2 -Wall -Wextra -Werror -iquote dist/c "hosts/c/$1.c" dist/c/libdhcp.a -o "dist/$1"
+  name=$1
+  shift
+  cc -O2 -Wall -Wextra -Werror -iquote dist/c "hosts/c/$name.c" "$@" dist/c/libdhcp.a -o "dist/$name"
 }
 
 compile offer
@@ -20,6 +23,13 @@ grep -q malformed dist/offer.txt
 
 compile routes
 dist/routes < hosts/c/discover.hex
+
+# A daemon that's refused random bytes gets the same results as any other.
+compile many_options
+dist/many_options > dist/many_options.txt
+compile many_options hosts/c/no_random.c
+dist/many_options > dist/sandboxed.txt
+cmp dist/many_options.txt dist/sandboxed.txt
 
 compile checks
 dist/checks
