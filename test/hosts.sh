@@ -4,6 +4,16 @@ set -eu
 
 stet build --lib c dhcp.stet -o dist/c
 
+# A sandbox may refuse anything else that the library asks of the system, and no proof covers that.
+# So it may only use memory, and report that it has run out.
+nm -u dist/c/libdhcp.a > dist/imports.txt
+grep -q malloc dist/imports.txt
+allowed='dhcp_stet_.*|malloc|calloc|realloc|free|memcmp|memcpy|memmove|memset|writev|abort'
+if awk '$1 == "U" { print $2 }' dist/imports.txt | grep -Evx "$allowed"; then
+  echo "the library calls the functions above, which a sandbox may refuse" >&2
+  exit 1
+fi
+
 # Builds the named caller, with any other source files that follow its name.
 compile() {
   name=$1
