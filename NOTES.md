@@ -4,7 +4,7 @@
 - Is it right that option 67 isn't copied to the header when the name would push out something required? The ticket asks for the reply that the daemon would get by naming the file itself, but that can be a refusal, against rule 10, or lack relay information (82), against rule 6. The rules win, so a ROM that only reads the header won't boot from such a reply. That goes for a required 67 too, since it's the option that's required and not the copy.
 
 ## Rules that must always hold
-1. No packet from the network can crash or hang the daemon.
+1. No packet from the network can crash or hang the daemon, even where random bytes are refused.
 2. An option that was sent in pieces is read as one value, with its pieces in order.
 3. A reply is never larger than the client's limit, or the network's if that's given.
 4. A boot file name or a server name is never overwritten by options.

@@ -54,7 +54,7 @@ void answer(dhcp_Bytes received, void send_reply(const uint8_t *data, size_t siz
 | Call | What it gives | Free it with |
 |-|-|-|
 | `dhcp_answer_request` | The packet, the codes that were left out, and those that weren't asked for | `dhcp_drop_Answered` |
-| `dhcp_read_request`, `dhcp_read_reply` | The header, and each option's whole value | `dhcp_drop_Message` |
+| `dhcp_read_request`, `dhcp_read_reply` | The header, and a list of the options, each with its `code` and its whole `value` | `dhcp_drop_Message` |
 | `dhcp_find_option` | One value, borrowed from the message | |
 | `dhcp_sub_options` | The options nested in 43, 82, 125 or 175, borrowed from the message | `dhcp_drop_SubOptionList` |
 | `dhcp_read_nested` | The same for any value, in the nesting that you name | `dhcp_drop_SubOptionList` |
@@ -73,7 +73,7 @@ out/dhcp.h explains each type and each failure.
 - `dhcp_pack_reply` copies no name, and neither call copies option 66. A field with no name in it may be borrowed, even if option 66 or 67 is among the answers.
 - Set `joins_pieces` for a client that you know follows RFC 3396. Values can then be over 255 bytes, and can be cut to fit. Without it, a value of over 255 bytes is left out, or if it's required, the call is refused with `needs_pieces` and its code. Relay information (82) may be that long for any client.
 - The library keeps no state between calls. Running out of memory, or passing a `dhcp_Nesting` that isn't one of the three, aborts the process unless the call is inside `dhcp_TRY`.
-- Reading asks the system once for random bytes, to seed a hash table. On Linux that's `getrandom`, so allow it in the daemon's sandbox, or the first request aborts the process.
+- It asks the system for nothing but memory, so it works in a sandbox that refuses random bytes.
 
 An ordinary reply takes 3 to 30 µs to pack, and one that's offered all 253 codes about 2 ms. The slowest that we found take about 8 ms, when half of those codes each miss by a few bytes and `joins_pieces` is set. The largest request takes about half a millisecond to read, and the longest request list adds about as much to answering it.
 
@@ -116,7 +116,7 @@ Of `dhcp_answer_request`:
 - Relay information that's sent counts as required too. So it can push the daemon's required answers, such as the lease time (51), into a borrowed field, even if they'd fit in the options field without it.
 - Each field has the required answers, then 61, then the optional ones that the client listed by first mention, then the rest as given, then 52 and then 82. Only the subnet mask moves up.
 
-The proofs stop at the C interface, and don't cover running out of memory, being refused random bytes, or how long a call takes. No rule relies on a check at run time.
+The proofs stop at the C interface, and don't cover running out of memory, what the library asks of the system, or how long a call takes. No rule relies on a check at run time.
 
 ## What's only tested
 
@@ -126,6 +126,7 @@ The proofs stop at the C interface, and don't cover running out of memory, being
 - That a value that's too long for the client leaves the packet the same, byte for byte, as if it hadn't been given.
 - Which of the other faults is named when there are several, the code that comes with `truncated`, and that src/format.stet matches the RFCs. These have examples that were worked by hand.
 - The C interface, on the largest inputs and on damaged packets, with valgrind if it's installed.
+- That the library needs no random bytes. A script checks which of the system's functions it imports, and runs a caller that's refused them.
 - That the demo's routes (121) are well formed, and end with a default route.
 
 It hasn't been tried against real boot ROMs.

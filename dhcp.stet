@@ -26,7 +26,7 @@ export fn read_request(packet: [u8]) -> Message fails Malformed {
   // The header is the packet's, with no name in a field that holds options.
   claim if succeeds { header.is_header_of(result.header, packet) }
 
-  // Each option is read as one value, with its pieces in order.
+  // Each option is listed once, as one value with its pieces in order.
   claim if succeeds { message.has_options_of(result, packet) }
   claim terminates
 
@@ -45,7 +45,7 @@ export fn read_reply(packet: [u8]) -> Message fails Malformed {
 }
 
 // Returns an option's whole value, which is borrowed from the message, or none if it wasn't sent.
-export fn find_option(message: Message, code: u8) -> [u8]? { try message.options.get(code) }
+export fn find_option(message: Message, code: u8) -> [u8]? { message.value_of(code) }
 
 // Returns the sub-options of option 43, 82, 125 or 175, which are borrowed from the message. There
 // are none if the option wasn't sent. A vendor may fill 43 with anything, so a failure here doesn't
@@ -70,7 +70,7 @@ export fn sub_options(message: Message, code: u8) -> List<SubOption> fails BadNe
   claim terminates
 
   nesting = nested.nesting_of(code) else fail :unknown
-  value = message.options.get(code) else return []
+  value = message.value_of(code) else return []
   nested.read_nested(value, nesting)
 }
 

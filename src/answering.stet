@@ -48,7 +48,7 @@ pub fn wanted(request: Message, answers: [Answer], send_anyway: [u8]) -> List<An
     first.push(Answer { ..message_type, is_required: true })
   }
 
-  if request.options.get(codes.client_identifier) is some(value) {
+  if request.value_of(codes.client_identifier) is some(value) {
     first.push(Answer { code: codes.client_identifier, value })
   }
 
@@ -73,7 +73,7 @@ fn is_wanted(answer: Answer, asked: [u8], send_anyway: [u8]) -> Bool {
     or send_anyway.has(answer.code)
 }
 
-fn request_list(request: Message) -> [u8] { request.options.get(codes.request_list) else [] }
+fn request_list(request: Message) -> [u8] { request.value_of(codes.request_list) else [] }
 
 // Older boot ROMs never read option 67, so it goes in a header that has no boot file. The name
 // keeps options out of its field, and is given up if that would cost the client its reply or its
@@ -105,7 +105,7 @@ pub fn with_boot_file(request: Message, head: Header, wanted: [Answer], client: 
 }
 
 fn relay_echo(request: Message) -> Answer? {
-  value = try request.options.get(codes.relay_information)
+  value = try request.value_of(codes.relay_information)
   Answer { code: codes.relay_information, value, is_required: true }
 }
 

@@ -11,7 +11,7 @@ import ./rules
 
 // ## What's wanted
 
-pub spec fn request_list(request: Message) -> [u8] { request.options.get(55) else [] }
+pub spec fn request_list(request: Message) -> [u8] { request.value_of(55) else [] }
 
 pub spec fn is_wanted(answer: Answer, asked: [u8], send_anyway: [u8]) -> Bool {
   answer.is_required
@@ -34,7 +34,7 @@ pub spec fn own_required(answers: [Answer]) -> [Answer] {
 
 // One of the request's options as an answer, or nothing if it wasn't sent.
 pub spec fn echo(request: Message, code: u8) -> [Answer] {
-  value = request.options.get(code) else return []
+  value = request.value_of(code) else return []
   [Answer { code, value, is_required: code == 82 }]
 }
 

@@ -3,16 +3,19 @@
 import ./codes
 import ./format
 import ./header { Borrowed, Header }
-import ./options { Options, value_or_empty }
+import ./options { Joiner, Option, value_or_empty }
 
 // A request or a reply. It owns its contents, so the packet's buffer can be used again.
 pub data Message {
   header: Header,
 
-  // Each option's whole value, by its code. Option 52 only says where the others were, and isn't
-  // among them.
-  options: Options,
+  // Each option once, in the order that their codes first appeared. Option 52 only says where the
+  // others were, and isn't among them.
+  options: List<Option>,
 }
+
+// Returns an option's whole value, or none if it wasn't sent.
+pub fn Message.value_of(self, code: u8) -> [u8]? { (try options.find(@options, code)).value }
 
 // Why a packet can't be read.
 pub type Malformed =
@@ -33,8 +36,8 @@ pub type Malformed =
 
 // Whether a message has just the packet's options, each with its pieces joined in order.
 pub spec fn has_options_of(message: Message, packet: [u8]) -> Bool {
-  every code: u8 {
-    message.options.has(code) == format.has_option(packet, code)
+  options.has_each_code_once(message.options) and every code: u8 {
+    options.has(message.options, code) == format.has_option(packet, code)
       and (code == 52 or value_or_empty(message.options, code) == format.option_value(packet, code))
   }
 }
@@ -74,21 +77,21 @@ pub fn read_message(bytes: [u8], op: u8) -> Message fails Malformed {
   // The daemon would trust this size, and read past the address.
   if bytes[2] > header.hardware_address_room { fail :bad_hardware_size }
 
-  var found = options_in(bytes[header.options_at..])
-  borrowed = borrowed_fields(found.get(codes.overload) else [0])
-  found.retain((code, _) => code != codes.overload)
+  var found = Joiner()
+  add_field(bytes[header.options_at..], edit found)
+  borrowed = borrowed_fields(options.find(found.options, codes.overload)?.value else [0])
 
   // RFC 3396 joins pieces in this order, which isn't the order of the fields in the packet.
   if borrowed.boot_file { add_borrowed(header.boot_file_field(bytes), edit found) }
   if borrowed.server_name { add_borrowed(header.server_name_field(bytes), edit found) }
 
-  Message { header: header.read_header(bytes, borrowed), options: found }
+  var joined = found.into_options()
+  joined.retain(option => option.code != codes.overload)
+  Message { header: header.read_header(bytes, borrowed), options: joined }
 }
 
-fn options_in(field: [u8]) -> Options fails Malformed {
-  var found = Options()
+fn add_field(field: [u8], edit found: Joiner) fails Malformed {
   options.read_field(field, edit found) catch e { fail :truncated(e.code) }
-  found
 }
 
 fn borrowed_fields(overload: [u8]) -> Borrowed fails Malformed {
@@ -97,23 +100,25 @@ fn borrowed_fields(overload: [u8]) -> Borrowed fails Malformed {
   Borrowed { boot_file: fields is 1 | 3, server_name: fields is 2 | 3 }
 }
 
-fn add_borrowed(field: [u8], edit found: Options) fails Malformed {
+fn add_borrowed(field: [u8], edit found: Joiner) fails Malformed {
   claim succeeds == format.is_borrowed_field(field)
   claim if succeeds {
     every code: u8 {
-      found.has(code) == ((old found).has(code) or format.field_has(field, code))
-        and value_or_empty(found, code)
-          == value_or_empty(old found, code) + format.field_value(field, code)
+      options.has(found.options, code)
+          == (options.has(old found.options, code) or format.field_has(field, code))
+        and value_or_empty(found.options, code)
+          == value_or_empty(old found.options, code) + format.field_value(field, code)
     }
   }
 
-  more = options_in(field)
+  var alone = Joiner()
+  add_field(field, edit alone)
 
   // A second overload would leave it unclear which fields hold options.
-  if more.has(codes.overload) { fail :misplaced(codes.overload) }
+  if alone.has(codes.overload) { fail :misplaced(codes.overload) }
 
   // A relay doesn't look in these fields, so a client could add to what it says about that client.
-  if more.has(codes.relay_information) { fail :misplaced(codes.relay_information) }
+  if alone.has(codes.relay_information) { fail :misplaced(codes.relay_information) }
 
-  for code, value in more { found.get_or_insert(code, []).extend(value) }
+  add_field(field, edit found)
 }

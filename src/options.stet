@@ -7,23 +7,71 @@ import ./format { field_has, field_value, is_field, is_run, precedes }
 pub const pad: u8 = 0
 pub const end: u8 = 255
 
-// Each option's whole value, by its code, in the order that the codes first appeared.
-pub type Options = Map<u8, List<u8>>
+// An option that was read, with its whole value.
+pub data Option { code: u8, value: List<u8> }
 
 // The option with this code runs past the end of its field.
 pub data Truncated { code: u8 }
 
-pub spec fn value_or_empty(found: Options, code: u8) -> [u8] { found.get(code) else [] }
+pub fn find(options: [Option], code: u8) -> read Option? {
+  options.first_where(option => option.code == code)
+}
+
+pub spec fn has(options: [Option], code: u8) -> Bool { find(options, code) is not none }
+
+pub spec fn value_or_empty(options: [Option], code: u8) -> [u8] {
+  find(options, code)?.value else []
+}
+
+pub spec fn has_each_code_once(options: [Option]) -> Bool {
+  every j in 0..options.size {
+    every i in 0..j { options[i].code != options[j].code }
+  }
+}
+
+// Joins pieces into options, which it keeps in the order that their codes first appeared. It isn't
+// a Map, since one needs random bytes for its hashes, and a daemon's sandbox may refuse those.
+pub type Joiner {
+  pub readonly options: List<Option>,
+
+  // Where each code's option is. A request can have 32,000 pieces, too many to search for each.
+  places: [Size?; 256],
+}
+  claim every code: u8 {
+    @places[code] == @options.find_where(option => option.code == code)
+  }
+  claim has_each_code_once(@options)
+
+pub fn Joiner.new() -> Joiner { Joiner { options: [], places: [none; 256] } }
+
+pub fn Joiner.has(self, code: u8) -> Bool { @places[code] is not none }
+
+pub fn Joiner.into_options(take self) -> List<Option> { take @options }
+
+fn Joiner.add(edit self, code: u8, piece: [u8]) {
+  claim every other: u8 {
+    has(@options, other) == (has(old @options, other) or other == code)
+      and value_or_empty(@options, other)
+        == value_or_empty(old @options, other) + if other == code { piece } else { [] }
+  }
+
+  if @places[code] is some(at) {
+    @options[at].value.extend(piece)
+  } else {
+    @places[code] = @options.size
+    @options.push(Option { code, value: piece })
+  }
+}
 
 // Adds a field's options to `found`, and joins each to any earlier pieces. The field may stop
 // without `end`, since some clients leave it out and that has only one meaning.
-pub fn read_field(field: [u8], edit found: Options) fails Truncated {
+pub fn read_field(field: [u8], edit found: Joiner) fails Truncated {
   claim succeeds == is_field(field)
   claim if succeeds {
     every code: u8 {
-      found.has(code) == ((old found).has(code) or field_has(field, code))
-        and value_or_empty(found, code)
-          == value_or_empty(old found, code) + field_value(field, code)
+      has(found.options, code) == (has(old found.options, code) or field_has(field, code))
+        and value_or_empty(found.options, code)
+          == value_or_empty(old found.options, code) + field_value(field, code)
     }
   }
 
@@ -31,13 +79,13 @@ pub fn read_field(field: [u8], edit found: Options) fails Truncated {
   while rest.first() is some(code) and code != end {
     invariant is_field(rest) == is_field(field)
     invariant every other: u8 {
-      (found.has(other) or field_has(rest, other))
-        == ((old found).has(other) or field_has(field, other))
+      (has(found.options, other) or field_has(rest, other))
+        == (has(old found.options, other) or field_has(field, other))
     }
 
     invariant every other: u8 {
-      value_or_empty(found, other) + field_value(rest, other)
-        == value_or_empty(old found, other) + field_value(field, other)
+      value_or_empty(found.options, other) + field_value(rest, other)
+        == value_or_empty(old found.options, other) + field_value(field, other)
     }
 
     if code == pad {
@@ -46,7 +94,7 @@ pub fn read_field(field: [u8], edit found: Options) fails Truncated {
     }
 
     piece = first_piece(rest) else fail Truncated { code }
-    found.get_or_insert(code, []).extend(piece)
+    found.add(code, piece)
     rest = rest[2 + piece.size..]
   }
 }

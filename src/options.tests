@@ -1,7 +1,7 @@
 fn options_in(field: [u8]) -> List<(u8, List<u8>)> {
-  var found = Options()
+  var found = Joiner()
   read_field(field, edit found)
-  found.into_list()
+  found.options.map(option => (option.code, option.value))
 }
 
 test "padding is skipped, and nothing is read after the end" {

@@ -6,6 +6,7 @@ import /dhcp { answer_request, pack_reply, read_reply }
 import /src/answering { Answered }
 import /src/header { Header }
 import /src/layout { Answer }
+import /src/message { Message }
 import ./answers { optional, required }
 import ./model { Case, has_room, needs_pieces }
 import ./packets { boot_file_pieces, option_pieces, server_name_pieces }
@@ -124,6 +125,13 @@ fn fields(packet: [u8], case: Case) -> List<List<(Int, Int)>> {
   ]
 }
 
+// Returns what a client reads from a reply, apart from the order of its options.
+fn contents(packet: [u8]) -> Message {
+  var message = read_reply(packet)
+  message.options.sort_by(option => option.code)
+  message
+}
+
 // Returns the header to send. An empty boot file is filled from a wanted 67, unless that would take
 // the room of something required.
 fn sent_header(case: Case) -> Header {
@@ -173,7 +181,7 @@ fn check(call: Call) {
   expect reply.not_asked_for
     == table.filter(answer => is_unwanted(answer, call)).map(answer => answer.code)
   expect reply.packet.size == by_hand.packet.size
-  expect read_reply(reply.packet) == read_reply(by_hand.packet)
+  expect contents(reply.packet) == contents(by_hand.packet)
   expect fields(reply.packet, case)
     == fields(by_hand.packet, case).map(pieces => in_clients_order(pieces, call))
 

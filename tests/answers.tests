@@ -22,6 +22,6 @@ pub fn packed_whole(answers: [Answer], client: Client = Client { size_limit: 548
   expect packed.left_out == []
   message = read_reply(packed.packet)
   expect message.header == Header {} and message.options.size == answers.size
-  for answer in answers { expect message.options.get(answer.code) == answer.value }
+  for answer in answers { expect message.value_of(answer.code) == answer.value }
   packed.packet
 }

@@ -57,7 +57,7 @@ test "the daemon's own boot file is never changed" {
   reply = answered([listing([1, 3, 67])], table_with(pxelinux), head)
   expect reply.packet.size == 300 and option_codes(reply.packet) == [53, 1, 3, 67]
   expect boot_file_in(reply.packet) == "rescue.0" and has_everything(reply)
-  expect read_reply(reply.packet).options.get(67) == pxelinux.value
+  expect read_reply(reply.packet).value_of(67) == pxelinux.value
 }
 
 test "only a value that can be a name is copied" {

@@ -82,7 +82,7 @@ test "an echo goes back byte for byte, even if it's empty or badly nested" {
   reply = answered(options, [required(53, 1)])
   expect option_codes(reply.packet) == [53, 61, 82]
   message = read_reply(reply.packet)
-  expect message.options.get(61) == value and message.options.get(82) == value
+  expect message.value_of(61) == value and message.value_of(82) == value
 }
 
 test "the identifier gets room before the other optional answers, but not the required ones" {

@@ -151,7 +151,8 @@ fn check_reads_back(case: Case, packet: [u8], included: [Answer]) {
   expect 300 <= packet.size <= case.client.size_limit
   message = read_reply(packet)
   expect message.header == case.head
-  expect message.options == Map.of(included, answer => (answer.code, copy answer.value))
+  expect message.options.size == included.size
+  for answer in included { expect message.value_of(answer.code) == answer.value }
 }
 
 // Required answers come first, then the others, then option 52, and then relay information. Apart

@@ -49,7 +49,7 @@ test "an option that wasn't sent has no sub-options, and most options aren't nes
 test "a vendor's opaque value doesn't spoil the request" {
   message = read_request(request(concat([[53, 1, 1, 43, 4], "ACME"])))
   expect sub_options(message, 43) fails :truncated
-  expect message.options.keys() == [53, 43]
+  expect message.options.map(option => option.code) == [53, 43]
 }
 
 test "a group that's cut short is refused" {

@@ -77,7 +77,7 @@ test "a long value goes in pieces, and reads back whole" {
   routes = optional(121, 600)
   packet = pack_reply(named, [routes], Client { size_limit: 1472, joins_pieces: true }).packet
   expect option_pieces(packet) == [(121, 255), (121, 255), (121, 90)]
-  expect read_reply(packet).options.get(121) == routes.value
+  expect read_reply(packet).value_of(121) == routes.value
 }
 
 test "answers that wouldn't read back are refused" {

@@ -41,7 +41,7 @@ test "an empty option is told from a missing one" {
 test "pieces are joined from the options, then the boot file, and then the server name" {
   packet = request([52, 1, 3, 12, 1, 'a', 255], file: [12, 1, 'b', 255], sname: [12, 1, 'c', 255])
   message = read_request(packet)
-  expect message.options.keys() == [12]
+  expect message.options.map(option => option.code) == [12]
   expect find_option(message, 12) == "abc".bytes
   expect message.header.boot_file.is_empty() and message.header.server_name.is_empty()
 }

@@ -185,8 +185,8 @@ static void check_largest_request(void) {
 static void echo(const dhcp_Message *request) {
   dhcp_Answer answers[CODES];
   for (size_t i = 0; i < request->options.size; i++) {
-    dhcp_MapU8ListU8_Entry option = request->options.data[i];
-    answers[i] = (dhcp_Answer){option.key, {option.value.data, option.value.size}, false};
+    dhcp_Option option = request->options.data[i];
+    answers[i] = (dhcp_Answer){option.code, {option.value.data, option.value.size}, false};
     dhcp_SubOptionListOrBadNesting nested = dhcp_read_nested(answers[i].value, (dhcp_Nesting)(rand() % 3));
     if (nested.kind == dhcp_SubOptionListOrBadNesting_ok) dhcp_drop_SubOptionList(&nested.ok);
   }

@@ -13,7 +13,7 @@ enum { FRAME_PAYLOAD = 1472, BUILDINGS = 29 };
 static void show_request(const dhcp_Message *request) {
   printf("request %08x\n", request->header.transaction);
   for (size_t i = 0; i < request->options.size; i++) {
-    uint8_t code = request->options.data[i].key;
+    uint8_t code = request->options.data[i].code;
     printf("  option %d: size %zu\n", code, request->options.data[i].value.size);
 
     dhcp_SubOptionListOrBadNesting nested = dhcp_sub_options(request, code);
@@ -71,7 +71,7 @@ static bool show_reply(const dhcp_Answered *offer) {
   dhcp_U8List boot_file = reply.ok.header.boot_file;
   printf("reply of %zu bytes, to boot %.*s\n", packet.size, (int)boot_file.size, boot_file.data);
   for (size_t i = 0; i < reply.ok.options.size; i++) {
-    printf("  option %d: size %zu\n", reply.ok.options.data[i].key, reply.ok.options.data[i].value.size);
+    printf("  option %d: size %zu\n", reply.ok.options.data[i].code, reply.ok.options.data[i].value.size);
   }
   for (size_t i = 0; i < offer->left_out.size; i++) printf("  left out: %d\n", offer->left_out.data[i]);
   for (size_t i = 0; i < offer->not_asked_for.size; i++) {
