@@ -27,6 +27,9 @@ pub type BadNesting =
   | unknown
   // A sub-option or a group runs past the end of what holds it.
   | truncated
+  // Relay information (82) came in more than one piece, so the client may have written some of it.
+  // This is reported ahead of truncated, and only by sub_options.
+  | in_pieces
 
 pub fn nesting_of(code: u8) -> Nesting? {
   match code {

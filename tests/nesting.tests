@@ -1,5 +1,7 @@
-import /dhcp { read_nested, read_request, sub_options }
+import /dhcp { answer_request, find_option, read_nested, read_reply, read_request, sub_options }
+import /src/header { Header }
 import /src/nested { SubOption }
+import ./answers { required }
 import ./packets { request }
 
 fn sub(code: u8, value: [u8], enterprise: u32 = 0) -> SubOption {
@@ -29,6 +31,44 @@ test "a sub-option may be cut anywhere by the outer option's pieces" {
   first = concat([[52, 1, 1, 43, u8(at)], value[..at]])
   message = read_request(request(first, file: concat([[43, u8(8 - at)], value[at..]])))
   expect sub_options(message, 43) == [sub(9, "abc"), sub(10, "d")]
+}
+
+const from_relay = "\u{1}\u{6}lab4/7\u{2}\u{3}sw4"
+
+// This ends with the start of a sub-option, which swallows the 13 bytes that the relay adds.
+const from_client = "\u{1}\u{7}staff/1\u{9}\u{d}"
+
+fn piece(code: u8, value: [u8]) -> List<u8> { concat([[code, u8(value.size)], value]) }
+
+test "a client can't pose as another port by sending relay information of its own" {
+  longest = List.filled(255, u8(0))
+  forged: [u8] = each(from_client.bytes, "".bytes, longest[..], "\u{1}".bytes)
+  message = read_request(request(piece(82, forged) + piece(82, from_relay)))
+  expect sub_options(message, 82) fails :in_pieces
+
+  joined = concat([forged, from_relay])
+  expect find_option(message, 82) == joined[..]
+  reply = answer_request(message, Header {}, [required(53, 1)], [], 1472, false)
+  expect find_option(read_reply(reply.packet), 82) == joined[..]
+  expect reply.left_out == [] and reply.not_asked_for == []
+}
+
+test "a later piece of relay information counts too, even if it's empty or far away" {
+  packet = request(concat([piece(82, from_relay), [0, 53, 1, 1], piece(82, [])]))
+  expect sub_options(read_request(packet), 82) fails :in_pieces
+}
+
+test "joined relay information can still be decoded by itself" {
+  message = read_request(request(piece(82, from_client) + piece(82, from_relay)))
+  expect read_nested(try find_option(message, 82), :plain)
+    == [sub(1, "staff/1"), sub(9, from_relay)]
+}
+
+test "relay information in one piece is read, and so are other options in several" {
+  pieces = piece(43, from_relay[..5]) + piece(82, from_relay) + piece(43, from_relay[5..])
+  message = read_request(request(pieces))
+  expect sub_options(message, each(u8(82), 43)) == [sub(1, "lab4/7"), sub(2, "sw4")]
+  expect sub_options(read_request(request(piece(82, [1]))), 82) fails :truncated
 }
 
 test "sub-options with the same code stay apart" {
