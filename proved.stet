@@ -2,6 +2,7 @@
 
 import ./dhcp {
   answer_request, find_option, pack_reply, read_reply, read_request, reply_header, size_limit,
+  sub_options,
 }
 import ./src/answering
 import ./src/answering_rules
@@ -9,7 +10,9 @@ import ./src/format
 import ./src/header { Header }
 import ./src/layout { Answer }
 import ./src/message { Message }
+import ./src/nested { BadNesting }
 import ./src/reply { Client }
+import ./src/rules
 
 // Decoding a reply gives back exactly the included values, whichever option is asked for.
 pub fn options_read_back(head: Header, answers: [Answer], client: Client, code: u8) -> Bool {
@@ -51,6 +54,27 @@ pub fn option_in_request(packet: [u8], code: u8) -> List<u8>? {
 
   request = read_request(packet) catch _ { return none }
   copy try find_option(request, code)
+}
+
+// The sub-options that a message gives for relay information never come from more than one piece,
+// and those of one well-formed piece are always given.
+pub fn fault_in_relay_information(packet: [u8], is_request: Bool) -> BadNesting? {
+  claim if format.is_message(packet, if is_request { 1 } else { 2 }) {
+    if rules.is_cut(packet, 82) {
+      result is some(:in_pieces)
+    } else if format.is_plain(format.option_value(packet, 82)) {
+      result is none
+    } else {
+      result is some(:truncated)
+    }
+  }
+
+  message = (if is_request { read_request(packet) } else { read_reply(packet) }) catch _ {
+    return none
+  }
+
+  _ = sub_options(message, 82) catch fault { return fault }
+  none
 }
 
 // A reply that starts from `reply_header` can reach the client that asked, and be known by it.
