@@ -17,6 +17,7 @@
 11. No unwanted answer is sent, or changes the packet.
 12. A boot file that the daemon put in the header is never changed, whatever option 67 says.
 13. A name that's copied to the header is the whole value of option 67, never a part of it.
+14. The sub-options that a message gives for relay information (82) never come from more than one piece.
 
 ## Other rules
 - "Required ones are placed first" means both room and order. They get room before any other, and come first in each field, with two exceptions. Relay information (82) is last, as RFC 3046 asks, and even an optional subnet mask (1) goes before the routers (3), as RFC 2132 does.
@@ -33,6 +34,7 @@
 - A reply's names have to leave room for a zero byte. A request's may fill their fields.
 - A request may leave out the end option. It's refused if it has no magic cookie, if an option runs past the end of its field, if its hardware address is said to be over 16 bytes, if option 52 isn't one byte from 0 to 3, or if option 52 or 82 is in a borrowed field.
 - Bad sub-options don't spoil a request, and are reported when they're asked for. Sub-options with the same code aren't joined.
+- Asking a message for the sub-options of an 82 that came in more than one piece fails with `in_pieces`. That goes for pieces of any size, even empty ones, and comes before `truncated`. The request is still read and answered, and the joined value can be fetched, decoded by itself and echoed.
 
 These are for `answer_request`, which applies the rules above to the echoes and the wanted answers.
 - The message type (53) counts as required, and as given first, however it's marked.

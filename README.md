@@ -67,6 +67,7 @@ out/dhcp.h explains each type and each failure.
 - List the answers most important first, since room goes by that order. The table needs a message type (53) of one byte, and can't have 61 or 82.
 - An optional answer is only wanted if the client lists it, it's in `send_anyway`, or the client lists nothing.
 - The client identifier (61) is echoed as the first optional answer. Relay information (82) is echoed unless the required answers would then have no room. It's then listed as left out, which is worth logging, since a relay may drop a reply without it.
+- `dhcp_sub_options` fails with `in_pieces` for an 82 that came in more than one piece, as any of over 255 bytes does, since the client may have written a part of it. The joined value is still echoed, and you can fetch it and give it to `dhcp_read_nested`, but don't take it for the relay's word. An 82 in one piece is only as trustworthy as the relay: the client may have written all of it, if there's no relay or the relay passes it on in place of its own.
 - `dhcp_pack_reply` doesn't see the request, and adds only option 52. With it, it's for the daemon to follow the request list, echo 61 and 82, and pass the client's real limit.
 - Older boot ROMs only read the boot file from the header. If yours has none, `dhcp_answer_request` copies a wanted option 67 there, so long as it has 1 to 127 bytes and none is zero. So don't count a string's final zero in its size, and put 67 in `send_anyway` for a ROM that doesn't list it. Optional answers then can't borrow that field.
 - The name isn't copied if the required answers or the relay information need its field, and neither list says so. To have the name whatever it costs, put it in the header yourself.
@@ -87,6 +88,7 @@ An option in a borrowed field counts as sent, and that field counts as having no
 - Every well-formed message is accepted, and nothing else is. Each option is read as one value, with its pieces from all three fields in order, and `dhcp_find_option` gives that value.
 - When a packet or a call is refused, it really has the fault that the failure names.
 - Every well-formed nested value is accepted, and nothing else is. Its sub-options come in order, each with its code, its value and its enterprise number. `dhcp_sub_options` reads 43 and 175 as padded, 82 as plain and 125 by enterprise.
+- The one exception is an 82 that came in more than one piece, for which `dhcp_sub_options` always fails with `in_pieces`. So the sub-options that it gives for relay information never come from more than one piece.
 - `dhcp_size_limit` gives the client's option 57 less 28 bytes, but never under 548. Without a two-byte 57 it gives 548.
 
 Of `dhcp_pack_reply`:

@@ -12,6 +12,7 @@ import ./src/header { Header }
 import ./src/layout { Answer }
 import ./src/message { Malformed, Message }
 import ./src/nested { BadNesting, Nesting, SubOption }
+import ./src/options
 import ./src/reply { Client, Packed, Refusal }
 import ./src/rules
 
@@ -49,7 +50,7 @@ export fn find_option(message: Message, code: u8) -> [u8]? { message.value_of(co
 
 // Returns the sub-options of option 43, 82, 125 or 175, which are borrowed from the message. There
 // are none if the option wasn't sent. A vendor may fill 43 with anything, so a failure here doesn't
-// mean that the rest of the message is bad.
+// mean that the rest of the message is bad. An 82 that came in more than one piece always fails.
 export fn sub_options(message: Message, code: u8) -> List<SubOption> fails BadNesting {
   spec whole = find_option(message, code) else []
   spec kind = match code {
@@ -61,6 +62,8 @@ export fn sub_options(message: Message, code: u8) -> List<SubOption> fails BadNe
   // They're read from the option's whole value, in the nesting that its code calls for.
   claim if code is not 43 | 82 | 125 | 175 {
     fails :unknown
+  } else if code == 82 and options.came_in_pieces(message.options, 82) {
+    fails :in_pieces
   } else if nested.is_nested(whole, kind) {
     succeeds and nested.are_sub_options_of(result, whole, kind)
   } else {
@@ -70,8 +73,11 @@ export fn sub_options(message: Message, code: u8) -> List<SubOption> fails BadNe
   claim terminates
 
   nesting = nested.nesting_of(code) else fail :unknown
-  value = message.value_of(code) else return []
-  nested.read_nested(value, nesting)
+  option = options.find(message.options, code) else return []
+
+  // A client's own 82 followed by its relay's looks just like one long value from the relay.
+  if code == codes.relay_information and option.is_in_pieces { fail :in_pieces }
+  nested.read_nested(option.value, nesting)
 }
 
 // Returns the sub-options in any value, such as a site's own option or another sub-option.

@@ -4,6 +4,7 @@ import ./codes
 import ./format
 import ./header { Borrowed, Header }
 import ./options { Joiner, Option, value_or_empty }
+import ./rules
 
 // A request or a reply. It owns its contents, so the packet's buffer can be used again.
 pub data Message {
@@ -34,11 +35,14 @@ pub type Malformed =
   // The option with this code, 52 or 82, is in a borrowed field.
   | misplaced(u8)
 
-// Whether a message has just the packet's options, each with its pieces joined in order.
+// Whether a message has just the packet's options, each with its pieces joined in order, and marked
+// if it had more than one.
 pub spec fn has_options_of(message: Message, packet: [u8]) -> Bool {
   options.has_each_code_once(message.options) and every code: u8 {
     options.has(message.options, code) == format.has_option(packet, code)
       and (code == 52 or value_or_empty(message.options, code) == format.option_value(packet, code))
+      and (code == 52
+        or options.came_in_pieces(message.options, code) == rules.is_cut(packet, code))
   }
 }
 
@@ -102,14 +106,7 @@ fn borrowed_fields(overload: [u8]) -> Borrowed fails Malformed {
 
 fn add_borrowed(field: [u8], edit found: Joiner) fails Malformed {
   claim succeeds == format.is_borrowed_field(field)
-  claim if succeeds {
-    every code: u8 {
-      options.has(found.options, code)
-          == (options.has(old found.options, code) or format.field_has(field, code))
-        and value_or_empty(found.options, code)
-          == value_or_empty(old found.options, code) + format.field_value(field, code)
-    }
-  }
+  claim if succeeds { options.adds_field(found.options, old found.options, field) }
 
   var alone = Joiner()
   add_field(field, edit alone)

@@ -8,7 +8,13 @@ pub const pad: u8 = 0
 pub const end: u8 = 255
 
 // An option that was read, with its whole value.
-pub data Option { code: u8, value: List<u8> }
+pub data Option {
+  code: u8,
+  value: List<u8>,
+
+  // Whether it came in more than one piece, counting empty ones.
+  is_in_pieces: Bool = false,
+}
 
 // The option with this code runs past the end of its field.
 pub data Truncated { code: u8 }
@@ -21,6 +27,10 @@ pub spec fn has(options: [Option], code: u8) -> Bool { find(options, code) is no
 
 pub spec fn value_or_empty(options: [Option], code: u8) -> [u8] {
   find(options, code)?.value else []
+}
+
+pub spec fn came_in_pieces(options: [Option], code: u8) -> Bool {
+  find(options, code) is some(option) and option.is_in_pieces
 }
 
 pub spec fn has_each_code_once(options: [Option]) -> Bool {
@@ -53,27 +63,39 @@ fn Joiner.add(edit self, code: u8, piece: [u8]) {
     has(@options, other) == (has(old @options, other) or other == code)
       and value_or_empty(@options, other)
         == value_or_empty(old @options, other) + if other == code { piece } else { [] }
+      and came_in_pieces(@options, other)
+        == if other == code { has(old @options, code) } else { came_in_pieces(old @options, other) }
   }
 
   if @places[code] is some(at) {
     @options[at].value.extend(piece)
+    @options[at].is_in_pieces = true
   } else {
     @places[code] = @options.size
     @options.push(Option { code, value: piece })
   }
 }
 
+// Whether some options are the earlier ones, joined with all of a field's pieces.
+pub spec fn adds_field(options: [Option], earlier: [Option], field: [u8]) -> Bool {
+  every code: u8 {
+    has(options, code) == (has(earlier, code) or field_has(field, code))
+      and value_or_empty(options, code) == value_or_empty(earlier, code) + field_value(field, code)
+      and came_in_pieces(options, code) == will_be_in_pieces(earlier, field, code)
+  }
+}
+
+spec fn will_be_in_pieces(earlier: [Option], field: [u8], code: u8) -> Bool {
+  came_in_pieces(earlier, code)
+    or (has(earlier, code) and field_has(field, code))
+    or precedes(field, code, code)
+}
+
 // Adds a field's options to `found`, and joins each to any earlier pieces. The field may stop
 // without `end`, since some clients leave it out and that has only one meaning.
 pub fn read_field(field: [u8], edit found: Joiner) fails Truncated {
   claim succeeds == is_field(field)
-  claim if succeeds {
-    every code: u8 {
-      has(found.options, code) == (has(old found.options, code) or field_has(field, code))
-        and value_or_empty(found.options, code)
-          == value_or_empty(old found.options, code) + field_value(field, code)
-    }
-  }
+  claim if succeeds { adds_field(found.options, old found.options, field) }
 
   var rest = field
   while rest.first() is some(code) and code != end {
@@ -86,6 +108,11 @@ pub fn read_field(field: [u8], edit found: Joiner) fails Truncated {
     invariant every other: u8 {
       value_or_empty(found.options, other) + field_value(rest, other)
         == value_or_empty(old found.options, other) + field_value(field, other)
+    }
+
+    invariant every other: u8 {
+      will_be_in_pieces(found.options, rest, other)
+        == will_be_in_pieces(old found.options, field, other)
     }
 
     if code == pad {

@@ -46,6 +46,12 @@ test "pieces are joined from the options, then the boot file, and then the serve
   expect message.header.boot_file.is_empty() and message.header.server_name.is_empty()
 }
 
+test "an option is marked if it came in more than one piece, in one field or in several" {
+  packet = request([52, 1, 1, 6, 0, 12, 0, 6, 0, 15, 0], file: [17, 0, 12, 0, 43, 0, 43, 0])
+  expect read_request(packet).options.map(option => (option.code, option.is_in_pieces))
+    == [(6, true), (12, true), (15, false), (17, false), (43, true)]
+}
+
 test "only the fields that option 52 names are read as options" {
   (overload, value) = each((u8(0), "a"), (1, "ab"), (2, "ac"))
   packet = request([12, 1, 'a', 52, 1, overload], file: [12, 1, 'b'], sname: [12, 1, 'c'])

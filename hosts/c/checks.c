@@ -102,6 +102,14 @@ static dhcp_Message request_filled_with(uint8_t code) {
   return request.ok;
 }
 
+static void check_longest_relay_information(void) {
+  dhcp_Message request = request_filled_with(82);
+  dhcp_SubOptionListOrBadNesting nested = dhcp_sub_options(&request, 82);
+  EXPECT(nested.kind == dhcp_SubOptionListOrBadNesting_failed && nested.failed == dhcp_BadNesting_in_pieces);
+  EXPECT(dhcp_BadNesting_truncated == 1 && dhcp_BadNesting_in_pieces == 2);
+  dhcp_drop_Message(&request);
+}
+
 // The table has the message type, and then every other code that it may, with values of this size.
 // Option 67 is all zeros, which can't be a name, so both of the header's fields can be borrowed.
 static void time_answering(const char *name, uint8_t filler, size_t size, uint16_t max_payload, size_t included) {
@@ -226,6 +234,7 @@ int main(void) {
 
   check_refusals();
   check_largest_request();
+  check_longest_relay_information();
   check_damaged_requests();
 
   dhcp_Client smallest = {.size_limit = 548}, largest = {.size_limit = MAX_PAYLOAD, .joins_pieces = true};

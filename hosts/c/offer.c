@@ -18,7 +18,7 @@ static void show_request(const dhcp_Message *request) {
 
     dhcp_SubOptionListOrBadNesting nested = dhcp_sub_options(request, code);
     if (nested.kind == dhcp_SubOptionListOrBadNesting_failed) {
-      if (nested.failed == dhcp_BadNesting_truncated) puts("    its sub-options can't be read");
+      if (nested.failed != dhcp_BadNesting_unknown) puts("    its sub-options can't be read");
       continue;
     }
     for (size_t j = 0; j < nested.ok.size; j++) {
