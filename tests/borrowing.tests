@@ -89,6 +89,21 @@ test "the mask, the message type and relay information never leave the options f
   ).left_out == [code]
 }
 
+const named = Header { boot_file: copy "pxelinux.0".bytes }
+
+test "an optional lease time or server's address is left out rather than moved" {
+  code = each(u8(51), 54)
+  others = [required(53, 1), required(121, 250), required(17, 45)]
+  packed = pack_reply(named, others + [optional(code, 4), optional(6, 4)], smallest)
+  expect packed.left_out == [code]
+  expect packed.packet.size == 546 and server_name_pieces(packed.packet) == [(6, 4)]
+}
+
+test "there's no reply if required ones would have to move" {
+  others = [required(53, 1), required(121, 227), required(17, 70)]
+  expect pack_reply(named, others + [required(54, 4), required(51, 4)], smallest) fails :no_room
+}
+
 test "every other code may use either borrowed field" {
   for code in 2..255 {
     if code is 52 | 53 | 82 { continue }

@@ -101,6 +101,28 @@ test "relay information can move a required answer into the header" {
   expect server_name_pieces(reply.packet) == [(43, 40)] and reply.left_out == []
 }
 
+test "relay information moves other answers, and not the server's address or the lease time" {
+  table = [
+    required(53, 1),
+    required(121, 208),
+    required(17, 60),
+    required(6, 8),
+    required(54, 4),
+    required(51, 4),
+  ]
+  reply = answered([optional(82, 13)], table)
+  expect option_codes(reply.packet) == [53, 121, 17, 54, 51, 52, 82]
+  expect reply.packet.size == 546 and server_name_pieces(reply.packet) == [(6, 8)]
+  expect reply.left_out == [] and reply.not_asked_for == []
+}
+
+test "relay information is left out if only moving those two would make room for it" {
+  table = [required(53, 1), required(121, 208), required(17, 70), required(54, 4), required(51, 4)]
+  reply = answered([optional(82, 13)], table)
+  expect reply.packet.size == 538 and option_codes(reply.packet) == [53, 121, 17, 54, 51]
+  expect reply.left_out == [82] and reply.not_asked_for == []
+}
+
 test "echoes that have no room don't cost the client its reply" {
   options = [optional(61, 256), optional(82, 60)]
   reply = answered(options, full_table())
