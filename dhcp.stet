@@ -175,6 +175,12 @@ export fn answer_request(
   // pieces gets each option in one.
   claim if succeeds { answering_rules.is_readable(result.packet, filled_in, takes) }
 
+  // A client that never reads borrowed fields misses no part of the server's address or the lease
+  // time.
+  claim if succeeds {
+    not rules.is_moved(result.packet, 54) and not rules.is_moved(result.packet, 51)
+  }
+
   // A boot file that the daemon put in the header is never changed.
   claim if succeeds and head.boot_file.size > 0 { header.is_header_of(head, result.packet) }
 
@@ -276,6 +282,12 @@ export fn pack_reply(head: Header, answers: [Answer], client: Client) -> Packed 
   claim if succeeds {
     not format.precedes(format.main_options(result.packet), 3, 1)
       and not rules.is_moved(result.packet, 1)
+  }
+
+  // A client that never reads borrowed fields misses no part of the server's address or the lease
+  // time.
+  claim if succeeds {
+    not rules.is_moved(result.packet, 54) and not rules.is_moved(result.packet, 51)
   }
 
   // A client that may not join pieces gets each option in one. It never sees relay information.

@@ -43,7 +43,7 @@ pub fn needs_pieces(answer: Answer, joins_pieces: Bool) -> Bool {
 // Returns whether an answer has to be in the options field.
 fn is_pinned(answer: Answer, case: Case) -> Bool {
   required_fit = case.answers.filter(other => other.is_required).sum(cost) <= free_bytes(case)[0]
-  answer.code is 1 | 53 | 82
+  answer.code is 1 | 51 | 53 | 54 | 82
     or answer.value.is_empty()
     or (answer.is_required and required_fit)
     or case.kept_codes.has(answer.code)
@@ -111,7 +111,8 @@ pub fn has_room(answers: [Answer], case: Case) -> Bool {
 fn random_codes(edit rng: random.Rng, count: Int) -> List<u8> {
   var codes = List<u8>()
   while codes.size < count {
-    code = u8(if rng.below(3) == 0 { [1, 3, 53, 82][rng.below(4)] } else { 1 + rng.below(254) })
+    special = [1, 3, 51, 53, 54, 82]
+    code = u8(if rng.below(2) == 0 { special[rng.below(special.size)] } else { 1 + rng.below(254) })
     if code != 52 { codes.push_unique(code) }
   }
 
