@@ -18,12 +18,13 @@
 12. A boot file that the daemon put in the header is never changed, whatever option 67 says.
 13. A name that's copied to the header is the whole value of option 67, never a part of it.
 14. The sub-options that a message gives for relay information (82) never come from more than one piece.
+15. The server's address (54) and the lease time (51) are never in a borrowed field, whole or in part.
 
 ## Other rules
 - "Required ones are placed first" means both room and order. They get room before any other, and come first in each field, with two exceptions. Relay information (82) is last, as RFC 3046 asks, and even an optional subnet mask (1) goes before the routers (3), as RFC 2132 does.
 - If the required answers fit in the options field they stay there, even where moving one would make room for an optional one, since some clients never read borrowed fields. Once they overflow it by themselves, an optional answer may move more of them into the header.
 - If the daemon's required answers don't all fit, there's no reply.
-- The subnet mask (1), the message type (53), relay information (82) and empty values are never put in a borrowed field. So an optional mask can be left out while the routers are sent, and a required empty option can cost a reply that one with a byte in it would have fitted.
+- The subnet mask (1), the lease time (51), the message type (53), the server's address (54), relay information (82) and empty values are never put in a borrowed field. That doesn't make them required. So an optional mask can be left out while the routers are sent, and a required 51, 54 or empty option can cost relay information, or a reply, that another option would have left room for.
 - Options 66 and 67 don't reserve a header field. Only a name in the field does, including one that `answer_request` copies there.
 - A value of up to 255 bytes is only cut if the daemon sets `joins_pieces`.
 - Without `joins_pieces`, an optional answer of over 255 bytes is listed as left out, and the packet is the same as if it hadn't been given. A required one gets the refusal `needs_pieces`, which names the first given. That comes before `no_room`, and after every other refusal. Relay information (82) is exempt at any size, since the client never sees it.

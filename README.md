@@ -28,6 +28,7 @@ void answer(dhcp_Bytes received, void send_reply(const uint8_t *data, size_t siz
   dhcp_Answer answers[] = {
     {.code = 53, .value = {(const uint8_t[]){2}, 1}, .is_required = true},
     {.code = 54, .value = {(const uint8_t[]){10, 0, 0, 1}, 4}, .is_required = true},
+    {.code = 51, .value = {(const uint8_t[]){0, 0, 0x70, 0x80}, 4}, .is_required = true},  // 8 hours.
     {.code = 6, .value = {(const uint8_t[]){10, 0, 0, 3}, 4}},
     {.code = 209, .value = {(const uint8_t *)"pxelinux.cfg/lab", 16}},
   };
@@ -36,7 +37,7 @@ void answer(dhcp_Bytes received, void send_reply(const uint8_t *data, size_t siz
   uint16_t max_payload = 1472;  // One Ethernet frame.
   bool joins_pieces = false;
   dhcp_AnsweredOrRefusal reply = dhcp_answer_request(
-      &request.ok, &header, (dhcp_AnswerSlice){answers, 4}, send_anyway, max_payload, joins_pieces);
+      &request.ok, &header, (dhcp_AnswerSlice){answers, 5}, send_anyway, max_payload, joins_pieces);
   dhcp_drop_Message(&request.ok);
   if (reply.kind == dhcp_AnsweredOrRefusal_failed) {
     fprintf(stderr, "no reply (reason %d)\n", reply.failed.kind);
@@ -66,6 +67,7 @@ out/dhcp.h explains each type and each failure.
 
 - List the answers most important first, since room goes by that order. The table needs a message type (53) of one byte, and can't have 61 or 82.
 - An optional answer is only wanted if the client lists it, it's in `send_anyway`, or the client lists nothing.
+- The server's address (54) and the lease time (51) never go in a borrowed field. They're only required if you mark them so.
 - The client identifier (61) is echoed as the first optional answer. Relay information (82) is echoed unless the required answers would then have no room. It's then listed as left out, which is worth logging, since a relay may drop a reply without it.
 - `dhcp_sub_options` fails with `in_pieces` for an 82 that came in more than one piece, as any of over 255 bytes does, since the client may have written a part of it. The joined value is still echoed, and you can fetch it and give it to `dhcp_read_nested`, but don't take it for the relay's word. An 82 in one piece is only as trustworthy as the relay: the client may have written all of it, if there's no relay or the relay passes it on in place of its own.
 - `dhcp_pack_reply` doesn't see the request, and adds only option 52. With it, it's for the daemon to follow the request list, echo 61 and 82, and pass the client's real limit.
@@ -102,7 +104,7 @@ Of `dhcp_pack_reply`:
 - An optional answer is left out exactly when it's too long for the client, or there's no way to send it beside the required answers and the earlier ones that were included. That counts every permitted way to move and cut them, to the last byte.
 - In each field, required answers come first, then the others, then option 52 and then relay information (82). Each group is in the order given. The one exception is the subnet mask (1), which moves up to just before the routers (3) if it would follow them.
 - If both are sent, the routers never come before the subnet mask. An optional mask can still be left out while the routers are sent.
-- Required answers stay in the options field if they all fit there. Options 1, 53 and 82 and empty values always do. No field is borrowed if what's included fits without it.
+- Required answers stay in the options field if they all fit there. Options 1, 51, 53, 54 and 82 and empty values always do. No field is borrowed if what's included fits without it.
 
 Of `dhcp_answer_request`:
 
@@ -115,7 +117,7 @@ Of `dhcp_answer_request`:
 - If the header has no boot file, a wanted 67 is copied there exactly when it has 1 to 127 bytes, none is zero, and the name wouldn't cost the client its reply or its relay information. It can cost optional answers, and 61.
 - When the name is copied, the packet and both lists are the same as if the daemon had put it in the header itself.
 - The rules of `dhcp_pack_reply` for what's left out, moved and cut hold of the echoes and the wanted answers. 53 counts as the first required answer, and 61 as the first optional one.
-- Relay information that's sent counts as required too. So it can push the daemon's required answers, such as the lease time (51), into a borrowed field, even if they'd fit in the options field without it.
+- Relay information that's sent counts as required too. So it can push the daemon's required answers, such as the root path (17), into a borrowed field, even if they'd fit in the options field without it. But no part of the server's address (54) or the lease time (51) is ever in one.
 - Each field has the required answers, then 61, then the optional ones that the client listed by first mention, then the rest as given, then 52 and then 82. Only the subnet mask moves up.
 
 The proofs stop at the C interface, and don't cover running out of memory, what the library asks of the system, or how long a call takes. No rule relies on a check at run time.

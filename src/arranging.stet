@@ -150,8 +150,10 @@ fn freedom_of(answer: Answer, required_fit: Bool, joins_pieces: Bool) -> Freedom
   is_pinned = answer.code is codes.subnet_mask | codes.message_type | codes.relay_information
   if is_pinned or answer.value.is_empty() { return :stays }
 
-  // Some clients never look in the header, so required answers don't go there for an optional
-  // one's sake.
+  // Some clients never look in the header, and can't use an offer that lacks either of these.
+  if answer.code is codes.server_identifier | codes.lease_time { return :stays }
+
+  // For the same clients, required answers don't go there for an optional one's sake.
   if answer.is_required and required_fit { return :stays }
 
   // A client that doesn't join pieces would take part of a value for all of it.

@@ -3,8 +3,10 @@
 pub const subnet_mask: u8 = 1
 pub const routers: u8 = 3
 pub const vendor_specific: u8 = 43
+pub const lease_time: u8 = 51
 pub const overload: u8 = 52
 pub const message_type: u8 = 53
+pub const server_identifier: u8 = 54
 pub const request_list: u8 = 55
 pub const max_message_size: u8 = 57
 pub const client_identifier: u8 = 61

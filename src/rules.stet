@@ -70,7 +70,9 @@ pub spec fn is_in_given_order(codes: [u8], answers: [Answer]) -> Bool {
 
 // Whether an answer has to be in the options field, where every client and relay looks.
 pub spec fn must_stay(answer: Answer, required_fit: Bool) -> Bool {
-  answer.code is 1 | 53 | 82 or answer.value.size == 0 or (answer.is_required and required_fit)
+  answer.code is 1 | 51 | 53 | 54 | 82
+    or answer.value.size == 0
+    or (answer.is_required and required_fit)
 }
 
 // Long relay information goes in pieces for any client, since only the relay reads it.

@@ -77,8 +77,8 @@ test "required answers fit where taking the first field with room would fail" {
   _ = packed_whole([required(12, 60), required(15, 120), required(17, 150), required(43, 150)])
 }
 
-test "the mask, the message type and relay information never leave the options field" {
-  code = each(u8(1), 53, 82)
+test "options 1, 51, 53, 54 and 82 never leave the options field" {
+  code = each(u8(1), 51, 53, 54, 82)
   answers = [optional(17, 200), optional(43, 100), optional(code, 20)]
   packet = packed_whole(answers)
   expect option_pieces(packet).has((Int(code), 20)) and boot_file_pieces(packet) == [(43, 100)]
@@ -106,7 +106,7 @@ test "there's no reply if required ones would have to move" {
 
 test "every other code may use either borrowed field" {
   for code in 2..255 {
-    if code is 52 | 53 | 82 { continue }
+    if code is 51..=54 | 82 { continue }
     others = [required(1, 200), required(53, 100)]
     expect boot_file_pieces(packed_whole(others + [optional(u8(code), 4)])) == [(code, 4)]
 
@@ -157,6 +157,7 @@ test "a short value isn't cut if it can move whole" {
   expect boot_file_pieces(packet) == [(6, 100)]
 }
 
-test "long relay information isn't cut across fields" {
-  expect pack_reply(Header {}, [optional(82, 400)], joiner).left_out == [82]
+test "those that have to stay aren't cut across fields, however long" {
+  code = each(u8(51), 54, 82)
+  expect pack_reply(Header {}, [optional(code, 400)], joiner).left_out == [code]
 }
