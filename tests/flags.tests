@@ -1,0 +1,49 @@
+// The broadcast flag, without which a relay may not get a refusal (DHCPNAK) to its client.
+
+import /dhcp { answer_request, pack_reply, read_reply }
+import /src/header { Header }
+import /src/layout { Answer }
+import /src/reply { Client }
+import ./answers { required }
+import ./packets { option_codes }
+import ./requests { request_with }
+
+const relayed = Header { relay_address: [10, 4, 0, 1] }
+
+fn table_for(message_type: [u8]) -> List<Answer> {
+  [Answer { code: 53, value: message_type, is_required: true }, required(54, 4)]
+}
+
+// The request's own header has a relay address and the broadcast flag, and neither should count.
+fn sent_header(head: Header, answers: [Answer]) -> Header {
+  reply = answer_request(request_with([]), head, answers, [], 1472, false)
+  expect option_codes(reply.packet) == [53, 54]
+    and reply.left_out == []
+    and reply.not_asked_for == []
+  read_reply(reply.packet).header
+}
+
+test "a refusal behind a relay is broadcast, and keeps its other flags" {
+  cases: List<(u16, u16)> = [(0, 0x8000), (1, 0x8001), (0x8000, 0x8000), (0x7fff, 0xffff)]
+  for (given, sent) in cases {
+    expect sent_header(Header { ..relayed, flags: given }, table_for([6]))
+      == Header { ..relayed, flags: sent }
+  }
+}
+
+test "that goes for any relay, and wherever the table has its message type" {
+  var head = Header {}
+  head.relay_address[each(0..4)] = 1
+  expect sent_header(head, [required(54, 4), Answer { code: 53, value: [6] }]).flags == 0x8000
+}
+
+test "any other reply keeps its flags" {
+  flags = each(u16(0), 0x8000)
+  expect sent_header(Header { flags }, table_for([6])).flags == flags
+  expect sent_header(Header { ..relayed, flags }, table_for([each(u8(2), 5)])).flags == flags
+}
+
+test "pack_reply changes no flag" {
+  packed = pack_reply(relayed, table_for([6]), Client { size_limit: 548 })
+  expect read_reply(packed.packet).header == relayed
+}
