@@ -181,6 +181,15 @@ export fn answer_request(
     not rules.is_moved(result.packet, 54) and not rules.is_moved(result.packet, 51)
   }
 
+  // A refusal (DHCPNAK) that goes to a relay has the broadcast flag, and no other flag is changed.
+  claim if succeeds {
+    if format.option_value(result.packet, 53) == [6] and result.packet[24..28] != [0, 0, 0, 0] {
+      big_endian(result.packet[10..12]) == 0x8000 + head.flags % 0x8000
+    } else {
+      big_endian(result.packet[10..12]) == head.flags
+    }
+  }
+
   // A boot file that the daemon put in the header is never changed.
   claim if succeeds and head.boot_file.size > 0 { header.is_header_of(head, result.packet) }
 

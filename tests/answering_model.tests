@@ -7,7 +7,7 @@ import /src/answering { Answered }
 import /src/header { Header }
 import /src/layout { Answer }
 import /src/message { Message }
-import ./answers { optional, required }
+import ./answers { optional }
 import ./model { Case, has_room, needs_pieces }
 import ./packets { boot_file_pieces, option_pieces, server_name_pieces }
 import ./requests { listing, request_with }
@@ -29,10 +29,21 @@ fn random_list(edit rng: random.Rng, table: [Answer], most: Int) -> List<u8> {
   list
 }
 
+// An offer, an acknowledgment and a refusal.
+const message_types: List<u8> = [2, 5, 6]
+
 fn random_call(edit rng: random.Rng) -> Call {
   var case = model.random_case(edit rng), echoes = List<Answer>()
   case.answers.retain(answer => answer.code is not 53 | 61 | 82)
-  message_type = Answer { ..optional(53, 1), is_required: rng.below(2) == 0 }
+  case.head.flags = u16(rng.below(0x1_0000))
+  case.head.relay_address[rng.below(4)] = u8(rng.below(3))
+  at = rng.below(message_types.size)
+  message_type = Answer {
+    code: 53,
+    value: message_types[at..at + 1],
+    is_required: rng.below(2) == 0,
+  }
+
   case.answers.insert(rng.below(case.answers.size + 1), message_type)
 
   // A mask and routers are only both in a few of the packer's cases.
@@ -150,9 +161,11 @@ fn sent_header(case: Case) -> Header {
 fn check(call: Call) {
   table = call.case.answers
   wanted = table.filter(answer => not is_unwanted(answer, call))
+  message_type = table.first_where(answer => answer.code == 53) else panic("it's always drawn")
   own = Case {
     ..call.case,
-    answers: [required(53, 1)] + wanted.filter(answer => answer.code != 53),
+    answers: [Answer { ..message_type, is_required: true }]
+      + wanted.filter(answer => answer.code != 53),
   }
 
   own_required = own.answers.filter(answer => answer.is_required)
@@ -174,6 +187,8 @@ fn check(call: Call) {
   }
 
   case.head = sent_header(case)
+  is_relayed = case.head.relay_address.any(byte => byte != 0)
+  if message_type.value == [6] and is_relayed { case.head.flags |= 0x8000 }
   model.check(case)
   by_hand = pack_reply(case.head, case.answers, case.client)
   reply = answered(call, table)
