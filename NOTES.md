@@ -42,6 +42,7 @@ These are for `answer_request`, which applies the rules above to the echoes and 
 - An optional answer is wanted if its code is in the request list (55) or the send-anyway list, or if the request list is missing or empty. The rest are listed as not asked for, in the order given, whatever their size. Listed codes that have no answer are ignored.
 - If the header has no boot file, a wanted option 67 is copied there, so long as it has 1 to 127 bytes and none is zero. The reply and both lists are then as if the daemon had put the name there. So it can take the room of optional answers, even 61, earlier ones or 67 itself, and stays in the header if 67 is left out.
 - The name isn't copied if the required answers need its field, or if relay information (82) would be sent without the name and left out with it. The reply is then packed with the header as given, and neither list says so.
+- If the table's message type is 6 (DHCPNAK) and the given header's relay address isn't 0.0.0.0, the reply has the broadcast flag (0x8000) set. Every other flag is as given, and `pack_reply` changes none. What a refusal carries is the daemon's choice.
 - The client identifier (61) and relay information (82) go back byte for byte, asked for or not, even if empty or badly nested. 61 counts as the first optional answer. 82 counts as required, so it can move required answers into the header. If there's no room for them even so, the reply is packed as if the request had no 82.
 - Room goes by the daemon's order. The left-out list has 82, then 61, then the others in the order given.
 - Each field has the required answers as given, then 61, then the optional answers in the request list by first mention, then the other optional ones as given, then 52 and then 82. The subnet mask still moves up to just before the routers.

@@ -66,11 +66,13 @@ void answer(dhcp_Bytes received, void send_reply(const uint8_t *data, size_t siz
 out/dhcp.h explains each type and each failure.
 
 - List the answers most important first, since room goes by that order. The table needs a message type (53) of one byte, and can't have 61 or 82.
+- The library doesn't choose answers by the kind of reply. A refusal (DHCPNAK) needs its own table, of 53, 54 and perhaps a message (56), and a header with no address for the client and no boot file. The reply to a DHCPINFORM mustn't have a lease time (51).
+- If the message type is 6 (DHCPNAK) and the header has a relay address, `dhcp_answer_request` sets the broadcast flag (0x8000), so that the relay can reach the client.
 - An optional answer is only wanted if the client lists it, it's in `send_anyway`, or the client lists nothing.
 - The server's address (54) and the lease time (51) never go in a borrowed field. They're only required if you mark them so.
 - The client identifier (61) is echoed as the first optional answer. Relay information (82) is echoed unless the required answers would then have no room. It's then listed as left out, which is worth logging, since a relay may drop a reply without it.
 - `dhcp_sub_options` fails with `in_pieces` for an 82 that came in more than one piece, as any of over 255 bytes does, since the client may have written a part of it. The joined value is still echoed, and you can fetch it and give it to `dhcp_read_nested`, but don't take it for the relay's word. An 82 in one piece is only as trustworthy as the relay: the client may have written all of it, if there's no relay or the relay passes it on in place of its own.
-- `dhcp_pack_reply` doesn't see the request, and adds only option 52. With it, it's for the daemon to follow the request list, echo 61 and 82, and pass the client's real limit.
+- `dhcp_pack_reply` doesn't see the request, and adds only option 52. With it, it's for the daemon to follow the request list, echo 61 and 82, set a refusal's broadcast flag, and pass the client's real limit.
 - Older boot ROMs only read the boot file from the header. If yours has none, `dhcp_answer_request` copies a wanted option 67 there, so long as it has 1 to 127 bytes and none is zero. So don't count a string's final zero in its size, and put 67 in `send_anyway` for a ROM that doesn't list it. Optional answers then can't borrow that field.
 - The name isn't copied if the required answers or the relay information need its field, and neither list says so. To have the name whatever it costs, put it in the header yourself.
 - `dhcp_pack_reply` copies no name, and neither call copies option 66. A field with no name in it may be borrowed, even if option 66 or 67 is among the answers.
@@ -108,7 +110,8 @@ Of `dhcp_pack_reply`:
 
 Of `dhcp_answer_request`:
 
-- A reply is well formed, has its header (with any boot file that's copied) and its end options, and is no larger than `dhcp_size_limit` or `max_payload`. Its routers never come before its subnet mask, and unless `joins_pieces` is set, every option but 82 is in one piece.
+- A reply is well formed, has its header (with any boot file that's copied and any flag that's set) and its end options, and is no larger than `dhcp_size_limit` or `max_payload`. Its routers never come before its subnet mask, and unless `joins_pieces` is set, every option but 82 is in one piece.
+- A reply of type 6 with a relay address has the broadcast flag. Apart from that, a reply's flags are as given.
 - Nothing that a request lists or carries to be echoed can cost it its reply. A bad limit, header or code is refused first, even in an unwanted answer, then a table with no one-byte message type, and then the first required answer that's too long for the client. Any other call gets a reply exactly when there's a way to send the daemon's own required answers.
 - Each answer and each echo is in the reply, byte for byte, or on exactly one of the two lists, and there's no other option but 52. The required answers and the message type are always in the reply.
 - The not-asked-for list is just the unwanted answers, in the order given. Taking them out of the table leaves the packet the same.

@@ -141,6 +141,9 @@ export fn reply_header(request: Message) -> Header {
 // If the header has no boot file, a wanted option 67 goes there as well, so long as it has 1 to 127
 // bytes and none is zero. It isn't copied if the required answers or the relay information could
 // then no longer be sent.
+//
+// A refusal (DHCPNAK), whose message type is 6, gets the broadcast flag if the header has a relay
+// address.
 export fn answer_request(
   request: Message,
   head: Header,
@@ -168,11 +171,16 @@ export fn answer_request(
   }
 
   spec without_relay = answering_rules.wanted(request, answers, send_anyway)
-  spec filled_in = answering_rules.sent_header(request, head, without_relay, takes)
+  spec flags = answering_rules.sent_flags(head, without_relay)
+  spec flagged = Header { ..head, flags }
+  spec filled_in = Header {
+    ..answering_rules.sent_header(request, head, without_relay, takes),
+    flags,
+  }
 
   // A reply is well formed, is within both limits, and has the header that was given, with any boot
-  // file that's copied. Its routers never precede its subnet mask, and a client that may not join
-  // pieces gets each option in one.
+  // file that's copied and any flag that's set. Its routers never precede its subnet mask, and a
+  // client that may not join pieces gets each option in one.
   claim if succeeds { answering_rules.is_readable(result.packet, filled_in, takes) }
 
   // A client that never reads borrowed fields misses no part of the server's address or the lease
@@ -191,13 +199,13 @@ export fn answer_request(
   }
 
   // A boot file that the daemon put in the header is never changed.
-  claim if succeeds and head.boot_file.size > 0 { header.is_header_of(head, result.packet) }
+  claim if succeeds and head.boot_file.size > 0 { header.is_header_of(flagged, result.packet) }
 
-  // The header only ever gains a name that's the whole value of a wanted option 67.
-  claim if succeeds and not header.is_header_of(head, result.packet) {
+  // The only name that the header ever gains is the whole value of a wanted option 67.
+  claim if succeeds and not header.is_header_of(flagged, result.packet) {
     not result.not_asked_for.has(67) and any answer in answers {
       answer.code == 67
-        and header.is_header_of(Header { ..head, boot_file: answer.value }, result.packet)
+        and header.is_header_of(Header { ..flagged, boot_file: answer.value }, result.packet)
     }
   }
 
@@ -243,7 +251,8 @@ export fn answer_request(
   answering.check_table(head, answers, client)
   proof answering.wanted_are_valid(request, answers, send_anyway, joins_pieces)
   wanted = answering.wanted(request, answers, send_anyway)
-  sent_head = answering.with_boot_file(request, head, wanted, client)
+  var sent_head = answering.with_boot_file(request, head, wanted, client)
+  sent_head.flags = answering.flags_for(head, wanted)
   proof answering.name_is_from_table(request, head, answers, send_anyway, client)
   packed = answering.pack(request, sent_head, wanted, client)
   answered = Answered {

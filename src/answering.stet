@@ -11,6 +11,9 @@ import ./message { Message }
 import ./reply { Client, Packed, Refusal }
 import ./rules
 
+// The message type that refuses a client's request.
+const dhcp_nak: u8 = 6
+
 // A reply that's ready to send, and the codes of what isn't in it.
 pub data Answered {
   // The UDP payload.
@@ -102,6 +105,16 @@ pub fn with_boot_file(request: Message, head: Header, wanted: [Answer], client: 
   named = Header { ..head, boot_file: name }
   proof name_only_takes_room(request, head, named, wanted, client)
   if reply.has_room(named, required, client) { named } else { head }
+}
+
+// A client that's refused may not have the address that it thinks it has, so its relay has to
+// broadcast the refusal (RFC 2131, section 4.3.2).
+pub fn flags_for(head: Header, wanted: [Answer]) -> u16 {
+  claim result == answering_rules.sent_flags(head, wanted)
+
+  is_nak = wanted.any(answer => answer.code == codes.message_type and answer.value == [dhcp_nak])
+  is_relayed = head.relay_address != [0, 0, 0, 0]
+  if is_nak and is_relayed { head.flags | header.broadcast_flag } else { head.flags }
 }
 
 fn relay_echo(request: Message) -> Answer? {

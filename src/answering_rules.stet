@@ -55,8 +55,19 @@ pub spec fn unwanted_codes(request: Message, answers: [Answer], send_anyway: [u8
 
 // ## The header
 
-// The header that's sent. An empty boot file is filled from a wanted option 67 that can be a name,
-// so long as the required answers still have room, and so does relay information if it had any.
+// The flags that are sent. A refusal (DHCPNAK) behind a relay gains the broadcast flag.
+pub spec fn sent_flags(head: Header, answers: [Answer]) -> u16 {
+  is_nak = any answer in answers { answer.code == 53 and answer.value == [6] }
+  if is_nak and head.relay_address != [0, 0, 0, 0] {
+    0x8000 + head.flags % 0x8000
+  } else {
+    head.flags
+  }
+}
+
+// The header that's sent, apart from its flags. An empty boot file is filled from a wanted option
+// 67 that can be a name, so long as the required answers still have room, and so does relay
+// information if it had any.
 pub spec fn sent_header(
   request: Message,
   head: Header,

@@ -16,6 +16,9 @@ pub const options_at = 240
 // These bytes tell DHCP's options from whatever else a BOOTP message might end with.
 pub const cookie: [u8; 4] = [99, 130, 83, 99]
 
+// This asks a relay to broadcast the reply on the client's network.
+pub const broadcast_flag: u16 = 0x8000
+
 // A message's header, with RFC 2131's name for each field. Numbers are in the machine's byte order,
 // and addresses are as they're sent.
 pub data Header {
