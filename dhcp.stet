@@ -259,6 +259,7 @@ export fn answer_request(
     packet: packed.packet,
     left_out: packed.left_out,
     not_asked_for: answering.not_asked_for(request, answers, send_anyway),
+    boot_file_not_in_header: false,
   }
 
   proof answering.table_is_accounted_for(answered, request, answers, send_anyway)

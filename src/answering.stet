@@ -25,6 +25,10 @@ pub data Answered {
 
   // The optional answers that weren't wanted, in the order given.
   not_asked_for: List<u8>,
+
+  // Whether option 67 was wanted but the reply's header has no boot file, whatever the reason. An
+  // older boot ROM won't boot from such a reply.
+  boot_file_not_in_header: Bool,
 }
 
 // Checks the answers that aren't wanted too, so that a bad table fails for every client alike.

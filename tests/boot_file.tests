@@ -152,3 +152,50 @@ test "the identifier is optional, so the name can take its room" {
   reply = answered([optional(61, 70)], nearly_full(pxelinux))
   expect boot_file_in(reply.packet) == "pxelinux.0" and reply.left_out == [61]
 }
+
+test "the daemon is told when relay information keeps the name out of the header" {
+  head = Header { server_name: copy "boot".bytes }
+  table = [
+    required(53, 1),
+    required(54, 4),
+    required(51, 4),
+    Answer { ..pxelinux, is_required: true },
+    required(121, 208),
+    required(17, 60),
+  ]
+  direct = answered([], table, head)
+  expect direct.packet.size == 540 and boot_file_in(direct.packet) == "pxelinux.0"
+  expect has_everything(direct) and not direct.boot_file_not_in_header
+
+  relayed = answered([optional(82, 13)], table, head)
+  expect relayed.packet.size == 496 and boot_file_pieces(relayed.packet) == [(17, 60)]
+  expect has_everything(relayed) and relayed.boot_file_not_in_header
+}
+
+test "it's told of a value that can't be a name, if that's wanted and the header has none" {
+  too_long = "a".repeat(128)
+  value: Str = each("pxelinux.0\u{0}", too_long[..], "")
+  table = [required(53, 1), Answer { code: 67, value }]
+  wanted = answered([], table)
+  expect has_everything(wanted) and wanted.boot_file_not_in_header
+
+  unwanted = answered([listing([1, 3])], table)
+  expect unwanted.not_asked_for == [67] and not unwanted.boot_file_not_in_header
+
+  named = answered([], table, Header { boot_file: copy "rescue.0".bytes })
+  expect has_everything(named) and not named.boot_file_not_in_header
+}
+
+test "leaving out option 67 only counts if its name isn't in the header either" {
+  table = [required(53, 1), required(121, 255), required(17, 45)]
+  copied = answered([], table + [pxelinux])
+  expect copied.left_out == [67] and not copied.boot_file_not_in_header
+
+  too_long = answered([], table + [optional(67, 256)])
+  expect too_long.left_out == [67] and too_long.boot_file_not_in_header
+}
+
+test "a table without option 67 has no boot file to miss" {
+  reply = answered(each([listing([67])], [listing([])]), [required(53, 1)], send_anyway: [67])
+  expect has_everything(reply) and not reply.boot_file_not_in_header
+}
