@@ -209,6 +209,15 @@ export fn answer_request(
     }
   }
 
+  // The daemon is told exactly when option 67 is wanted and the boot file field is blank or holds
+  // options.
+  claim if succeeds {
+    result.boot_file_not_in_header
+      == (answers.any(answer => answer.code == 67)
+        and not result.not_asked_for.has(67)
+        and (result.packet[108] == 0 or format.overload_of(result.packet) is 1 | 3))
+  }
+
   // Each answer and each echo is in it whole, or on exactly one of the two lists.
   claim if succeeds { answering_rules.accounts_for(result, request, answers) }
 

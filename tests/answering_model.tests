@@ -195,6 +195,8 @@ fn check(call: Call) {
   expect reply.left_out == left_out + by_hand.left_out
   expect reply.not_asked_for
     == table.filter(answer => is_unwanted(answer, call)).map(answer => answer.code)
+  expect reply.boot_file_not_in_header
+    == (wanted.any(answer => answer.code == 67) and read_reply(reply.packet).header.boot_file == [])
   expect reply.packet.size == by_hand.packet.size
   expect contents(reply.packet) == contents(by_hand.packet)
   expect fields(reply.packet, case)
