@@ -1,8 +1,5 @@
 # Notes
 
-## Open questions
-- Is it right that option 67 isn't copied to the header when the name would push out something required? The ticket asks for the reply that the daemon would get by naming the file itself, but that can be a refusal, against rule 10, or lack relay information (82), against rule 6. The rules win, so a ROM that only reads the header won't boot from such a reply. That goes for a required 67 too, since it's the option that's required and not the copy.
-
 ## Rules that must always hold
 1. No packet from the network can crash or hang the daemon, even where random bytes are refused.
 2. An option that was sent in pieces is read as one value, with its pieces in order.
@@ -41,7 +38,8 @@ These are for `answer_request`, which applies the rules above to the echoes and 
 - The message type (53) counts as required, and as given first, however it's marked.
 - An optional answer is wanted if its code is in the request list (55) or the send-anyway list, or if the request list is missing or empty. The rest are listed as not asked for, in the order given, whatever their size. Listed codes that have no answer are ignored.
 - If the header has no boot file, a wanted option 67 is copied there, so long as it has 1 to 127 bytes and none is zero. The reply and both lists are then as if the daemon had put the name there. So it can take the room of optional answers, even 61, earlier ones or 67 itself, and stays in the header if 67 is left out.
-- The name isn't copied if the required answers need its field, or if relay information (82) would be sent without the name and left out with it. The reply is then packed with the header as given, and neither list says so.
+- The name isn't copied if the required answers need its field, or if relay information (82) would be sent without the name and left out with it. That goes for a required 67 too. The reply is then packed with no boot file in its header.
+- `boot_file_not_in_header` is true exactly when 67 is wanted and the reply's header has no boot file, whatever the reason. Neither list says so.
 - If the table's message type is 6 (DHCPNAK) and the given header's relay address isn't 0.0.0.0, the reply has the broadcast flag (0x8000) set. Every other flag is as given, and `pack_reply` changes none. What a refusal carries is the daemon's choice.
 - The client identifier (61) and relay information (82) go back byte for byte, asked for or not, even if empty or badly nested. 61 counts as the first optional answer. 82 counts as required, so it can move required answers into the header. If there's no room for them even so, the reply is packed as if the request had no 82.
 - Room goes by the daemon's order. The left-out list has 82, then 61, then the others in the order given.

@@ -48,13 +48,14 @@ void answer(dhcp_Bytes received, void send_reply(const uint8_t *data, size_t siz
   for (size_t i = 0; i < reply.ok.left_out.size; i++) {
     fprintf(stderr, "left out option %d\n", reply.ok.left_out.data[i]);
   }
+  if (reply.ok.boot_file_not_in_header) fputs("the boot file isn't in the header\n", stderr);
   dhcp_drop_Answered(&reply.ok);
 }
 ```
 
 | Call | What it gives | Free it with |
 |-|-|-|
-| `dhcp_answer_request` | The packet, the codes that were left out, and those that weren't asked for | `dhcp_drop_Answered` |
+| `dhcp_answer_request` | The packet, the codes that were left out, those that weren't asked for, and `boot_file_not_in_header` | `dhcp_drop_Answered` |
 | `dhcp_read_request`, `dhcp_read_reply` | The header, and a list of the options, each with its `code` and its whole `value` | `dhcp_drop_Message` |
 | `dhcp_find_option` | One value, borrowed from the message | |
 | `dhcp_sub_options` | The options nested in 43, 82, 125 or 175, borrowed from the message | `dhcp_drop_SubOptionList` |
@@ -74,7 +75,8 @@ out/dhcp.h explains each type and each failure.
 - `dhcp_sub_options` fails with `in_pieces` for an 82 that came in more than one piece, as any of over 255 bytes does, since the client may have written a part of it. The joined value is still echoed, and you can fetch it and give it to `dhcp_read_nested`, but don't take it for the relay's word. An 82 in one piece is only as trustworthy as the relay: the client may have written all of it, if there's no relay or the relay passes it on in place of its own.
 - `dhcp_pack_reply` doesn't see the request, and adds only option 52. With it, it's for the daemon to follow the request list, echo 61 and 82, set a refusal's broadcast flag, and pass the client's real limit.
 - Older boot ROMs only read the boot file from the header. If yours has none, `dhcp_answer_request` copies a wanted option 67 there, so long as it has 1 to 127 bytes and none is zero. So don't count a string's final zero in its size, and put 67 in `send_anyway` for a ROM that doesn't list it. Optional answers then can't borrow that field.
-- The name isn't copied if the required answers or the relay information need its field, and neither list says so. To have the name whatever it costs, put it in the header yourself.
+- The name isn't copied if the required answers or the relay information need its field, even if 67 is required. To have the name whatever it costs, put it in the header yourself.
+- `boot_file_not_in_header` is true when 67 is wanted and the reply's header has no boot file, for any of those reasons. Log it, since an older ROM won't boot from that reply and neither list says so.
 - `dhcp_pack_reply` copies no name, and neither call copies option 66. A field with no name in it may be borrowed, even if option 66 or 67 is among the answers.
 - Set `joins_pieces` for a client that you know follows RFC 3396. Values can then be over 255 bytes, and can be cut to fit. Without it, a value of over 255 bytes is left out, or if it's required, the call is refused with `needs_pieces` and its code. Relay information (82) may be that long for any client.
 - The library keeps no state between calls. Running out of memory, or passing a `dhcp_Nesting` that isn't one of the three, aborts the process unless the call is inside `dhcp_TRY`.
@@ -118,6 +120,7 @@ Of `dhcp_answer_request`:
 - Relay information is left out exactly when there's no way to send it with the required answers. The left-out list has 82, then 61, and then the others in the order given.
 - A boot file that the daemon put in the header is never changed. The only name that's ever added is the whole value of a wanted option 67.
 - If the header has no boot file, a wanted 67 is copied there exactly when it has 1 to 127 bytes, none is zero, and the name wouldn't cost the client its reply or its relay information. It can cost optional answers, and 61.
+- `boot_file_not_in_header` is true exactly when 67 is wanted and the reply's header has no boot file.
 - When the name is copied, the packet and both lists are the same as if the daemon had put it in the header itself.
 - The rules of `dhcp_pack_reply` for what's left out, moved and cut hold of the echoes and the wanted answers. 53 counts as the first required answer, and 61 as the first optional one.
 - Relay information that's sent counts as required too. So it can push the daemon's required answers, such as the root path (17), into a borrowed field, even if they'd fit in the options field without it. But no part of the server's address (54) or the lease time (51) is ever in one.

@@ -140,7 +140,8 @@ export fn reply_header(request: Message) -> Header {
 //
 // If the header has no boot file, a wanted option 67 goes there as well, so long as it has 1 to 127
 // bytes and none is zero. It isn't copied if the required answers or the relay information could
-// then no longer be sent.
+// then no longer be sent. If 67 is wanted and the reply's header still has no boot file, the result
+// says so.
 //
 // A refusal (DHCPNAK), whose message type is 6, gets the broadcast flag if the header has a relay
 // address.
@@ -268,7 +269,8 @@ export fn answer_request(
     packet: packed.packet,
     left_out: packed.left_out,
     not_asked_for: answering.not_asked_for(request, answers, send_anyway),
-    boot_file_not_in_header: false,
+    boot_file_not_in_header: sent_head.boot_file.is_empty()
+      and wanted.any(answer => answer.code == codes.boot_file),
   }
 
   proof answering.table_is_accounted_for(answered, request, answers, send_anyway)

@@ -156,6 +156,7 @@ static void time_naming(const char *name, uint8_t filler, uint16_t max_payload, 
       &request, &header, (dhcp_AnswerSlice){answers, count}, (dhcp_Bytes){NULL, 0}, max_payload, true);
   printf("%9.1f us to answer %s\n", microseconds() - start, name);
   EXPECT(answered.kind == dhcp_AnsweredOrRefusal_ok && answered.ok.packet.size <= max_payload);
+  EXPECT(answered.ok.boot_file_not_in_header == !is_copied);
 
   // The daemon may use its header again for another client.
   EXPECT(header.boot_file.size == 0);

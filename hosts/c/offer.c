@@ -77,6 +77,7 @@ static bool show_reply(const dhcp_Answered *offer) {
   for (size_t i = 0; i < offer->not_asked_for.size; i++) {
     printf("  not asked for: %d\n", offer->not_asked_for.data[i]);
   }
+  if (offer->boot_file_not_in_header) puts("  the boot file isn't in the header");
   dhcp_drop_Message(&reply.ok);
   return true;
 }
