@@ -128,6 +128,13 @@ pub fn unwanted_answers_leave_no_trace(
     return false
   }
 
+  // Both calls pack the same answers with the same header. Without this step, the search is long.
+  spec wanted = answering.wanted(request, answers, send_anyway)
+  spec still_wanted = answering.wanted(request, fewer, send_anyway)
+  proof answering.wanted_are_valid(request, answers, send_anyway, joins_pieces)
+  prove answering.flags_for(head, still_wanted) == answering.flags_for(head, wanted)
+    and answering.with_boot_file(request, head, still_wanted, client)
+      == answering.with_boot_file(request, head, wanted, client)
   again.packet == whole.packet
 }
 
