@@ -136,6 +136,7 @@ The proofs stop at the C interface, and don't cover running out of memory, what 
 - That a value that's too long for the client leaves the packet the same, byte for byte, as if it hadn't been given.
 - Which of the other faults is named when there are several, the code that comes with `truncated`, and that src/format.stet matches the RFCs. These have examples that were worked by hand.
 - The C interface, on the largest inputs and on damaged packets, with valgrind if it's installed.
+- That a message lists its options in the order that their codes first appeared.
 - That the library needs no random bytes. A script checks which of the system's functions it imports, and runs a caller that's refused them.
 - That the demo's routes (121) are well formed, and end with a default route.
 
