@@ -122,8 +122,6 @@ pub fn unwanted_answers_leave_no_trace(
   prove answering.wanted(request, fewer, send_anyway)
     == answering.wanted(request, answers, send_anyway)
   spec client = Client { size_limit: min(size_limit(request), max_payload), joins_pieces }
-  prove answering_rules.is_well_formed(head, fewer, client)
-    and answering_rules.has_message_type(fewer)
   again = answer_request(request, head, fewer, send_anyway, max_payload, joins_pieces) catch _ {
     return false
   }
@@ -131,7 +129,6 @@ pub fn unwanted_answers_leave_no_trace(
   // Both calls pack the same answers with the same header. Without this step, the search is long.
   spec wanted = answering.wanted(request, answers, send_anyway)
   spec still_wanted = answering.wanted(request, fewer, send_anyway)
-  proof answering.wanted_are_valid(request, answers, send_anyway, joins_pieces)
   prove answering.flags_for(head, still_wanted) == answering.flags_for(head, wanted)
     and answering.with_boot_file(request, head, still_wanted, client)
       == answering.with_boot_file(request, head, wanted, client)
@@ -166,18 +163,14 @@ pub fn copying_is_like_naming_by_hand(
   spec wanted = answering_rules.wanted(request, answers, send_anyway)
   proof answering.wanted_are_valid(request, answers, send_anyway, joins_pieces)
   proof answering.name_only_takes_room(request, head, named, wanted, client)
-  prove wanted.first_where(other => other.code == 67) == answer
   copied = answer_request(request, head, answers, send_anyway, max_payload, joins_pieces) catch _ {
     return false
   }
 
-  prove answering_rules.required_have_room(wanted, named, client)
-  prove answering_rules.sent_header(request, named, wanted, client) == named
   prove if by_hand.left_out.has(82) == copied.left_out.has(82) {
     answering_rules.sent_header(request, head, wanted, client) == named
   }
 
-  prove copied.not_asked_for == by_hand.not_asked_for
   prove if copied.left_out.has(82) { by_hand.left_out.has(82) }
   if by_hand.left_out.has(82) and not copied.left_out.has(82) { return true }
 
@@ -194,6 +187,6 @@ pub fn copying_is_like_naming_by_hand(
     client,
   ) == named
   prove copied.packet == by_hand.packet
-  prove copied.left_out == by_hand.left_out by { cases by_hand.left_out.has(82) }
+  prove copied.left_out == by_hand.left_out
   copied == by_hand
 }

@@ -194,7 +194,6 @@ pub proof fn only_wanted_answers_count(request: Message, answers: [Answer], send
     unwanted.has(answer.code) != answering_rules.is_wanted(answer, asked, send_anyway)
   }
 
-  prove fewer == answers.filter(answer => answering_rules.is_wanted(answer, asked, send_anyway))
   filtering_keeps_wanted(answers, asked, send_anyway)
 }
 
