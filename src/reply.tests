@@ -1,8 +1,5 @@
-import /tests/answers { optional, required }
+import /tests/answers { optional, pxelinux_header, required, smallest }
 import /tests/packets { option_pieces, server_name_pieces }
-
-const head = Header { boot_file: copy "pxelinux.0".bytes }
-const smallest = Client { size_limit: 548 }
 
 test "preferred codes go by first mention, between the required answers and the rest" {
   answers = [
@@ -13,7 +10,7 @@ test "preferred codes go by first mention, between the required answers and the 
     required(54, 1),
     required(51, 1),
   ]
-  packed = pack(head, answers, smallest, preferred: [51, 6, 99, 15, 6, 54])
+  packed = pack(pxelinux_header, answers, smallest, preferred: [51, 6, 99, 15, 6, 54])
   expect option_pieces(packed.packet) == [(54, 1), (51, 1), (6, 1), (15, 1), (12, 1), (7, 1)]
 }
 
@@ -25,13 +22,18 @@ test "a preferred code gets no more room, and no better field" {
     optional(12, 20),
     optional(43, 40),
   ]
-  packed = pack(head, answers, smallest, preferred: [43, 12, 15, 6])
+  packed = pack(pxelinux_header, answers, smallest, preferred: [43, 12, 15, 6])
   expect packed.left_out == [43]
   expect option_pieces(packed.packet) == [(6, 40), (17, 255), (52, 1)]
   expect server_name_pieces(packed.packet) == [(12, 20), (15, 20)]
 }
 
 test "preferring the routers doesn't put them before the subnet mask" {
-  packed = pack(head, [optional(1, 4), optional(6, 8), optional(3, 4)], smallest, preferred: [3, 6])
+  packed = pack(
+    pxelinux_header,
+    [optional(1, 4), optional(6, 8), optional(3, 4)],
+    smallest,
+    preferred: [3, 6],
+  )
   expect option_pieces(packed.packet) == [(1, 4), (3, 4), (6, 8)]
 }

@@ -4,8 +4,7 @@ import /dhcp { answer_request, pack_reply, read_reply }
 import /src/answering { Answered }
 import /src/header { Header }
 import /src/layout { Answer }
-import /src/reply { Client }
-import ./answers { optional, required }
+import ./answers { optional, required, smallest }
 import ./packets { boot_file_pieces, option_codes, server_name_pieces }
 import ./requests { listing, request_with }
 
@@ -102,7 +101,7 @@ test "option 66 isn't copied, and pack_reply copies nothing" {
   expect read_reply(reply.packet).header == Header { boot_file: pxelinux.value }
   expect has_everything(reply)
 
-  packed = pack_reply(Header {}, table, Client { size_limit: 548 })
+  packed = pack_reply(Header {}, table, smallest)
   expect packed.packet[240..] == reply.packet[240..] and boot_file_in(packed.packet) == ""
 }
 

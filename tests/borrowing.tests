@@ -3,12 +3,8 @@
 
 import /dhcp { pack_reply, read_reply }
 import /src/header { Header }
-import /src/reply { Client }
-import ./answers { optional, packed_whole, required }
+import ./answers { joiner, optional, packed_whole, pxelinux_header, required, smallest }
 import ./packets { boot_file_pieces, option_pieces, server_name_pieces }
-
-const smallest = Client { size_limit: 548 }
-const joiner = Client { size_limit: 548, joins_pieces: true }
 
 test "nothing is borrowed while the options field has room" {
   packet = packed_whole([optional(17, 200), optional(43, 103)])
@@ -33,9 +29,8 @@ test "all three fields can be filled to the last byte" {
 
 test "a field that holds a name isn't borrowed" {
   answers = [optional(17, 250), optional(12, 50), optional(43, 100), optional(15, 40)]
-  boot_file = Header { boot_file: copy "pxelinux.0".bytes }
-  packed = pack_reply(boot_file, answers, smallest)
-  expect packed.left_out == [43] and read_reply(packed.packet).header == boot_file
+  packed = pack_reply(pxelinux_header, answers, smallest)
+  expect packed.left_out == [43] and read_reply(packed.packet).header == pxelinux_header
   expect server_name_pieces(packed.packet) == [(15, 40)]
 
   server_name = Header { server_name: copy "boot".bytes }
@@ -89,19 +84,21 @@ test "options 1, 51, 53, 54 and 82 never leave the options field" {
   ).left_out == [code]
 }
 
-const named = Header { boot_file: copy "pxelinux.0".bytes }
-
 test "an optional lease time or server's address is left out rather than moved" {
   code = each(u8(51), 54)
   others = [required(53, 1), required(121, 250), required(17, 45)]
-  packed = pack_reply(named, others + [optional(code, 4), optional(6, 4)], smallest)
+  packed = pack_reply(pxelinux_header, others + [optional(code, 4), optional(6, 4)], smallest)
   expect packed.left_out == [code]
   expect packed.packet.size == 546 and server_name_pieces(packed.packet) == [(6, 4)]
 }
 
 test "there's no reply if required ones would have to move" {
   others = [required(53, 1), required(121, 227), required(17, 70)]
-  expect pack_reply(named, others + [required(54, 4), required(51, 4)], smallest) fails :no_room
+  expect pack_reply(
+    pxelinux_header,
+    others + [required(54, 4), required(51, 4)],
+    smallest,
+  ) fails :no_room
 }
 
 test "every other code may use either borrowed field" {

@@ -1,10 +1,8 @@
 // The client identifier (61) and relay information (82), which go back as they came.
 
 import /dhcp { pack_reply, read_reply }
-import /src/header { Header }
 import /src/layout { Answer }
-import /src/reply { Client }
-import ./answers { optional, required }
+import ./answers { optional, pxelinux_header, required, smallest }
 import ./packets { option_codes, option_pieces, server_name_pieces }
 import ./requests { answered, listing }
 
@@ -44,8 +42,7 @@ test "a boot ROM gets its routes, and nothing that it didn't ask for" {
   expect server_name_pieces(reply.packet) == [(15, 23)]
   expect reply.left_out == [] and reply.not_asked_for == [119, 252, 209]
 
-  head = Header { boot_file: copy "pxelinux.0".bytes }
-  as_it_stands = pack_reply(head, site_table() + [required(82, 13)], Client { size_limit: 548 })
+  as_it_stands = pack_reply(pxelinux_header, site_table() + [required(82, 13)], smallest)
   expect as_it_stands.left_out == [121]
 }
 
@@ -145,7 +142,7 @@ test "there's still no reply if the daemon's own required answers don't fit" {
   expect answered([optional(82, 13)], full_table() + [required(15, 70)]) fails :no_room
 }
 
-test "the demo's offer is the one that it used to pack by hand" {
+test "the demo's offer borrows the server name field, and has no room for 209" {
   table = [
     required(53, 1),
     required(54, 4),

@@ -3,8 +3,7 @@
 import /dhcp { answer_request, pack_reply, read_reply }
 import /src/header { Header }
 import /src/layout { Answer }
-import /src/reply { Client }
-import ./answers { required }
+import ./answers { required, smallest }
 import ./packets { option_codes }
 import ./requests { request_with }
 
@@ -44,6 +43,6 @@ test "any other reply keeps its flags" {
 }
 
 test "pack_reply changes no flag" {
-  packed = pack_reply(relayed, table_for([6]), Client { size_limit: 548 })
+  packed = pack_reply(relayed, table_for([6]), smallest)
   expect read_reply(packed.packet).header == relayed
 }

@@ -6,7 +6,7 @@ import /dhcp { pack_reply, read_reply }
 import /src/header { Header }
 import /src/layout { Answer }
 import /src/reply { Client }
-import ./answers { optional }
+import ./answers { optional, smallest }
 import ./packets { boot_file_pieces, option_pieces, server_name_pieces }
 
 pub data Case {
@@ -260,7 +260,7 @@ test "any header reads back, or is refused for a reason" (head: Header) {
     or head.boot_file.size > 127
     or (head.server_name + head.boot_file).has(0)
 
-  packed = pack_reply(head, [], Client { size_limit: 548 }) catch _ {
+  packed = pack_reply(head, [], smallest) catch _ {
     expect is_bad
     return
   }

@@ -2,13 +2,11 @@ import /dhcp { pack_reply, read_reply, read_request, reply_header, size_limit }
 import /src/header { Header }
 import /src/layout { Answer }
 import /src/reply { Client }
-import ./answers { optional, required }
+import ./answers { optional, pxelinux_header, required, smallest }
 import ./packets { option_pieces, padded, request }
 
-// This leaves 307 bytes for options, after the header and the end.
-const smallest = Client { size_limit: 548 }
-
-const named = Header { server_name: copy "boot".bytes, boot_file: copy "pxelinux.0".bytes }
+// This leaves no field to borrow.
+const both_names = Header { ..pxelinux_header, server_name: copy "boot".bytes }
 
 test "a reply, worked by hand" {
   head = Header {
@@ -42,49 +40,49 @@ test "the size limit is option 57 less the IP and UDP headers, if it's legal" {
 }
 
 test "a reply can use its last byte, and no more" {
-  full = pack_reply(named, [optional(17, 200), optional(43, 103)], smallest)
+  full = pack_reply(both_names, [optional(17, 200), optional(43, 103)], smallest)
   expect full.packet.size == 548 and full.left_out == []
-  expect pack_reply(named, [optional(17, 200), optional(43, 104)], smallest).left_out == [43]
+  expect pack_reply(both_names, [optional(17, 200), optional(43, 104)], smallest).left_out == [43]
 }
 
 test "a required answer gets room before an earlier optional one" {
-  packed = pack_reply(named, [optional(17, 200), optional(6, 8), required(43, 200)], smallest)
+  packed = pack_reply(both_names, [optional(17, 200), optional(6, 8), required(43, 200)], smallest)
   expect packed.left_out == [17]
   expect option_pieces(packed.packet) == [(43, 200), (6, 8)]
 }
 
 test "there's no reply unless all of the required answers fit" {
-  expect pack_reply(named, [required(17, 200), required(43, 104)], smallest) fails :no_room
+  expect pack_reply(both_names, [required(17, 200), required(43, 104)], smallest) fails :no_room
 }
 
 test "relay information comes last, even if it's required" {
-  packed = pack_reply(named, [required(82, 6), optional(6, 8), required(53, 1)], smallest)
+  packed = pack_reply(both_names, [required(82, 6), optional(6, 8), required(53, 1)], smallest)
   expect option_pieces(packed.packet) == [(53, 1), (6, 8), (82, 6)]
 }
 
 test "the subnet mask comes before the routers, however they're listed" {
   mask = each(required(1, 4), optional(1, 4))
-  packed = pack_reply(named, [required(53, 1), required(3, 4), required(6, 8), mask], smallest)
+  packed = pack_reply(both_names, [required(53, 1), required(3, 4), required(6, 8), mask], smallest)
   expect option_pieces(packed.packet) == [(53, 1), (1, 4), (3, 4), (6, 8)]
 }
 
 test "going before the routers doesn't give an optional mask their room" {
-  packed = pack_reply(named, [optional(1, 4), required(3, 200), required(17, 100)], smallest)
+  packed = pack_reply(both_names, [optional(1, 4), required(3, 200), required(17, 100)], smallest)
   expect packed.left_out == [1]
 }
 
 test "a long value goes in pieces, and reads back whole" {
   routes = optional(121, 600)
-  packet = pack_reply(named, [routes], Client { size_limit: 1472, joins_pieces: true }).packet
+  packet = pack_reply(both_names, [routes], Client { size_limit: 1472, joins_pieces: true }).packet
   expect option_pieces(packet) == [(121, 255), (121, 255), (121, 90)]
   expect read_reply(packet).value_of(121) == routes.value
 }
 
 test "answers that wouldn't read back are refused" {
   code = each(u8(0), 52, 255)
-  expect pack_reply(named, [optional(code, 1)], smallest) fails :reserved_code(code)
+  expect pack_reply(both_names, [optional(code, 1)], smallest) fails :reserved_code(code)
   expect pack_reply(
-    named,
+    both_names,
     [required(6, 4), optional(3, 4), optional(6, 4)],
     smallest,
   ) fails :repeated_code(6)
@@ -105,6 +103,6 @@ test "a header that wouldn't read back is refused" {
 }
 
 test "no reply is shorter than BOOTP's" {
-  expect pack_reply(named, [], Client { size_limit: 300 }).packet.size == 300
-  expect pack_reply(named, [], Client { size_limit: 299 }) fails :limit_too_small
+  expect pack_reply(both_names, [], Client { size_limit: 300 }).packet.size == 300
+  expect pack_reply(both_names, [], Client { size_limit: 299 }) fails :limit_too_small
 }

@@ -2,9 +2,9 @@
 
 import /dhcp { answer_request, read_request }
 import /src/answering { Answered }
-import /src/header { Header }
 import /src/layout { Answer }
 import /src/message { Message }
+import ./answers { pxelinux_header }
 import ./packets { request }
 
 // Returns a request with these options. A long value goes in pieces.
@@ -29,6 +29,6 @@ pub fn answered(
   max_payload: u16 = 1472,
   joins_pieces: Bool = false,
 ) -> Answered {
-  head = Header { boot_file: copy "pxelinux.0".bytes }
+  head = pxelinux_header
   answer_request(request_with(options), head, answers, send_anyway, max_payload, joins_pieces)
 }

@@ -4,10 +4,8 @@
 import /dhcp { pack_reply }
 import /src/header { Header }
 import /src/reply { Client }
-import ./answers { optional, packed_whole, required }
+import ./answers { joiner, optional, packed_whole, required }
 import ./packets { boot_file_pieces, option_pieces, server_name_pieces }
-
-const joiner = Client { size_limit: 548, joins_pieces: true }
 
 test "a long value's end fills one field, and another value is cut for the other" {
   packet = packed_whole([required(53, 1), optional(121, 320), optional(17, 162)], joiner)
@@ -31,9 +29,9 @@ test "a whole option fills one field, and a long value's end fills the other" {
 }
 
 test "a long value with a short last piece is cut in place of a later one" {
-  named = Header { server_name: ['s'] }
+  head = Header { server_name: ['s'] }
   packed =
-    pack_reply(named, [optional(121, 300), optional(43, 500)], Client { ..joiner, size_limit: 925 })
+    pack_reply(head, [optional(121, 300), optional(43, 500)], Client { ..joiner, size_limit: 925 })
   expect packed.left_out == [] and boot_file_pieces(packed.packet) == [(121, 125)]
 }
 
