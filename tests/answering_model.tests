@@ -2,15 +2,14 @@
 // packer says what has room. What's included has to be placed and cut as pack_reply would do it.
 
 import random
-import /dhcp { answer_request, pack_reply, read_reply }
+import /dhcp { pack_reply, read_reply }
 import /src/answering { Answered }
 import /src/header { Header }
 import /src/layout { Answer }
 import /src/message { Message }
 import ./answers { optional }
-import ./model { Case, has_room, needs_pieces }
-import ./packets { boot_file_pieces, option_pieces, server_name_pieces }
-import ./requests { listing, request_with }
+import ./model { Case, has_room, needs_pieces, pieces_by_field }
+import ./requests { answered, header_in, listing }
 
 // The case has the header, the table and the limit that the reply has to keep to.
 data Call { case: Case, echoes: List<Answer>, asked: List<u8>, send_anyway: List<u8> }
@@ -84,15 +83,14 @@ fn random_call_with_boot_file(edit rng: random.Rng) -> Call {
 }
 
 // The limit is the client's half of the times that it can be, and otherwise the network's.
-fn answered(call: Call, table: [Answer]) -> Answered {
+fn reply_to(call: Call, table: [Answer]) -> Answered {
   client = call.case.client
   is_clients = client.size_limit >= 548 and client.size_limit % 2 == 0
   takes: u16 = if is_clients { client.size_limit + 28 } else { 65_535 }
   takes_bytes = takes.be_bytes()
-  request =
-    request_with(call.echoes + [listing(call.asked), Answer { code: 57, value: takes_bytes }])
+  options = call.echoes + [listing(call.asked), Answer { code: 57, value: takes_bytes }]
   max_payload: u16 = if is_clients { 65_535 } else { client.size_limit }
-  answer_request(request, call.case.head, table, call.send_anyway, max_payload, client.joins_pieces)
+  answered(options, table, call.case.head, call.send_anyway, max_payload, client.joins_pieces)
 }
 
 fn is_unwanted(answer: Answer, call: Call) -> Bool {
@@ -122,18 +120,6 @@ fn in_clients_order(pieces: [(Int, Int)], call: Call) -> List<(Int, Int)> {
   }
 
   sorted
-}
-
-fn fields(packet: [u8], case: Case) -> List<List<(Int, Int)>> {
-  [
-    option_pieces(packet),
-    if case.head.boot_file.is_empty() and packet[108] != 0 { boot_file_pieces(packet) } else { [] },
-    if case.head.server_name.is_empty() and packet[44] != 0 {
-      server_name_pieces(packet)
-    } else {
-      []
-    },
-  ]
 }
 
 // Returns what a client reads from a reply, apart from the order of its options.
@@ -171,12 +157,12 @@ fn check(call: Call) {
   own_required = own.answers.filter(answer => answer.is_required)
   if own_required.first_where(answer => needs_pieces(answer, own.client.joins_pieces))
       is some(long) {
-    expect answered(call, table) fails :needs_pieces(long.code)
+    expect reply_to(call, table) fails :needs_pieces(long.code)
     return
   }
 
   if not has_room(own_required, own) {
-    expect answered(call, table) fails :no_room
+    expect reply_to(call, table) fails :no_room
     return
   }
 
@@ -191,19 +177,19 @@ fn check(call: Call) {
   if message_type.value == [6] and is_relayed { case.head.flags |= 0x8000 }
   model.check(case)
   by_hand = pack_reply(case.head, case.answers, case.client)
-  reply = answered(call, table)
+  reply = reply_to(call, table)
   expect reply.left_out == left_out + by_hand.left_out
   expect reply.not_asked_for
     == table.filter(answer => is_unwanted(answer, call)).map(answer => answer.code)
   expect reply.boot_file_not_in_header
-    == (wanted.any(answer => answer.code == 67) and read_reply(reply.packet).header.boot_file == [])
+    == (wanted.any(answer => answer.code == 67) and header_in(reply).boot_file == [])
   expect reply.packet.size == by_hand.packet.size
   expect contents(reply.packet) == contents(by_hand.packet)
-  expect fields(reply.packet, case)
-    == fields(by_hand.packet, case).map(pieces => in_clients_order(pieces, call))
+  expect pieces_by_field(reply.packet, case)
+    == pieces_by_field(by_hand.packet, case).map(pieces => in_clients_order(pieces, call))
 
   // An unwanted answer leaves no trace in the packet.
-  expect answered(call, wanted).packet == reply.packet
+  expect reply_to(call, wanted).packet == reply.packet
 }
 
 test "answers that nearly fill a reply keep every rule" (seed: u64) {

@@ -1,28 +1,15 @@
 // The table's boot file (67), which also goes in a header that has none.
 
-import /dhcp { answer_request, pack_reply, read_reply }
-import /src/answering { Answered }
+import /dhcp { pack_reply, read_reply }
 import /src/header { Header }
 import /src/layout { Answer }
 import ./answers { optional, required, smallest }
 import ./packets { boot_file_pieces, option_codes, server_name_pieces }
-import ./requests { listing, request_with }
+import ./requests { answered, has_everything, header_in, listing }
 
 const pxelinux = Answer { code: 67, value: "pxelinux.0" }
 
-fn answered(
-  options: [Answer],
-  answers: [Answer],
-  head: Header = Header {},
-  send_anyway: [u8] = [],
-  joins_pieces: Bool = false,
-) -> Answered {
-  answer_request(request_with(options), head, answers, send_anyway, 1472, joins_pieces)
-}
-
 fn boot_file_in(packet: [u8]) -> Text { read_reply(packet).header.boot_file.utf8_lossy() }
-
-fn has_everything(reply: Answered) -> Bool { reply.left_out == [] and reply.not_asked_for == [] }
 
 fn table_with(boot_file: Answer) -> List<Answer> {
   [required(53, 1), optional(1, 4), optional(3, 4), boot_file]
@@ -98,7 +85,7 @@ test "option 66 isn't copied, and pack_reply copies nothing" {
   table = [required(53, 1), Answer { code: 66, value: "10.0.0.2" }, pxelinux]
   reply = answered([listing([66, 67])], table)
   expect reply.packet.size == 300 and option_codes(reply.packet) == [53, 66, 67]
-  expect read_reply(reply.packet).header == Header { boot_file: pxelinux.value }
+  expect header_in(reply) == Header { boot_file: pxelinux.value }
   expect has_everything(reply)
 
   packed = pack_reply(Header {}, table, smallest)

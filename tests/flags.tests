@@ -1,11 +1,11 @@
 // The broadcast flag, without which a relay may not get a refusal (DHCPNAK) to its client.
 
-import /dhcp { answer_request, pack_reply, read_reply }
+import /dhcp { pack_reply, read_reply }
 import /src/header { Header }
 import /src/layout { Answer }
 import ./answers { required, smallest }
 import ./packets { option_codes }
-import ./requests { request_with }
+import ./requests { answered, has_everything, header_in }
 
 const relayed = Header { relay_address: [10, 4, 0, 1] }
 
@@ -13,33 +13,30 @@ fn table_for(message_type: [u8]) -> List<Answer> {
   [Answer { code: 53, value: message_type, is_required: true }, required(54, 4)]
 }
 
-// The request's own header has a relay address and the broadcast flag, and neither should count.
-fn sent_header(head: Header, answers: [Answer]) -> Header {
-  reply = answer_request(request_with([]), head, answers, [], 1472, false)
-  expect option_codes(reply.packet) == [53, 54]
-    and reply.left_out == []
-    and reply.not_asked_for == []
-  read_reply(reply.packet).header
+// Each request's own header has a relay address and the broadcast flag, and neither should count.
+fn expect_flags(flags: u16, head: Header, table: [Answer]) {
+  reply = answered([], table, head)
+  expect option_codes(reply.packet) == [53, 54] and has_everything(reply)
+  expect header_in(reply) == Header { ..head, flags }
 }
 
 test "a refusal behind a relay is broadcast, and keeps its other flags" {
   cases: List<(u16, u16)> = [(0, 0x8000), (1, 0x8001), (0x8000, 0x8000), (0x7fff, 0xffff)]
   for (given, sent) in cases {
-    expect sent_header(Header { ..relayed, flags: given }, table_for([6]))
-      == Header { ..relayed, flags: sent }
+    expect_flags(sent, Header { ..relayed, flags: given }, table_for([6]))
   }
 }
 
 test "that goes for any relay, and wherever the table has its message type" {
   var head = Header {}
   head.relay_address[each(0..4)] = 1
-  expect sent_header(head, [required(54, 4), Answer { code: 53, value: [6] }]).flags == 0x8000
+  expect_flags(0x8000, head, [required(54, 4), Answer { code: 53, value: [6] }])
 }
 
 test "any other reply keeps its flags" {
   flags = each(u16(0), 0x8000)
-  expect sent_header(Header { flags }, table_for([6])).flags == flags
-  expect sent_header(Header { ..relayed, flags }, table_for([each(u8(2), 5)])).flags == flags
+  expect_flags(flags, Header { flags }, table_for([6]))
+  expect_flags(flags, Header { ..relayed, flags }, table_for([each(u8(2), 5)]))
 }
 
 test "pack_reply changes no flag" {

@@ -191,18 +191,24 @@ fn check_moves(case: Case, fields: [List<(Int, Int)>], included: [Answer]) {
   }
 }
 
+// Returns the pieces in the options, boot file and server name fields.
+pub fn pieces_by_field(packet: [u8], case: Case) -> List<List<(Int, Int)>> {
+  has_borrowed_boot_file = case.head.boot_file.is_empty() and packet[108] != 0
+  has_borrowed_server_name = case.head.server_name.is_empty() and packet[44] != 0
+  [
+    option_pieces(packet),
+    if has_borrowed_boot_file { boot_file_pieces(packet) } else { [] },
+    if has_borrowed_server_name { server_name_pieces(packet) } else { [] },
+  ]
+}
+
 fn check_fields(case: Case, packet: [u8], included: [Answer]) {
-  main = option_pieces(packet)
-  var boot_file = List<(Int, Int)>(), server_name = List<(Int, Int)>()
-  if case.head.boot_file.is_empty() and packet[108] != 0 { boot_file = boot_file_pieces(packet) }
-  if case.head.server_name.is_empty() and packet[44] != 0 {
-    server_name = server_name_pieces(packet)
-  }
+  fields = pieces_by_field(packet, case)
+  for pieces in fields { check_order(pieces, case.answers) }
+  check_moves(case, fields, included)
 
-  for pieces in [main, boot_file, server_name] { check_order(pieces, case.answers) }
-  check_moves(case, [main, boot_file, server_name], included)
-
-  borrowed = boot_file + server_name
+  main = fields[0]
+  borrowed = fields[1] + fields[2]
   mask_and_routers = (main + borrowed).map(piece => piece.0).filter(code => code is 1 | 3)
   expect mask_and_routers.is_sorted()
   expect borrowed.is_empty() == (included.sum(cost) <= free_bytes(case)[0])
