@@ -1,13 +1,13 @@
 // Which of a table's answers a request gets, and in what order.
 
+import /dhcp { pack_reply, size_limit }
+import /src/answering { Answered }
 import /src/header { Header }
 import /src/layout { Answer }
 import /src/reply { Refusal }
-import ./answers { optional, pxelinux_header, required }
-import ./packets { option_codes, option_pieces }
-import ./requests { answered, listing }
-
-const takes_1500 = Answer { code: 57, value: [5, 220] }
+import ./answers { offer, optional, pxelinux_header, required, smallest }
+import ./packets { boot_file_pieces, option_codes, option_pieces, server_name_pieces }
+import ./requests { answered, has_everything, listing, request_with, takes_1500 }
 
 test "room goes by the daemon's order, and each field by the client's" {
   answers = [
@@ -77,6 +77,45 @@ test "the limit is the smaller of the client's and the network's" {
   expect reply.packet.size == 501 and reply.left_out == [43, 121]
 }
 
+test "a limit that's sent twice is joined into one that isn't legal" {
+  table = [offer, required(121, 250), required(17, 100), required(119, 200)]
+  reply = answered([takes_1500], table)
+  expect reply.packet.size == 800 and has_everything(reply)
+
+  expect size_limit(request_with([takes_1500, takes_1500])) == 548
+  expect answered([takes_1500, takes_1500], table) fails :no_room
+}
+
+fn answered_within(limit: u16, table: [Answer]) -> Answered {
+  value = limit.be_bytes()
+  answered([Answer { code: 57, value }], table)
+}
+
+test "a client that takes more can get less, since required answers stay once they fit" {
+  table = [offer, required(121, 140), required(17, 110), required(43, 50), optional(119, 130)]
+  tight = answered_within(577, table)
+  expect tight.packet.size == 521 and has_everything(tight)
+  expect boot_file_pieces(tight.packet) == [(17, 110)]
+  expect server_name_pieces(tight.packet) == [(43, 50)]
+
+  between = answered_within(each(u16(578), 709), table)
+  expect between.packet.size == 550 and option_codes(between.packet) == [53, 121, 17, 43]
+  expect between.left_out == [119] and between.not_asked_for == []
+
+  roomy = answered_within(710, table)
+  expect roomy.packet.size == 682 and option_codes(roomy.packet) == [53, 121, 17, 43, 119]
+  expect has_everything(roomy)
+}
+
+test "an empty value can't move, so it can cost a reply that a longer one wouldn't" {
+  table = [offer, required(121, 227), required(17, 70), required(6, 8)]
+  reply = answered([], table + [required(80, 1)], pxelinux_header)
+  expect reply.packet.size == 548 and server_name_pieces(reply.packet) == [(6, 8), (80, 1)]
+  expect has_everything(reply)
+
+  expect answered([], table + [required(80, 0)], pxelinux_header) fails :no_room
+}
+
 test "an unwanted answer isn't asked for, whatever its size" {
   reply = answered([takes_1500, listing([17, 121])], large_table(), pxelinux_header)
   expect reply.packet.size == 758 and reply.left_out == [] and reply.not_asked_for == [43]
@@ -124,4 +163,14 @@ test "the other refusals are pack_reply's, in its order" {
   head = Header { hardware_size: 17 }
   expect answered(asked, [optional(82, 2)], head, max_payload: 299) fails :limit_too_small
   expect answered(asked, [optional(82, 2)], head, max_payload: 300) fails Refusal.bad_hardware_size
+}
+
+test "either call names a bad server name, then a bad boot file, and only then a bad code" {
+  table = [offer, optional(6, 4), optional(6, 4)]
+  one_bad = Header { boot_file: List.filled(128, 'f') }
+  both_bad = Header { ..one_bad, server_name: List.filled(64, 's') }
+  expect answered([], table, both_bad) fails :bad_server_name
+  expect answered([], table, one_bad) fails :bad_boot_file
+  expect pack_reply(both_bad, table, smallest) fails :bad_server_name
+  expect pack_reply(one_bad, table, smallest) fails :bad_boot_file
 }

@@ -12,6 +12,9 @@ pub const joiner = Client { ..smallest, joins_pieces: true }
 // This leaves only the server name field to borrow.
 pub const pxelinux_header = Header { boot_file: copy "pxelinux.0".bytes }
 
+pub const offer = Answer { code: 53, value: [2], is_required: true }
+pub const pxelinux = Answer { code: 67, value: "pxelinux.0" }
+
 // Each code's value starts at its own place in these bytes, so a mix-up or a slip shows.
 const noise: List<u8> = List.filled_by(70_000, i => u8((i * 7 + i / 256) % 256))
 

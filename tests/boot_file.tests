@@ -3,11 +3,9 @@
 import /dhcp { pack_reply, read_reply }
 import /src/header { Header }
 import /src/layout { Answer }
-import ./answers { optional, required, smallest }
+import ./answers { offer, optional, pxelinux, pxelinux_header, required, smallest }
 import ./packets { boot_file_pieces, option_codes, server_name_pieces }
 import ./requests { answered, has_everything, header_in, listing }
-
-const pxelinux = Answer { code: 67, value: "pxelinux.0" }
 
 fn boot_file_in(packet: [u8]) -> Text { read_reply(packet).header.boot_file.utf8_lossy() }
 
@@ -132,6 +130,40 @@ test "the name doesn't take the room of relay information" {
 test "relay information that has no room anyway doesn't keep the name out" {
   reply = answered([optional(82, 98)], nearly_full(pxelinux))
   expect boot_file_in(reply.packet) == "pxelinux.0" and reply.left_out == [82]
+}
+
+test "as relay information grows, it takes the room of option 67 and then the name's field" {
+  table = [offer, required(17, 200), required(43, 70), pxelinux]
+  beside = answered([optional(82, 28)], table)
+  expect beside.packet.size == 548 and option_codes(beside.packet) == [53, 17, 43, 82]
+  expect header_in(beside) == pxelinux_header and not beside.boot_file_not_in_header
+  expect beside.left_out == [67] and beside.not_asked_for == []
+
+  instead = answered([optional(82, 29)], table)
+  expect instead.packet.size == 492 and option_codes(instead.packet) == [53, 17, 67, 52, 82]
+  expect boot_file_pieces(instead.packet) == [(43, 70)]
+  expect has_everything(instead) and instead.boot_file_not_in_header
+
+  largest = answered([optional(82, 97)], table)
+  expect largest.packet.size == 548 and option_codes(largest.packet) == [53, 17, 52, 82]
+  expect boot_file_pieces(largest.packet) == [(43, 70), (67, 10)]
+  expect has_everything(largest) and largest.boot_file_not_in_header
+}
+
+test "a reply can lose both the name and its relay information, and still get its flag" {
+  relayed = Header { relay_address: [10, 4, 0, 1] }
+  cases: List<(Answer, Header, u16)> = [
+    (offer, Header {}, 0),
+    (Answer { ..offer, value: [6] }, relayed, 0x8000),
+  ]
+  for (message_type, head, flags) in cases {
+    table = [message_type, required(17, 255), required(43, 100), pxelinux]
+    reply = answered([optional(82, 60)], table, head)
+    expect reply.packet.size == 516 and option_codes(reply.packet) == [53, 17, 67, 52]
+    expect boot_file_pieces(reply.packet) == [(43, 100)]
+    expect reply.left_out == [82] and reply.not_asked_for == [] and reply.boot_file_not_in_header
+    expect header_in(reply) == Header { ..head, flags }
+  }
 }
 
 test "the identifier is optional, so the name can take its room" {

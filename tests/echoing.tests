@@ -2,9 +2,9 @@
 
 import /dhcp { pack_reply, read_reply }
 import /src/layout { Answer }
-import ./answers { optional, pxelinux_header, required, smallest }
+import ./answers { offer, optional, pxelinux_header, required, smallest }
 import ./packets { option_codes, option_pieces, server_name_pieces }
-import ./requests { answered, listing }
+import ./requests { answered, has_everything, listing, takes_1500 }
 
 // These are the options in the demo's request.
 fn boot_rom() -> List<Answer> {
@@ -139,6 +139,14 @@ test "relay information is only left out when it misses by a byte" {
 test "long relay information goes back in pieces to any client" {
   reply = answered([optional(82, 300)], [required(53, 1), optional(6, 4)], pxelinux_header)
   expect option_pieces(reply.packet) == [(53, 1), (82, 255), (82, 45)] and reply.left_out == [6]
+}
+
+test "long relay information doesn't go back in the pieces that it came in" {
+  relay = optional(82, 306).value
+  pieces = [Answer { code: 82, value: relay[..204] }, Answer { code: 82, value: relay[204..] }]
+  reply = answered([takes_1500] + pieces, [offer])
+  expect reply.packet.size == 554 and option_pieces(reply.packet) == [(53, 1), (82, 255), (82, 51)]
+  expect read_reply(reply.packet).value_of(82) == relay and has_everything(reply)
 }
 
 test "there's still no reply if the daemon's own required answers don't fit" {

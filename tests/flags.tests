@@ -3,7 +3,7 @@
 import /dhcp { pack_reply, read_reply }
 import /src/header { Header }
 import /src/layout { Answer }
-import ./answers { required, smallest }
+import ./answers { optional, pxelinux, required, smallest }
 import ./packets { option_codes }
 import ./requests { answered, has_everything, header_in }
 
@@ -31,6 +31,13 @@ test "that goes for any relay, and wherever the table has its message type" {
   var head = Header {}
   head.relay_address[each(0..4)] = 1
   expect_flags(0x8000, head, [required(54, 4), Answer { code: 53, value: [6] }])
+}
+
+test "a refusal gets its flag, its echoes and a copied boot file together" {
+  reply = answered([optional(61, 7), optional(82, 13)], table_for([6]) + [pxelinux], relayed)
+  expect reply.packet.size == 300 and option_codes(reply.packet) == [53, 54, 61, 67, 82]
+  expect header_in(reply) == Header { ..relayed, flags: 0x8000, boot_file: pxelinux.value }
+  expect has_everything(reply)
 }
 
 test "any other reply keeps its flags" {

@@ -20,6 +20,8 @@ pub fn request_with(options: [Answer]) -> Message {
   read_request(request(bytes))
 }
 
+pub const takes_1500 = Answer { code: 57, value: [5, 220] }
+
 pub fn listing(codes: [u8]) -> Answer { Answer { code: 55, value: codes } }
 
 // Answers a request that has these options. The header has no names unless one is given.
