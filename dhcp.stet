@@ -187,7 +187,7 @@ export fn answer_request(
   // A client that never reads borrowed fields misses no part of the server's address or the lease
   // time.
   claim if succeeds {
-    not rules.is_moved(result.packet, 54) and not rules.is_moved(result.packet, 51)
+    not format.is_moved(result.packet, 54) and not format.is_moved(result.packet, 51)
   }
 
   // A refusal (DHCPNAK) that goes to a relay has the broadcast flag, and no other flag is changed.
@@ -311,18 +311,18 @@ export fn pack_reply(head: Header, answers: [Answer], client: Client) -> Packed 
   // A client never reads its routers before its subnet mask (RFC 2132, section 3.3).
   claim if succeeds {
     not format.precedes(format.main_options(result.packet), 3, 1)
-      and not rules.is_moved(result.packet, 1)
+      and not format.is_moved(result.packet, 1)
   }
 
   // A client that never reads borrowed fields misses no part of the server's address or the lease
   // time.
   claim if succeeds {
-    not rules.is_moved(result.packet, 54) and not rules.is_moved(result.packet, 51)
+    not format.is_moved(result.packet, 54) and not format.is_moved(result.packet, 51)
   }
 
   // A client that may not join pieces gets each option in one. It never sees relay information.
   claim if succeeds and not client.joins_pieces {
-    every code: u8 { code == 82 or not rules.is_cut(result.packet, code) }
+    every code: u8 { code == 82 or not format.is_cut(result.packet, code) }
   }
 
   spec required_fit = 241 + reply.required_size(answers) <= client.size_limit
@@ -332,8 +332,8 @@ export fn pack_reply(head: Header, answers: [Answer], client: Client) -> Packed 
   // information.
   claim if succeeds {
     every answer in answers {
-      (if rules.must_stay(answer, required_fit) { not rules.is_moved(result.packet, answer.code) })
-        and (if rules.is_cut(result.packet, answer.code) {
+      (if rules.must_stay(answer, required_fit) { not format.is_moved(result.packet, answer.code) })
+        and (if format.is_cut(result.packet, answer.code) {
           rules.may_be_cut(answer, client.joins_pieces)
         })
     }

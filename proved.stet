@@ -60,7 +60,7 @@ pub fn option_in_request(packet: [u8], code: u8) -> List<u8>? {
 // and those of one well-formed piece are always given.
 pub fn fault_in_relay_information(packet: [u8], is_request: Bool) -> BadNesting? {
   claim if format.is_message(packet, if is_request { 1 } else { 2 }) {
-    if rules.is_cut(packet, 82) {
+    if format.is_cut(packet, 82) {
       result is some(:in_pieces)
     } else if format.is_plain(format.option_value(packet, 82)) {
       result is none

@@ -103,8 +103,8 @@ pub spec fn is_readable(packet: [u8], head: Header, client: Client) -> Bool {
     and format.has_ends(packet)
     and header.is_header_of(head, packet)
     and not format.precedes(format.main_options(packet), 3, 1)
-    and not rules.is_moved(packet, 1)
-    and (client.joins_pieces or every code: u8 { code == 82 or not rules.is_cut(packet, code) })
+    and not format.is_moved(packet, 1)
+    and (client.joins_pieces or every code: u8 { code == 82 or not format.is_cut(packet, code) })
 }
 
 // Whether each answer and each echo is in the packet, whole, or on exactly one of the lists, and
@@ -145,8 +145,10 @@ pub spec fn is_packed_from(
     rules.is_decided_rightly(i, left_out, answers, free, client.joins_pieces)
   })
     and (every answer in answers {
-      (if rules.must_stay(answer, required_fit) { not rules.is_moved(packet, answer.code) })
-        and (if rules.is_cut(packet, answer.code) { rules.may_be_cut(answer, client.joins_pieces) })
+      (if rules.must_stay(answer, required_fit) { not format.is_moved(packet, answer.code) })
+        and (if format.is_cut(packet, answer.code) {
+          rules.may_be_cut(answer, client.joins_pieces)
+        })
     })
     and (format.overload_of(packet) == 0
       or rules.total_size(rules.included(answers, answers.size, left_out)) > free.options)

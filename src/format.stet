@@ -156,6 +156,19 @@ pub spec fn option_value(packet: [u8], code: u8) -> [u8] {
     + field_value(server_name_options(packet), code)
 }
 
+// Whether a packet has any of this option in a borrowed field.
+pub spec fn is_moved(packet: [u8], code: u8) -> Bool {
+  field_has(boot_file_options(packet), code) or field_has(server_name_options(packet), code)
+}
+
+// Whether a packet has two or more pieces of this option, in one field or in several.
+pub spec fn is_cut(packet: [u8], code: u8) -> Bool {
+  fields = [main_options(packet), boot_file_options(packet), server_name_options(packet)]
+  fields.any(field => precedes(field, code, code))
+    or (field_has(fields[0], code) and is_moved(packet, code))
+    or (field_has(fields[1], code) and field_has(fields[2], code))
+}
+
 // ## Nested options
 
 // One sub-option, and the enterprise number of the group that it's in, or else 0.

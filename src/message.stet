@@ -4,7 +4,6 @@ import ./codes
 import ./format
 import ./header { Borrowed, Header }
 import ./options { Joiner, Option, value_or_empty }
-import ./rules
 
 // A request or a reply. It owns its contents, so the packet's buffer can be used again.
 pub data Message {
@@ -42,7 +41,7 @@ pub spec fn has_options_of(message: Message, packet: [u8]) -> Bool {
     options.has(message.options, code) == format.has_option(packet, code)
       and (code == 52 or value_or_empty(message.options, code) == format.option_value(packet, code))
       and (code == 52
-        or options.came_in_pieces(message.options, code) == rules.is_cut(packet, code))
+        or options.came_in_pieces(message.options, code) == format.is_cut(packet, code))
   }
 }
 

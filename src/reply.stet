@@ -145,14 +145,14 @@ pub fn pack(head: Header, answers: [Answer], client: Client, preferred: [u8] = [
   }
 
   claim if succeeds and not client.joins_pieces {
-    every code: u8 { code == 82 or not rules.is_cut(result.packet, code) }
+    every code: u8 { code == 82 or not format.is_cut(result.packet, code) }
   }
 
   spec required_fit = 241 + required_size(answers) <= client.size_limit
   claim if succeeds {
     every answer in answers {
-      (if rules.must_stay(answer, required_fit) { not rules.is_moved(result.packet, answer.code) })
-        and (if rules.is_cut(result.packet, answer.code) {
+      (if rules.must_stay(answer, required_fit) { not format.is_moved(result.packet, answer.code) })
+        and (if format.is_cut(result.packet, answer.code) {
           rules.may_be_cut(answer, client.joins_pieces)
         })
     }

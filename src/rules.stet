@@ -94,25 +94,6 @@ pub spec fn sendable(answers: [Answer], joins_pieces: Bool) -> [Answer] {
   answers.filter(answer => not is_too_long(answer, joins_pieces))
 }
 
-// Whether a packet has any of this option in a borrowed field.
-pub spec fn is_moved(packet: [u8], code: u8) -> Bool {
-  field_has(format.boot_file_options(packet), code)
-    or field_has(format.server_name_options(packet), code)
-}
-
-// Whether a packet has two or more pieces of this option, in one field or in several.
-pub spec fn is_cut(packet: [u8], code: u8) -> Bool {
-  fields = [
-    format.main_options(packet),
-    format.boot_file_options(packet),
-    format.server_name_options(packet),
-  ]
-
-  fields.any(field => precedes(field, code, code))
-    or (field_has(fields[0], code) and is_moved(packet, code))
-    or (field_has(fields[1], code) and field_has(fields[2], code))
-}
-
 // ## Room
 
 // A number of bytes for each of a reply's fields.

@@ -61,7 +61,7 @@ proof fn cuts_follow_layout(packet: [u8], placed: [Placed]) {
   require writing.follows_layout(format.server_name_options(packet), placed, :server_name)
 
   claim every code: u8 {
-    if rules.is_cut(packet, code) {
+    if format.is_cut(packet, code) {
       any each in placed {
         each.answer.code == code and (each.freedom == :can_be_cut or each.answer.value.size > 255)
       }
@@ -85,7 +85,7 @@ proof fn pinned_answers_stay(
   require writing.follows_layout(format.server_name_options(packet), placed, :server_name)
 
   claim every answer in answers {
-    if rules.must_stay(answer, required_fit) { not rules.is_moved(packet, answer.code) }
+    if rules.must_stay(answer, required_fit) { not format.is_moved(packet, answer.code) }
   }
 }
 
