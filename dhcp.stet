@@ -4,8 +4,9 @@
 // A panic would end the daemon, and anyone on the network can send it a packet.
 must not panic
 
-import ./src/answering { Answered }
+import ./src/answering
 import ./src/answering_rules
+import ./src/calls { Answered, Client, Packed, Refusal }
 import ./src/codes
 import ./src/format
 import ./src/header { Header }
@@ -13,7 +14,7 @@ import ./src/layout { Answer }
 import ./src/message { Malformed, Message }
 import ./src/nested { BadNesting, Nesting, SubOption }
 import ./src/options
-import ./src/reply { Client, Packed, Refusal }
+import ./src/reply
 import ./src/rules
 
 // Reads a client's request, which is the payload of a UDP packet.
@@ -295,7 +296,7 @@ export fn pack_reply(head: Header, answers: [Answer], client: Client) -> Packed 
   claim if succeeds { format.has_ends(result.packet) }
 
   // Each answer is in it whole, or is optional and listed as left out.
-  claim if succeeds { reply.accounts_for(result, answers) }
+  claim if succeeds { rules.accounts_for(result, answers) }
 
   // That list is in the order given, with no code twice.
   claim if succeeds { rules.is_in_given_order(result.left_out, answers) }
@@ -325,7 +326,7 @@ export fn pack_reply(head: Header, answers: [Answer], client: Client) -> Packed 
     every code: u8 { code == 82 or not format.is_cut(result.packet, code) }
   }
 
-  spec required_fit = 241 + reply.required_size(answers) <= client.size_limit
+  spec required_fit = 241 + rules.required_size(answers) <= client.size_limit
 
   // Required answers stay in the options field if they fit there, and so do the few options that
   // always have to. A value is only cut for a client that joins pieces, or if it's long relay
@@ -348,11 +349,11 @@ export fn pack_reply(head: Header, answers: [Answer], client: Client) -> Packed 
   // A valid call is only refused for a required answer that needs pieces, or if the required
   // answers overflow the options field. The header, the cookie and the end take 241 bytes.
   claim (succeeds or fails :no_room or fails :needs_pieces(_))
-    == reply.is_valid_call(head, answers, client)
-  claim if fails :no_room { 241 + reply.required_size(answers) > client.size_limit }
+    == rules.is_valid_call(head, answers, client)
+  claim if fails :no_room { 241 + rules.required_size(answers) > client.size_limit }
 
   // A refusal names something that's really wrong with the call.
-  claim if fails Refusal(reason) { reply.is_reason(reason, head, answers, client) }
+  claim if fails Refusal(reason) { rules.is_reason(reason, head, answers, client) }
 
   spec sendable = rules.sendable(answers, client.joins_pieces)
 
@@ -365,7 +366,7 @@ export fn pack_reply(head: Header, answers: [Answer], client: Client) -> Packed 
 
   // A valid call is refused for the first required answer that's too long for the client. If
   // there's none, it gets a reply exactly when there's a way to send its required answers.
-  claim if reply.is_valid_call(head, answers, client) {
+  claim if rules.is_valid_call(head, answers, client) {
     if rules.first_required_too_long(answers, client.joins_pieces) is some(answer) {
       fails :needs_pieces(code) and code == answer.code
     } else {

@@ -6,13 +6,12 @@ import ./dhcp {
 }
 import ./src/answering
 import ./src/answering_rules
+import ./src/calls { Client }
 import ./src/format
 import ./src/header { Header }
 import ./src/layout { Answer }
 import ./src/message { Message }
 import ./src/nested { BadNesting }
-import ./src/reply { Client }
-import ./src/rules
 
 // Decoding a reply gives back exactly the included values, whichever option is asked for.
 pub fn options_read_back(head: Header, answers: [Answer], client: Client, code: u8) -> Bool {

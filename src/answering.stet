@@ -3,33 +3,17 @@
 part proofs/answering
 
 import ./answering_rules
+import ./calls { Answered, Client, Packed, Refusal }
 import ./codes
 import ./format
 import ./header { Header }
 import ./layout { Answer }
 import ./message { Message }
-import ./reply { Client, Packed, Refusal }
+import ./reply
 import ./rules
 
 // The message type that refuses a client's request.
 const dhcp_nak: u8 = 6
-
-// A reply that's ready to send, and the codes of what isn't in it.
-pub data Answered {
-  // The UDP payload.
-  packet: List<u8>,
-
-  // What was wanted but had no room, or would need pieces that the client may not join. Relay
-  // information (82) comes first, then the client identifier (61), and then the order given.
-  left_out: List<u8>,
-
-  // The optional answers that weren't wanted, in the order given.
-  not_asked_for: List<u8>,
-
-  // Whether option 67 was wanted but the reply's header has no boot file, whatever the reason. An
-  // older boot ROM won't boot from such a reply.
-  boot_file_not_in_header: Bool,
-}
 
 // Checks the answers that aren't wanted too, so that a bad table fails for every client alike.
 pub fn check_table(head: Header, answers: [Answer], client: Client) fails Refusal {
@@ -86,7 +70,7 @@ fn request_list(request: Message) -> [u8] { request.value_of(codes.request_list)
 // keeps options out of its field, and is given up if that would cost the client its reply or its
 // relay information.
 pub fn with_boot_file(request: Message, head: Header, wanted: [Answer], client: Client) -> Header {
-  proved require reply.is_valid_call(head, wanted, client)
+  proved require rules.is_valid_call(head, wanted, client)
   claim result == answering_rules.sent_header(request, head, wanted, client)
   claim header.is_sendable(result)
 
@@ -130,7 +114,7 @@ fn relay_echo(request: Message) -> Answer? {
 // as required, but a reply without it is better than none (RFC 3046, section 2.2).
 pub fn pack(request: Message, head: Header, wanted: [Answer], client: Client) -> Packed
     fails Refusal {
-  proved require reply.is_valid_call(head, wanted, client)
+  proved require rules.is_valid_call(head, wanted, client)
   proved require every answer in wanted { answer.code != 82 }
 
   spec free = rules.free_bytes(head, Int(client.size_limit))

@@ -1,12 +1,11 @@
 // What a request should get from the daemon's table, written from NOTES.md for the claims to use.
 // None of this is compiled, and it calls nothing of answering.stet's.
 
-import ./answering { Answered }
+import ./calls { Answered, Client, Refusal }
 import ./format
 import ./header { Header }
 import ./layout { Answer }
 import ./message { Message }
-import ./reply { Client, Refusal }
 import ./rules
 
 // ## What's wanted
@@ -139,7 +138,7 @@ pub spec fn is_packed_from(
   client: Client,
 ) -> Bool {
   free = rules.free_bytes(head, Int(client.size_limit))
-  required_fit = reply.required_size(answers) <= free.options
+  required_fit = rules.required_size(answers) <= free.options
   preferred = [61] + request_list(request)
   (every i in 0..answers.size {
     rules.is_decided_rightly(i, left_out, answers, free, client.joins_pieces)
@@ -165,7 +164,7 @@ pub spec fn has_message_type(answers: [Answer]) -> Bool {
 
 // Whether the limit, the header and the whole table's codes are all as they should be.
 pub spec fn is_well_formed(head: Header, answers: [Answer], client: Client) -> Bool {
-  reply.is_valid_call(head, answers, client)
+  rules.is_valid_call(head, answers, client)
     and every answer in answers { answer.code is not 61 | 82 }
 }
 
@@ -175,6 +174,6 @@ pub spec fn is_mistake(reason: Refusal, head: Header, answers: [Answer], client:
     :reserved_code(code) =>
       code is 0 | 52 | 61 | 82 | 255 and answers.any(answer => answer.code == code)
     :no_message_type | :needs_pieces(_) | :no_room => false
-    else => reply.is_reason(reason, head, answers, client)
+    else => rules.is_reason(reason, head, answers, client)
   }
 }

@@ -3,6 +3,7 @@
 part proofs/reply
 
 import ./arranging
+import ./calls { Client, Packed, Refusal }
 import ./codes
 import ./format
 import ./header { Header }
@@ -11,110 +12,8 @@ import ./options
 import ./rules { total_size }
 import ./writing
 
-// What a client can take.
-pub data Client {
-  // The most bytes that the UDP payload may have.
-  size_limit: u16,
-
-  // Whether it's known to join an option's pieces (RFC 3396), which many boot ROMs don't. If so,
-  // a value may be cut to fit. If not, one of over 255 bytes is never sent, except for relay
-  // information (82), which the client doesn't see.
-  joins_pieces: Bool = false,
-}
-
-// A reply that's ready to send.
-pub data Packed {
-  // The UDP payload.
-  packet: List<u8>,
-
-  // The codes of the answers that had no room, or would need pieces that the client may not join,
-  // in the order that they were given.
-  left_out: List<u8>,
-}
-
-// Why there's no reply.
-pub type Refusal =
-  // The size limit is under min_packet_size.
-  | limit_too_small
-  // The hardware address is said to be larger than its field.
-  | bad_hardware_size
-  // The server name has more than 63 bytes, or a zero byte.
-  | bad_server_name
-  // The boot file's name has more than 127 bytes, or a zero byte.
-  | bad_boot_file
-  // An answer has this code, which only the library may write. Those are 0, 52 and 255, and for
-  // answer_request also 61 and 82.
-  | reserved_code(u8)
-  // Two answers have this code, so a client would join them into one value.
-  | repeated_code(u8)
-  // The required answers don't all fit.
-  | no_room
-  // The required answer with this code has over 255 bytes, and joins_pieces is off. It's the first
-  // such answer. This is reported ahead of no_room, and after all the others.
-  | needs_pieces(u8)
-  // No answer is a message type (53) of exactly one byte. Only answer_request asks for one. This is
-  // reported ahead of needs_pieces and no_room, and after all the others.
-  | no_message_type
-
 // The answers that are included, and the codes of the rest.
 data Choice { placed: List<Placed>, left_out: List<u8> }
-
-// Whether no two answers have the same code, and none has a code that's reserved.
-pub spec fn has_valid_codes(answers: [Answer]) -> Bool {
-  (every answer in answers { answer.code is not 0 | 52 | 255 }) and every j in 0..answers.size {
-    every i in 0..j { answers[i].code != answers[j].code }
-  }
-}
-
-// Whether the daemon has asked for a reply that could be written, given the room and a client that
-// joins pieces.
-pub spec fn is_valid_call(head: Header, answers: [Answer], client: Client) -> Bool {
-  client.size_limit >= 300 and header.is_sendable(head) and has_valid_codes(answers)
-}
-
-// The bytes that the required answers take if they're all in the options field.
-pub spec fn required_size(answers: [Answer]) -> Int { total_size(rules.required(answers)) }
-
-// Whether a call has the fault that a refusal names.
-pub spec fn is_reason(reason: Refusal, head: Header, answers: [Answer], client: Client) -> Bool {
-  match reason {
-    :limit_too_small => client.size_limit < 300
-    :bad_hardware_size => head.hardware_size > 16
-    :bad_server_name => head.server_name.size > 63 or head.server_name.has(0)
-    :bad_boot_file => head.boot_file.size > 127 or head.boot_file.has(0)
-    :reserved_code(code) => code is 0 | 52 | 255 and answers.any(answer => answer.code == code)
-    :repeated_code(code) => is_repeated(code, answers)
-    :no_room => 241 + required_size(answers) > client.size_limit
-    :needs_pieces(code) => answers.any(
-      answer => answer.code == code
-        and answer.is_required
-        and rules.is_too_long(answer, client.joins_pieces)
-    )
-    :no_message_type => false
-  }
-}
-
-spec fn is_repeated(code: u8, answers: [Answer]) -> Bool {
-  answers.count(answer => answer.code == code) >= 2
-}
-
-// Whether each answer is either in the packet, whole, or is optional and listed as left out, and
-// whether nothing else is in the packet or the list.
-pub spec fn accounts_for(packed: Packed, answers: [Answer]) -> Bool {
-  (every answer in answers {
-    if format.has_option(packed.packet, answer.code) {
-      format.option_value(packed.packet, answer.code) == answer.value
-        and not packed.left_out.has(answer.code)
-    } else {
-      packed.left_out.has(answer.code) and not answer.is_required
-    }
-  })
-    and every code: u8 {
-      if format.has_option(packed.packet, code) or packed.left_out.has(code) {
-        any answer in answers { answer.code == code }
-      }
-    }
-}
 
 // Room goes by the order of the answers. Within each field, the optional ones whose codes are in
 // `preferred` come ahead of the other optional ones, by each code's first mention there.
@@ -126,12 +25,12 @@ pub fn pack(head: Header, answers: [Answer], client: Client, preferred: [u8] = [
   }
 
   claim if succeeds { format.has_ends(result.packet) }
-  claim if succeeds { accounts_for(result, answers) }
+  claim if succeeds { rules.accounts_for(result, answers) }
   claim if succeeds { rules.is_in_given_order(result.left_out, answers) }
   claim (succeeds or fails :no_room or fails :needs_pieces(_))
-    == is_valid_call(head, answers, client)
-  claim if fails :no_room { 241 + required_size(answers) > client.size_limit }
-  claim if fails Refusal(reason) { is_reason(reason, head, answers, client) }
+    == rules.is_valid_call(head, answers, client)
+  claim if fails :no_room { 241 + rules.required_size(answers) > client.size_limit }
+  claim if fails Refusal(reason) { rules.is_reason(reason, head, answers, client) }
 
   spec sendable = rules.sendable(answers, client.joins_pieces)
   claim if succeeds and 241 + total_size(sendable) <= client.size_limit {
@@ -148,7 +47,7 @@ pub fn pack(head: Header, answers: [Answer], client: Client, preferred: [u8] = [
     every code: u8 { code == 82 or not format.is_cut(result.packet, code) }
   }
 
-  spec required_fit = 241 + required_size(answers) <= client.size_limit
+  spec required_fit = 241 + rules.required_size(answers) <= client.size_limit
   claim if succeeds {
     every answer in answers {
       (if rules.must_stay(answer, required_fit) { not format.is_moved(result.packet, answer.code) })
@@ -163,7 +62,7 @@ pub fn pack(head: Header, answers: [Answer], client: Client, preferred: [u8] = [
   }
 
   spec free = rules.free_bytes(head, Int(client.size_limit))
-  claim if is_valid_call(head, answers, client) {
+  claim if rules.is_valid_call(head, answers, client) {
     if rules.first_required_too_long(answers, client.joins_pieces) is some(answer) {
       fails :needs_pieces(code) and code == answer.code
     } else {
@@ -210,7 +109,7 @@ fn with_preferred_first(
   preferred: [u8],
   answers: ProofOnly<[Answer]>,
 ) -> List<Placed> {
-  proved require writing.has_sendable_codes(placed) and has_valid_codes(answers)
+  proved require writing.has_sendable_codes(placed) and rules.has_valid_codes(answers)
   proved require every each in placed { answers.has(each.answer) }
   proved require is_ranked(placed.map(each => each.answer), answers, [])
   claim writing.has_sendable_codes(result) and is_reordering(result, old placed)
@@ -268,9 +167,9 @@ fn with_mask_before_routers(
 
 // Returns none if the required answers don't fit.
 fn choose(answers: [Answer], room: Room, joins_pieces: Bool) -> Choice? {
-  proved require has_valid_codes(answers)
+  proved require rules.has_valid_codes(answers)
   proved require rules.first_required_too_long(answers, joins_pieces) is none
-  claim if required_size(answers) <= room.options { result is not none }
+  claim if rules.required_size(answers) <= room.options { result is not none }
 
   spec sendable = rules.sendable(answers, joins_pieces)
   claim if result is some(choice) and total_size(sendable) <= room.options {
@@ -311,7 +210,7 @@ fn choose(answers: [Answer], room: Room, joins_pieces: Bool) -> Choice? {
   proof arranging.layout_has_room(placed, chosen, room, joins_pieces)
   for i, answer in answers {
     invariant arranging.is_layout_of(placed, chosen, room, joins_pieces)
-    invariant has_valid_codes(chosen) and is_ranked(chosen, answers, [])
+    invariant rules.has_valid_codes(chosen) and is_ranked(chosen, answers, [])
     invariant chosen == rules.included(answers, i, left_out)
     invariant rules.required(chosen) == rules.required(answers)
     invariant if total_size(sendable) <= room.options {
@@ -382,11 +281,11 @@ fn room_for(head: Header, size_limit: u16) -> Room {
 pub fn check_call(head: Header, answers: [Answer], client: Client, also_reserved: [u8])
     fails Refusal {
   claim succeeds
-    == (is_valid_call(head, answers, client)
+    == (rules.is_valid_call(head, answers, client)
       and every answer in answers { not also_reserved.has(answer.code) })
   claim not (fails :no_room or fails :needs_pieces(_) or fails :no_message_type)
   claim if fails Refusal(reason) {
-    is_reason(reason, head, answers, client)
+    rules.is_reason(reason, head, answers, client)
       or (reason is :reserved_code(code)
         and also_reserved.has(code)
         and answers.any(answer => answer.code == code))
@@ -407,8 +306,9 @@ fn check_header(head: Header) fails Refusal {
 
 fn check_codes(answers: [Answer], also_reserved: [u8]) fails Refusal {
   claim succeeds
-    == (has_valid_codes(answers) and every answer in answers { not also_reserved.has(answer.code) })
-  claim if fails :repeated_code(code) { is_repeated(code, answers) }
+    == (rules.has_valid_codes(answers)
+      and every answer in answers { not also_reserved.has(answer.code) })
+  claim if fails :repeated_code(code) { rules.is_repeated(code, answers) }
 
   var is_seen = [false; 256]
   for i, answer in answers {

@@ -1,6 +1,7 @@
-// Where each answer may go in a reply, written from SPEC.md and NOTES.md for the claims to use.
-// None of this is compiled, and it calls nothing of the packer's.
+// Where each answer may go, what a reply promises and when a call is refused, for the claims to
+// use. None of this is compiled, and it calls nothing of the packer's.
 
+import ./calls { Client, Packed, Refusal }
 import ./format { field_has, precedes }
 import ./header { Header }
 import ./layout { Answer }
@@ -11,6 +12,9 @@ pub spec fn total_size(answers: [Answer]) -> Int {
 }
 
 pub spec fn required(answers: [Answer]) -> [Answer] { answers.filter(answer => answer.is_required) }
+
+// The bytes that the required answers take if they're all in the options field.
+pub spec fn required_size(answers: [Answer]) -> Int { total_size(required(answers)) }
 
 // The required answers, and then those of the first `count` others that weren't left out.
 pub spec fn included(answers: [Answer], count: Int, left_out: [u8]) -> [Answer] {
@@ -183,4 +187,62 @@ pub spec fn is_decided_rightly(
     or left_out.has(answer.code)
       == (is_too_long(answer, joins_pieces)
         or not has_room(included(answers, at, left_out) + [answer], free, joins_pieces))
+}
+
+// ## What a reply promises
+
+// Whether each answer is either in the packet, whole, or is optional and listed as left out, and
+// whether nothing else is in the packet or the list.
+pub spec fn accounts_for(packed: Packed, answers: [Answer]) -> Bool {
+  (every answer in answers {
+    if format.has_option(packed.packet, answer.code) {
+      format.option_value(packed.packet, answer.code) == answer.value
+        and not packed.left_out.has(answer.code)
+    } else {
+      packed.left_out.has(answer.code) and not answer.is_required
+    }
+  })
+    and every code: u8 {
+      if format.has_option(packed.packet, code) or packed.left_out.has(code) {
+        any answer in answers { answer.code == code }
+      }
+    }
+}
+
+// ## Refusals
+
+// Whether no two answers have the same code, and none has a code that's reserved.
+pub spec fn has_valid_codes(answers: [Answer]) -> Bool {
+  (every answer in answers { answer.code is not 0 | 52 | 255 }) and every j in 0..answers.size {
+    every i in 0..j { answers[i].code != answers[j].code }
+  }
+}
+
+// Whether the daemon has asked for a reply that could be written, given the room and a client that
+// joins pieces.
+pub spec fn is_valid_call(head: Header, answers: [Answer], client: Client) -> Bool {
+  client.size_limit >= 300 and header.is_sendable(head) and has_valid_codes(answers)
+}
+
+// Whether a call has the fault that a refusal names.
+pub spec fn is_reason(reason: Refusal, head: Header, answers: [Answer], client: Client) -> Bool {
+  match reason {
+    :limit_too_small => client.size_limit < 300
+    :bad_hardware_size => head.hardware_size > 16
+    :bad_server_name => head.server_name.size > 63 or head.server_name.has(0)
+    :bad_boot_file => head.boot_file.size > 127 or head.boot_file.has(0)
+    :reserved_code(code) => code is 0 | 52 | 255 and answers.any(answer => answer.code == code)
+    :repeated_code(code) => is_repeated(code, answers)
+    :no_room => 241 + required_size(answers) > client.size_limit
+    :needs_pieces(code) => answers.any(
+      answer => answer.code == code
+        and answer.is_required
+        and is_too_long(answer, client.joins_pieces)
+    )
+    :no_message_type => false
+  }
+}
+
+pub spec fn is_repeated(code: u8, answers: [Answer]) -> Bool {
+  answers.count(answer => answer.code == code) >= 2
 }

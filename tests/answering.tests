@@ -1,10 +1,9 @@
 // Which of a table's answers a request gets, and in what order.
 
 import /dhcp { pack_reply, size_limit }
-import /src/answering { Answered }
+import /src/calls { Answered, Refusal }
 import /src/header { Header }
 import /src/layout { Answer }
-import /src/reply { Refusal }
 import ./answers { offer, optional, pxelinux_header, required, smallest }
 import ./packets { boot_file_pieces, option_codes, option_pieces, server_name_pieces }
 import ./requests { answered, has_everything, listing, request_with, takes_1500 }

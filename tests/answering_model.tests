@@ -3,7 +3,7 @@
 
 import random
 import /dhcp { pack_reply, read_reply }
-import /src/answering { Answered }
+import /src/calls { Answered }
 import /src/header { Header }
 import /src/layout { Answer }
 import /src/message { Message }

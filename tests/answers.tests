@@ -1,9 +1,9 @@
 // The clients, headers and answers that the tests share. Only the size of most answers matters.
 
 import /dhcp { pack_reply, read_reply }
+import /src/calls { Client }
 import /src/header { Header }
 import /src/layout { Answer }
-import /src/reply { Client }
 
 // Every client takes this much. It leaves 307 bytes for options, after the header and the end.
 pub const smallest = Client { size_limit: 548 }

@@ -1,9 +1,9 @@
 // Values of over 255 bytes, which can only be sent in pieces.
 
 import /dhcp { pack_reply }
+import /src/calls { Client }
 import /src/header { Header }
 import /src/layout { Answer }
-import /src/reply { Client }
 import ./answers { joiner, optional, pxelinux_header, required, smallest }
 import ./packets { option_pieces, server_name_pieces }
 

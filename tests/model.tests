@@ -3,9 +3,9 @@
 
 import random
 import /dhcp { pack_reply, read_reply }
+import /src/calls { Client }
 import /src/header { Header }
 import /src/layout { Answer }
-import /src/reply { Client }
 import ./answers { optional, smallest }
 import ./packets { boot_file_pieces, option_pieces, server_name_pieces }
 

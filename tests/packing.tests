@@ -1,7 +1,7 @@
 import /dhcp { pack_reply, read_reply, read_request, reply_header, size_limit }
+import /src/calls { Client }
 import /src/header { Header }
 import /src/layout { Answer }
-import /src/reply { Client }
 import ./answers { optional, pxelinux_header, required, smallest }
 import ./packets { option_pieces, padded, request }
 

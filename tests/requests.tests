@@ -1,7 +1,7 @@
 // Makes requests, and answers them as a daemon on Ethernet would.
 
 import /dhcp { answer_request, read_reply, read_request }
-import /src/answering { Answered }
+import /src/calls { Answered }
 import /src/header { Header }
 import /src/layout { Answer }
 import /src/message { Message }

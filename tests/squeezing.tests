@@ -2,8 +2,8 @@
 // A limit of 548 leaves 304 bytes for options beside option 52, and the header has 127 and 63 more.
 
 import /dhcp { pack_reply }
+import /src/calls { Client }
 import /src/header { Header }
-import /src/reply { Client }
 import ./answers { joiner, optional, packed_whole, required }
 import ./packets { boot_file_pieces, option_pieces, server_name_pieces }
 

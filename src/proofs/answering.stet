@@ -92,11 +92,11 @@ pub proof fn wanted_are_valid(
   send_anyway: [u8],
   joins_pieces: Bool,
 ) {
-  require reply.has_valid_codes(answers) and every answer in answers { answer.code is not 61 | 82 }
+  require rules.has_valid_codes(answers) and every answer in answers { answer.code is not 61 | 82 }
   require answering_rules.has_message_type(answers)
 
   spec chosen = answering_rules.wanted(request, answers, send_anyway)
-  claim reply.has_valid_codes(chosen) and every answer in chosen { answer.code != 82 }
+  claim rules.has_valid_codes(chosen) and every answer in chosen { answer.code != 82 }
   claim rules.required(chosen) == answering_rules.own_required(answers)
   claim rules.first_required_too_long(chosen, joins_pieces)
     == rules.first_required_too_long(answers, joins_pieces)
@@ -142,7 +142,7 @@ pub proof fn name_is_from_table(
   send_anyway: [u8],
   client: Client,
 ) {
-  require reply.has_valid_codes(answers)
+  require rules.has_valid_codes(answers)
 
   spec chosen = answering_rules.wanted(request, answers, send_anyway)
   spec sent = answering_rules.sent_header(request, head, chosen, client)
@@ -165,7 +165,7 @@ pub proof fn table_is_accounted_for(
   answers: [Answer],
   send_anyway: [u8],
 ) {
-  require reply.has_valid_codes(answers) and every answer in answers { answer.code is not 61 | 82 }
+  require rules.has_valid_codes(answers) and every answer in answers { answer.code is not 61 | 82 }
   require accounts_for_wanted(
     answered.packet,
     answered.left_out,
@@ -180,13 +180,13 @@ pub proof fn table_is_accounted_for(
 }
 
 pub proof fn only_wanted_answers_count(request: Message, answers: [Answer], send_anyway: [u8]) {
-  require reply.has_valid_codes(answers)
+  require rules.has_valid_codes(answers)
 
   spec unwanted = answering_rules.unwanted_codes(request, answers, send_anyway)
   spec fewer = answers.filter(answer => not unwanted.has(answer.code))
   claim answering_rules.wanted(request, fewer, send_anyway)
     == answering_rules.wanted(request, answers, send_anyway)
-  claim reply.has_valid_codes(fewer)
+  claim rules.has_valid_codes(fewer)
   claim answering_rules.has_message_type(fewer) == answering_rules.has_message_type(answers)
 
   asked = answering_rules.request_list(request)

@@ -47,7 +47,7 @@ proof fn field_is_in_order(
   require writing.has_sendable_codes(placed) and is_in_sending_order(placed, answers, preferred)
   require writing.follows_layout(bytes, placed, field)
   require every each in placed { answers.has(each.answer) }
-  require has_valid_codes(answers)
+  require rules.has_valid_codes(answers)
   require field == :options or not writing.has_part(placed, field, 1)
 
   claim rules.is_in_order(bytes, answers, preferred)
@@ -76,7 +76,7 @@ proof fn pinned_answers_stay(
   required_fit: Bool,
   joins_pieces: Bool,
 ) {
-  require has_valid_codes(answers)
+  require rules.has_valid_codes(answers)
   require every each in placed {
     answers.has(each.answer) and arranging.has_its_freedom(each, required_fit, joins_pieces)
   }
@@ -90,7 +90,7 @@ proof fn pinned_answers_stay(
 }
 
 proof fn all_are_accounted_for(packed: Packed, placed: [Placed], answers: [Answer]) {
-  require has_valid_codes(answers)
+  require rules.has_valid_codes(answers)
   require is_split(answers, answers.size, placed.map(each => each.answer), packed.left_out)
   require every code: u8 {
     format.has_option(packed.packet, code) == placed.any(each => each.answer.code == code)
@@ -100,11 +100,11 @@ proof fn all_are_accounted_for(packed: Packed, placed: [Placed], answers: [Answe
     format.option_value(packed.packet, each.answer.code) == each.answer.value
   }
 
-  claim accounts_for(packed, answers)
+  claim rules.accounts_for(packed, answers)
 }
 
 proof fn required_are_ranked(answers: [Answer], count: Int) {
-  require has_valid_codes(answers) and 0 <= count <= answers.size
+  require rules.has_valid_codes(answers) and 0 <= count <= answers.size
 
   claim is_ranked(rules.required(answers[..count]), answers, [])
   claim every answer in rules.required(answers[..count]) {
@@ -116,7 +116,7 @@ proof fn required_are_ranked(answers: [Answer], count: Int) {
 
 // Leaving an answer out doesn't change which of the earlier ones are included.
 proof fn earlier_choices_stand(answers: [Answer], at: Int, left_out: [u8]) {
-  require has_valid_codes(answers) and 0 <= at < answers.size
+  require rules.has_valid_codes(answers) and 0 <= at < answers.size
 
   spec longer = left_out + [answers[at].code]
   claim every count in 0..=at {
