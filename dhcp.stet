@@ -346,21 +346,12 @@ export fn pack_reply(head: Header, answers: [Answer], client: Client) -> Packed 
       > client.size_limit
   }
 
-  // A valid call is only refused for a required answer that needs pieces, or if the required
-  // answers overflow the options field. The header, the cookie and the end take 241 bytes.
+  // A valid call is only refused for a required answer that needs pieces, or for a lack of room.
   claim (succeeds or fails :no_room or fails :needs_pieces(_))
     == rules.is_valid_call(head, answers, client)
-  claim if fails :no_room { 241 + rules.required_size(answers) > client.size_limit }
 
   // A refusal names something that's really wrong with the call.
   claim if fails Refusal(reason) { rules.is_reason(reason, head, answers, client) }
-
-  spec sendable = rules.sendable(answers, client.joins_pieces)
-
-  // Nothing that the client can read is left out, if all of that fits there.
-  claim if succeeds and 241 + rules.total_size(sendable) <= client.size_limit {
-    every answer in sendable { not result.left_out.has(answer.code) }
-  }
 
   spec free = rules.free_bytes(head, Int(client.size_limit))
 

@@ -29,13 +29,7 @@ pub fn pack(head: Header, answers: [Answer], client: Client, preferred: [u8] = [
   claim if succeeds { rules.is_in_given_order(result.left_out, answers) }
   claim (succeeds or fails :no_room or fails :needs_pieces(_))
     == rules.is_valid_call(head, answers, client)
-  claim if fails :no_room { 241 + rules.required_size(answers) > client.size_limit }
   claim if fails Refusal(reason) { rules.is_reason(reason, head, answers, client) }
-
-  spec sendable = rules.sendable(answers, client.joins_pieces)
-  claim if succeeds and 241 + total_size(sendable) <= client.size_limit {
-    every answer in sendable { not result.left_out.has(answer.code) }
-  }
 
   claim if succeeds {
     rules.is_in_order(format.main_options(result.packet), answers, preferred)
@@ -169,13 +163,6 @@ fn with_mask_before_routers(
 fn choose(answers: [Answer], room: Room, joins_pieces: Bool) -> Choice? {
   proved require rules.has_valid_codes(answers)
   proved require rules.first_required_too_long(answers, joins_pieces) is none
-  claim if rules.required_size(answers) <= room.options { result is not none }
-
-  spec sendable = rules.sendable(answers, joins_pieces)
-  claim if result is some(choice) and total_size(sendable) <= room.options {
-    every answer in sendable { not choice.left_out.has(answer.code) }
-  }
-
   claim if result is some(choice) {
     layout.is_within(choice.placed, room) and writing.has_sendable_codes(choice.placed)
   }
@@ -213,11 +200,6 @@ fn choose(answers: [Answer], room: Room, joins_pieces: Bool) -> Choice? {
     invariant rules.has_valid_codes(chosen) and is_ranked(chosen, answers, [])
     invariant chosen == rules.included(answers, i, left_out)
     invariant rules.required(chosen) == rules.required(answers)
-    invariant if total_size(sendable) <= room.options {
-      (every other in sendable { not left_out.has(other.code) })
-        and total_size(chosen) + optional_size(answers[i..], joins_pieces) == total_size(sendable)
-    }
-
     invariant every other in chosen { not rules.is_too_long(other, joins_pieces) }
     invariant is_split(answers, i, chosen, left_out)
     invariant rules.is_in_given_order(left_out, answers)

@@ -93,11 +93,6 @@ pub spec fn first_required_too_long(answers: [Answer], joins_pieces: Bool) -> An
   answers.first_where(answer => answer.is_required and is_too_long(answer, joins_pieces))
 }
 
-// The answers that only a lack of room could keep out of a reply.
-pub spec fn sendable(answers: [Answer], joins_pieces: Bool) -> [Answer] {
-  answers.filter(answer => not is_too_long(answer, joins_pieces))
-}
-
 // ## Room
 
 // A number of bytes for each of a reply's fields.
@@ -233,6 +228,7 @@ pub spec fn is_reason(reason: Refusal, head: Header, answers: [Answer], client: 
     :bad_boot_file => head.boot_file.size > 127 or head.boot_file.has(0)
     :reserved_code(code) => code is 0 | 52 | 255 and answers.any(answer => answer.code == code)
     :repeated_code(code) => is_repeated(code, answers)
+    // The header, the cookie and the end take 241 bytes.
     :no_room => 241 + required_size(answers) > client.size_limit
     :needs_pieces(code) => answers.any(
       answer => answer.code == code

@@ -124,17 +124,6 @@ proof fn earlier_choices_stand(answers: [Answer], at: Int, left_out: [u8]) {
   }
 }
 
-// The bytes that are taken by the optional answers that the client can read.
-spec fn optional_size(answers: [Answer], joins_pieces: Bool) -> Int {
-  claim result >= 0
-
-  answers.sum(answer => if answer.is_required or rules.is_too_long(answer, joins_pieces) {
-    0
-  } else {
-    format.option_size(answer.value.size)
-  })
-}
-
 // Whether the required answers are chosen, and each of the first few others is chosen or left out.
 spec fn is_split(answers: [Answer], done: Int, chosen: [Answer], left_out: [u8]) -> Bool {
   (every i, answer in answers {
