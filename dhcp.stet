@@ -7,6 +7,7 @@ must not panic
 import ./src/answering
 import ./src/answering_rules
 import ./src/calls { Answered, Client, Packed, Refusal }
+import ./src/checking
 import ./src/codes
 import ./src/format
 import ./src/header { Header }
@@ -259,13 +260,13 @@ export fn answer_request(
   claim terminates
 
   client = Client { size_limit: min(size_limit(request), max_payload), joins_pieces }
-  answering.check_table(head, answers, client)
+  checking.check_table(head, answers, client)
   proof answering.wanted_are_valid(request, answers, send_anyway, joins_pieces)
   wanted = answering.wanted(request, answers, send_anyway)
   var sent_head = answering.with_boot_file(request, head, wanted, client)
   sent_head.flags = answering.flags_for(head, wanted)
   proof answering.name_is_from_table(request, head, answers, send_anyway, client)
-  packed = answering.pack(request, sent_head, wanted, client)
+  packed = answering.pack(request, sent_head, wanted, client) else fail :no_room
   answered = Answered {
     packet: packed.packet,
     left_out: packed.left_out,
@@ -375,5 +376,6 @@ export fn pack_reply(head: Header, answers: [Answer], client: Client) -> Packed 
 
   claim terminates
 
-  reply.pack(head, answers, client)
+  checking.check_call(head, answers, client)
+  reply.pack(head, answers, client) else fail :no_room
 }

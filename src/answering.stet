@@ -3,7 +3,7 @@
 part proofs/answering
 
 import ./answering_rules
-import ./calls { Answered, Client, Packed, Refusal }
+import ./calls { Answered, Client, Packed }
 import ./codes
 import ./format
 import ./header { Header }
@@ -14,21 +14,6 @@ import ./rules
 
 // The message type that refuses a client's request.
 const dhcp_nak: u8 = 6
-
-// Checks the answers that aren't wanted too, so that a bad table fails for every client alike.
-pub fn check_table(head: Header, answers: [Answer], client: Client) fails Refusal {
-  claim if answering_rules.is_well_formed(head, answers, client) {
-    if answering_rules.has_message_type(answers) { succeeds } else { fails :no_message_type }
-  } else {
-    fails Refusal(reason) and answering_rules.is_mistake(reason, head, answers, client)
-  }
-
-  echoed = [codes.client_identifier, codes.relay_information]
-  reply.check_call(head, answers, client, also_reserved: echoed)
-  if not answers.any(answer => answer.code == codes.message_type and answer.value.size == 1) {
-    fail :no_message_type
-  }
-}
 
 // Returns what the reply should have apart from relay information, most important first.
 pub fn wanted(request: Message, answers: [Answer], send_anyway: [u8]) -> List<Answer> {
@@ -112,30 +97,23 @@ fn relay_echo(request: Message) -> Answer? {
 
 // Packs the wanted answers in the client's order, with the request's relay information. That counts
 // as required, but a reply without it is better than none (RFC 3046, section 2.2).
-pub fn pack(request: Message, head: Header, wanted: [Answer], client: Client) -> Packed
-    fails Refusal {
+pub fn pack(request: Message, head: Header, wanted: [Answer], client: Client) -> Packed? {
   proved require rules.is_valid_call(head, wanted, client)
   proved require every answer in wanted { answer.code != 82 }
+  proved require rules.first_required_too_long(wanted, client.joins_pieces) is none
 
   spec free = rules.free_bytes(head, Int(client.size_limit))
-  claim if rules.first_required_too_long(wanted, client.joins_pieces) is some(answer) {
-    fails :needs_pieces(code) and code == answer.code
-  } else if rules.has_room(rules.required(wanted), free, client.joins_pieces) {
-    succeeds
-  } else {
-    fails :no_room
-  }
-
-  claim if succeeds { answering_rules.is_readable(result.packet, head, client) }
+  claim (result is not none) == rules.has_room(rules.required(wanted), free, client.joins_pieces)
+  claim if result is some(packed) { answering_rules.is_readable(packed.packet, head, client) }
   spec all = answering_rules.echo(request, 82) + wanted
-  claim if succeeds { accounts_for_wanted(result.packet, result.left_out, all) }
-  claim if succeeds { rules.is_in_given_order(result.left_out, all) }
+  claim if result is some(packed) { accounts_for_wanted(packed.packet, packed.left_out, all) }
+  claim if result is some(packed) { rules.is_in_given_order(packed.left_out, all) }
   spec has_room = rules.has_room(rules.required(all), free, client.joins_pieces)
-  claim if succeeds { result.left_out.has(82) == not has_room }
-  claim if succeeds {
+  claim if result is some(packed) { packed.left_out.has(82) == not has_room }
+  claim if result is some(packed) {
     answering_rules.is_packed_from(
-      result.packet,
-      result.left_out,
+      packed.packet,
+      packed.left_out,
       if has_room { all } else { wanted },
       request,
       head,
@@ -146,9 +124,9 @@ pub fn pack(request: Message, head: Header, wanted: [Answer], client: Client) ->
   preferred = [codes.client_identifier] + request_list(request)
   relay = relay_echo(request) else return reply.pack(head, wanted, client, preferred)
   proof relay_only_takes_room(relay, wanted, free, client.joins_pieces)
-  reply.pack(head, [relay] + wanted, client, preferred) catch :no_room {
-    without = reply.pack(head, wanted, client, preferred)
-    proof listing_relay_changes_nothing(without.left_out, relay, wanted)
-    Packed { packet: without.packet, left_out: [relay.code] + without.left_out }
-  }
+  if reply.pack(head, [relay] + wanted, client, preferred) is some(packed) { return packed }
+
+  without = try reply.pack(head, wanted, client, preferred)
+  proof listing_relay_changes_nothing(without.left_out, relay, wanted)
+  Packed { packet: without.packet, left_out: [relay.code] + without.left_out }
 }

@@ -3,78 +3,66 @@
 part proofs/reply
 
 import ./arranging
-import ./calls { Client, Packed, Refusal }
+import ./calls { Client, Packed }
+import ./checking
 import ./codes
 import ./format
 import ./header { Header }
 import ./layout { Answer, Placed, Room }
-import ./options
 import ./rules { total_size }
 import ./writing
 
 // The answers that are included, and the codes of the rest.
 data Choice { placed: List<Placed>, left_out: List<u8> }
 
-// Room goes by the order of the answers. Within each field, the optional ones whose codes are in
-// `preferred` come ahead of the other optional ones, by each code's first mention there.
-pub fn pack(head: Header, answers: [Answer], client: Client, preferred: [u8] = []) -> Packed
-    fails Refusal {
-  claim if succeeds { 300 <= result.packet.size <= client.size_limit }
-  claim if succeeds {
-    format.is_message(result.packet, 2) and header.is_header_of(head, result.packet)
+// Returns none if the required answers have no room. Room goes by the order of the answers. Within
+// each field, the optional ones whose codes are in `preferred` come ahead of the other optional
+// ones, by each code's first mention there.
+pub fn pack(head: Header, answers: [Answer], client: Client, preferred: [u8] = []) -> Packed? {
+  proved require rules.is_valid_call(head, answers, client)
+  proved require rules.first_required_too_long(answers, client.joins_pieces) is none
+  claim if result is some(packed) { 300 <= packed.packet.size <= client.size_limit }
+  claim if result is some(packed) {
+    format.is_message(packed.packet, 2) and header.is_header_of(head, packed.packet)
   }
 
-  claim if succeeds { format.has_ends(result.packet) }
-  claim if succeeds { rules.accounts_for(result, answers) }
-  claim if succeeds { rules.is_in_given_order(result.left_out, answers) }
-  claim (succeeds or fails :no_room or fails :needs_pieces(_))
-    == rules.is_valid_call(head, answers, client)
-  claim if fails Refusal(reason) { rules.is_reason(reason, head, answers, client) }
+  claim if result is some(packed) { format.has_ends(packed.packet) }
+  claim if result is some(packed) { rules.accounts_for(packed, answers) }
+  claim if result is some(packed) { rules.is_in_given_order(packed.left_out, answers) }
 
-  claim if succeeds {
-    rules.is_in_order(format.main_options(result.packet), answers, preferred)
-      and rules.is_in_order(format.boot_file_options(result.packet), answers, preferred)
-      and rules.is_in_order(format.server_name_options(result.packet), answers, preferred)
+  claim if result is some(packed) {
+    rules.is_in_order(format.main_options(packed.packet), answers, preferred)
+      and rules.is_in_order(format.boot_file_options(packed.packet), answers, preferred)
+      and rules.is_in_order(format.server_name_options(packed.packet), answers, preferred)
   }
 
-  claim if succeeds and not client.joins_pieces {
-    every code: u8 { code == 82 or not format.is_cut(result.packet, code) }
+  claim if result is some(packed) and not client.joins_pieces {
+    every code: u8 { code == 82 or not format.is_cut(packed.packet, code) }
   }
 
   spec required_fit = 241 + rules.required_size(answers) <= client.size_limit
-  claim if succeeds {
+  claim if result is some(packed) {
     every answer in answers {
-      (if rules.must_stay(answer, required_fit) { not format.is_moved(result.packet, answer.code) })
-        and (if format.is_cut(result.packet, answer.code) {
+      (if rules.must_stay(answer, required_fit) { not format.is_moved(packed.packet, answer.code) })
+        and (if format.is_cut(packed.packet, answer.code) {
           rules.may_be_cut(answer, client.joins_pieces)
         })
     }
   }
 
-  claim if succeeds and format.overload_of(result.packet) != 0 {
-    241 + total_size(rules.included(answers, answers.size, result.left_out)) > client.size_limit
+  claim if result is some(packed) and format.overload_of(packed.packet) != 0 {
+    241 + total_size(rules.included(answers, answers.size, packed.left_out)) > client.size_limit
   }
 
   spec free = rules.free_bytes(head, Int(client.size_limit))
-  claim if rules.is_valid_call(head, answers, client) {
-    if rules.first_required_too_long(answers, client.joins_pieces) is some(answer) {
-      fails :needs_pieces(code) and code == answer.code
-    } else {
-      succeeds == rules.has_room(rules.required(answers), free, client.joins_pieces)
-    }
-  }
-
-  claim if succeeds {
+  claim (result is not none) == rules.has_room(rules.required(answers), free, client.joins_pieces)
+  claim if result is some(packed) {
     every i in 0..answers.size {
-      rules.is_decided_rightly(i, result.left_out, answers, free, client.joins_pieces)
+      rules.is_decided_rightly(i, packed.left_out, answers, free, client.joins_pieces)
     }
   }
 
-  check_call(head, answers, client, also_reserved: [])
-  check_sizes(answers, client.joins_pieces)
-
-  choice =
-    choose(answers, room_for(head, client.size_limit), client.joins_pieces) else fail :no_room
+  choice = try choose(answers, room_for(head, client.size_limit), client.joins_pieces)
   spec as_chosen = choice.placed
   sorted = with_preferred_first(choice.placed, preferred, proof_only(answers))
   placed = with_mask_before_routers(sorted, proof_only(answers), proof_only(preferred))
@@ -213,7 +201,7 @@ fn choose(answers: [Answer], room: Room, joins_pieces: Bool) -> Choice? {
     // Everything is arranged afresh, so that no answer is left out because of where others went.
     prove every other in chosen { other.code != answer.code }
     chosen.push(answer)
-    if not is_too_long(answer, joins_pieces)
+    if not checking.is_too_long(answer, joins_pieces)
         and arranging.arrange(chosen, room, joins_pieces) is some(larger) {
       placed = larger
       proof arranging.layout_has_room(placed, chosen, room, joins_pieces)
@@ -227,14 +215,6 @@ fn choose(answers: [Answer], room: Room, joins_pieces: Bool) -> Choice? {
   placed = arranging.keep_earliest(placed, room)
   prove placed.map(each => each.answer) == chosen
   Choice { placed, left_out }
-}
-
-// A client that doesn't join pieces would take one of them for the whole value. Relay information
-// is for the relay that sent it, which takes it out of the reply.
-fn is_too_long(answer: Answer, joins_pieces: Bool) -> Bool {
-  answer.value.size > options.max_piece
-    and not joins_pieces
-    and answer.code != codes.relay_information
 }
 
 // Returns whether there's any way to send all of these answers with this header.
@@ -256,66 +236,5 @@ fn room_for(head: Header, size_limit: u16) -> Room {
     options: size_limit - header.options_at - 1,  // One byte is kept for the end.
     boot_file: if head.boot_file.is_empty() { layout.max_in_boot_file } else { 0 },
     server_name: if head.server_name.is_empty() { layout.max_in_server_name } else { 0 },
-  }
-}
-
-// Refuses a call whose reply couldn't be written, however much room there was.
-pub fn check_call(head: Header, answers: [Answer], client: Client, also_reserved: [u8])
-    fails Refusal {
-  claim succeeds
-    == (rules.is_valid_call(head, answers, client)
-      and every answer in answers { not also_reserved.has(answer.code) })
-  claim not (fails :no_room or fails :needs_pieces(_) or fails :no_message_type)
-  claim if fails Refusal(reason) {
-    rules.is_reason(reason, head, answers, client)
-      or (reason is :reserved_code(code)
-        and also_reserved.has(code)
-        and answers.any(answer => answer.code == code))
-  }
-
-  if client.size_limit < writing.min_packet_size { fail :limit_too_small }
-  check_header(head)
-  check_codes(answers, also_reserved)
-}
-
-fn check_header(head: Header) fails Refusal {
-  claim succeeds == header.is_sendable(head)
-
-  if head.hardware_size > header.hardware_address_room { fail :bad_hardware_size }
-  if not header.is_valid_name(head.server_name, header.server_name_room) { fail :bad_server_name }
-  if not header.is_valid_name(head.boot_file, header.boot_file_room) { fail :bad_boot_file }
-}
-
-fn check_codes(answers: [Answer], also_reserved: [u8]) fails Refusal {
-  claim succeeds
-    == (rules.has_valid_codes(answers)
-      and every answer in answers { not also_reserved.has(answer.code) })
-  claim if fails :repeated_code(code) { rules.is_repeated(code, answers) }
-
-  var is_seen = [false; 256]
-  for i, answer in answers {
-    invariant every other: u8 {
-      is_seen[other] == (answers[..i].count(earlier => earlier.code == other) > 0)
-    }
-
-    code = answer.code
-    if code is options.pad | codes.overload | options.end or also_reserved.has(code) {
-      fail :reserved_code(code)
-    }
-
-    if is_seen[code] { fail :repeated_code(code) }
-    is_seen[code] = true
-  }
-}
-
-fn check_sizes(answers: [Answer], joins_pieces: Bool) fails Refusal {
-  claim if rules.first_required_too_long(answers, joins_pieces) is some(answer) {
-    fails :needs_pieces(code) and code == answer.code
-  } else {
-    succeeds
-  }
-
-  for answer in answers {
-    if answer.is_required and is_too_long(answer, joins_pieces) { fail :needs_pieces(answer.code) }
   }
 }
