@@ -181,16 +181,21 @@ export fn answer_request(
     flags,
   }
 
-  // A reply is well formed, is within both limits, and has the header that was given, with any boot
-  // file that's copied and any flag that's set. Its routers never precede its subnet mask, and a
-  // client that may not join pieces gets each option in one.
-  claim if succeeds { answering_rules.is_readable(result.packet, filled_in, takes) }
+  // A reply is never larger than the client's limit or the network's.
+  claim if succeeds { result.packet.size <= takes.size_limit }
 
-  // A client that never reads borrowed fields misses no part of the server's address or the lease
-  // time.
-  claim if succeeds {
-    not format.is_moved(result.packet, 54) and not format.is_moved(result.packet, 51)
-  }
+  // It's well formed, and has the header that was given, with any boot file that's copied and any
+  // flag that's set. So no name is overwritten.
+  claim if succeeds { rules.is_reply_with(result.packet, filled_in) }
+
+  // A client that may not join pieces gets each option in one.
+  claim if succeeds and not joins_pieces { rules.needs_no_joining(result.packet) }
+
+  // The routers never come before the subnet mask.
+  claim if succeeds { rules.keeps_mask_before_routers(result.packet) }
+
+  // The server's address and the lease time are never in a borrowed field.
+  claim if succeeds { rules.keeps_lease_in_options_field(result.packet) }
 
   // A refusal (DHCPNAK) that goes to a relay has the broadcast flag, and no other flag is changed.
   claim if succeeds {
@@ -226,9 +231,7 @@ export fn answer_request(
 
   // The required answers and the message type are always in it.
   claim if succeeds {
-    every answer in answers {
-      if answer.is_required or answer.code == 53 { format.has_option(result.packet, answer.code) }
-    }
+    rules.has_required(result.packet, answers) and format.has_option(result.packet, 53)
   }
 
   // The unwanted answers are the ones that are listed as not asked for, so none of them is sent.
@@ -245,16 +248,17 @@ export fn answer_request(
   // Relay information is left out exactly when there's no way to send it with the required answers.
   claim if succeeds { result.left_out.has(82) == not relay_fits }
 
-  // The rules of pack_reply decide the rest, and each field is in the client's order.
+  spec sent = if relay_fits { with_relay } else { without_relay }
+  spec preferred = answering_rules.preferred(request)
+
+  // A wanted answer is only left out as pack_reply would, for its length or for a lack of room.
   claim if succeeds {
-    answering_rules.is_packed_from(
-      result.packet,
-      result.left_out,
-      if relay_fits { with_relay } else { without_relay },
-      request,
-      filled_in,
-      takes,
-    )
+    rules.is_chosen_rightly(result.left_out, filled_in, sent, takes)
+  }
+
+  // The answers are moved and cut by pack_reply's rules, and each field is in the client's order.
+  claim if succeeds {
+    rules.is_laid_out_rightly(result.packet, result.left_out, filled_in, sent, takes, preferred)
   }
 
   claim terminates
@@ -286,65 +290,39 @@ export fn answer_request(
 // For any other client it's left out and takes no room, or if it's required, there's no reply.
 export fn pack_reply(head: Header, answers: [Answer], client: Client) -> Packed fails Refusal {
   // A reply is never larger than the client's limit.
-  claim if succeeds { 300 <= result.packet.size <= client.size_limit }
+  claim if succeeds { result.packet.size <= client.size_limit }
 
   // It's well formed, and has the header that was given, so no name is overwritten.
-  claim if succeeds {
-    format.is_message(result.packet, 2) and header.is_header_of(head, result.packet)
-  }
+  claim if succeeds { rules.is_reply_with(result.packet, head) }
 
-  // A client can tell where the options stop in each field.
-  claim if succeeds { format.has_ends(result.packet) }
+  // A client that may not join pieces gets each option in one.
+  claim if succeeds and not client.joins_pieces { rules.needs_no_joining(result.packet) }
 
-  // Each answer is in it whole, or is optional and listed as left out.
-  claim if succeeds { rules.accounts_for(result, answers) }
+  // The routers never come before the subnet mask.
+  claim if succeeds { rules.keeps_mask_before_routers(result.packet) }
+
+  // The server's address and the lease time are never in a borrowed field.
+  claim if succeeds { rules.keeps_lease_in_options_field(result.packet) }
+
+  // Each answer is in it whole, or is listed as left out.
+  claim if succeeds { rules.accounts_for(result.packet, result.left_out, answers) }
 
   // That list is in the order given, with no code twice.
   claim if succeeds { rules.is_in_given_order(result.left_out, answers) }
 
-  // In each field, required answers come first and relay information last. Only the subnet mask
-  // moves up, to precede the routers.
+  // A required answer is never left out.
+  claim if succeeds { rules.has_required(result.packet, answers) }
+
+  // An optional answer is left out exactly when it's too long for the client, or there's no way to
+  // send it beside the required answers and the earlier ones that were included.
   claim if succeeds {
-    rules.is_in_order(format.main_options(result.packet), answers, [])
-      and rules.is_in_order(format.boot_file_options(result.packet), answers, [])
-      and rules.is_in_order(format.server_name_options(result.packet), answers, [])
+    rules.is_chosen_rightly(result.left_out, head, answers, client)
   }
 
-  // A client never reads its routers before its subnet mask (RFC 2132, section 3.3).
+  // Required answers stay in the options field if they fit there, and no field is borrowed without
+  // need. In each field, required answers come first and relay information last.
   claim if succeeds {
-    not format.precedes(format.main_options(result.packet), 3, 1)
-      and not format.is_moved(result.packet, 1)
-  }
-
-  // A client that never reads borrowed fields misses no part of the server's address or the lease
-  // time.
-  claim if succeeds {
-    not format.is_moved(result.packet, 54) and not format.is_moved(result.packet, 51)
-  }
-
-  // A client that may not join pieces gets each option in one. It never sees relay information.
-  claim if succeeds and not client.joins_pieces {
-    every code: u8 { code == 82 or not format.is_cut(result.packet, code) }
-  }
-
-  spec required_fit = 241 + rules.required_size(answers) <= client.size_limit
-
-  // Required answers stay in the options field if they fit there, and so do the few options that
-  // always have to. A value is only cut for a client that joins pieces, or if it's long relay
-  // information.
-  claim if succeeds {
-    every answer in answers {
-      (if rules.must_stay(answer, required_fit) { not format.is_moved(result.packet, answer.code) })
-        and (if format.is_cut(result.packet, answer.code) {
-          rules.may_be_cut(answer, client.joins_pieces)
-        })
-    }
-  }
-
-  // No field is borrowed if what's included fits in the options field.
-  claim if succeeds and format.overload_of(result.packet) != 0 {
-    241 + rules.total_size(rules.included(answers, answers.size, result.left_out))
-      > client.size_limit
+    rules.is_laid_out_rightly(result.packet, result.left_out, head, answers, client, [])
   }
 
   // A valid call is only refused for a required answer that needs pieces, or for a lack of room.
@@ -363,14 +341,6 @@ export fn pack_reply(head: Header, answers: [Answer], client: Client) -> Packed 
       fails :needs_pieces(code) and code == answer.code
     } else {
       succeeds == rules.has_room(rules.required(answers), free, client.joins_pieces)
-    }
-  }
-
-  // An optional answer is left out exactly when it's too long for the client, or there's no way to
-  // send it beside the required answers and the earlier ones that were included.
-  claim if succeeds {
-    every i in 0..answers.size {
-      rules.is_decided_rightly(i, result.left_out, answers, free, client.joins_pieces)
     }
   }
 

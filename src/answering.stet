@@ -104,21 +104,15 @@ pub fn pack(request: Message, head: Header, wanted: [Answer], client: Client) ->
 
   spec free = rules.free_bytes(head, Int(client.size_limit))
   claim (result is not none) == rules.has_room(rules.required(wanted), free, client.joins_pieces)
-  claim if result is some(packed) { answering_rules.is_readable(packed.packet, head, client) }
+
   spec all = answering_rules.echo(request, 82) + wanted
-  claim if result is some(packed) { accounts_for_wanted(packed.packet, packed.left_out, all) }
-  claim if result is some(packed) { rules.is_in_given_order(packed.left_out, all) }
-  spec has_room = rules.has_room(rules.required(all), free, client.joins_pieces)
-  claim if result is some(packed) { packed.left_out.has(82) == not has_room }
+  spec relay_fits = rules.has_room(rules.required(all), free, client.joins_pieces)
+  spec sent = if relay_fits { all } else { wanted }
   claim if result is some(packed) {
-    answering_rules.is_packed_from(
-      packed.packet,
-      packed.left_out,
-      if has_room { all } else { wanted },
-      request,
-      head,
-      client,
-    )
+    rules.is_packed_from(packed, head, sent, client, answering_rules.preferred(request))
+      and rules.accounts_for(packed.packet, packed.left_out, all)
+      and rules.is_in_given_order(packed.left_out, all)
+      and packed.left_out.has(82) == not relay_fits
   }
 
   preferred = [codes.client_identifier] + request_list(request)

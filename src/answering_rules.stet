@@ -2,7 +2,6 @@
 // None of this is compiled, and it calls nothing of answering.stet's.
 
 import ./calls { Answered, Client, Refusal }
-import ./format
 import ./header { Header }
 import ./layout { Answer }
 import ./message { Message }
@@ -95,65 +94,15 @@ pub spec fn required_have_room(answers: [Answer], head: Header, client: Client) 
 
 // ## The reply
 
-// Whether a packet is a well-formed reply with this header, which this client can take and read.
-pub spec fn is_readable(packet: [u8], head: Header, client: Client) -> Bool {
-  300 <= packet.size <= client.size_limit
-    and format.is_message(packet, 2)
-    and format.has_ends(packet)
-    and header.is_header_of(head, packet)
-    and not format.precedes(format.main_options(packet), 3, 1)
-    and not format.is_moved(packet, 1)
-    and (client.joins_pieces or every code: u8 { code == 82 or not format.is_cut(packet, code) })
-}
+// The codes that come first among a field's optional answers.
+pub spec fn preferred(request: Message) -> [u8] { [61] + request_list(request) }
 
 // Whether each answer and each echo is in the packet, whole, or on exactly one of the lists, and
 // whether nothing else is in any of them.
 pub spec fn accounts_for(answered: Answered, request: Message, answers: [Answer]) -> Bool {
   all = echo(request, 82) + echo(request, 61) + answers
-  (every answer in all {
-    places(answered, answer.code) == 1
-      and if format.has_option(answered.packet, answer.code) {
-        format.option_value(answered.packet, answer.code) == answer.value
-      }
-  })
-    and every code: u8 {
-      places(answered, code) == 0 or any answer in all { answer.code == code }
-    }
-}
-
-spec fn places(answered: Answered, code: u8) -> Int {
-  (if format.has_option(answered.packet, code) { 1 } else { 0 })
-    + (if answered.left_out.has(code) { 1 } else { 0 })
-    + (if answered.not_asked_for.has(code) { 1 } else { 0 })
-}
-
-// Whether these answers were included, placed and cut by pack_reply's rules, and each field is in
-// the client's order.
-pub spec fn is_packed_from(
-  packet: [u8],
-  left_out: [u8],
-  answers: [Answer],
-  request: Message,
-  head: Header,
-  client: Client,
-) -> Bool {
-  free = rules.free_bytes(head, Int(client.size_limit))
-  required_fit = rules.required_size(answers) <= free.options
-  preferred = [61] + request_list(request)
-  (every i in 0..answers.size {
-    rules.is_decided_rightly(i, left_out, answers, free, client.joins_pieces)
-  })
-    and (every answer in answers {
-      (if rules.must_stay(answer, required_fit) { not format.is_moved(packet, answer.code) })
-        and (if format.is_cut(packet, answer.code) {
-          rules.may_be_cut(answer, client.joins_pieces)
-        })
-    })
-    and (format.overload_of(packet) == 0
-      or rules.total_size(rules.included(answers, answers.size, left_out)) > free.options)
-    and rules.is_in_order(format.main_options(packet), answers, preferred)
-    and rules.is_in_order(format.boot_file_options(packet), answers, preferred)
-    and rules.is_in_order(format.server_name_options(packet), answers, preferred)
+  rules.accounts_for(answered.packet, answered.left_out + answered.not_asked_for, all)
+    and every code in answered.left_out { not answered.not_asked_for.has(code) }
 }
 
 // ## Refusals

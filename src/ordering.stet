@@ -104,19 +104,3 @@ pub spec fn is_reordering(after: [Placed], before: [Placed]) -> Bool {
       layout.field_size(after, field) == layout.field_size(before, field)
     }
 }
-
-pub proof fn field_is_in_order(
-  bytes: [u8],
-  placed: [Placed],
-  field: layout.Field,
-  answers: [Answer],
-  preferred: [u8],
-) {
-  require writing.has_sendable_codes(placed) and is_in_sending_order(placed, answers, preferred)
-  require writing.follows_layout(bytes, placed, field)
-  require every each in placed { answers.has(each.answer) }
-  require rules.has_valid_codes(answers)
-  require field == :options or not writing.has_part(placed, field, 1)
-
-  claim rules.is_in_order(bytes, answers, preferred)
-}

@@ -9,7 +9,7 @@ import ./format
 import ./header { Header }
 import ./layout { Answer, Placed, Room }
 import ./ordering
-import ./rules { total_size }
+import ./rules
 import ./writing
 
 // Returns none if the required answers have no room. Room goes by the order of the answers. Within
@@ -18,45 +18,13 @@ import ./writing
 pub fn pack(head: Header, answers: [Answer], client: Client, preferred: [u8] = []) -> Packed? {
   proved require rules.is_valid_call(head, answers, client)
   proved require rules.first_required_too_long(answers, client.joins_pieces) is none
-  claim if result is some(packed) { 300 <= packed.packet.size <= client.size_limit }
-  claim if result is some(packed) {
-    format.is_message(packed.packet, 2) and header.is_header_of(head, packed.packet)
-  }
-
-  claim if result is some(packed) { format.has_ends(packed.packet) }
-  claim if result is some(packed) { rules.accounts_for(packed, answers) }
-  claim if result is some(packed) { rules.is_in_given_order(packed.left_out, answers) }
-
-  claim if result is some(packed) {
-    rules.is_in_order(format.main_options(packed.packet), answers, preferred)
-      and rules.is_in_order(format.boot_file_options(packed.packet), answers, preferred)
-      and rules.is_in_order(format.server_name_options(packed.packet), answers, preferred)
-  }
-
-  claim if result is some(packed) and not client.joins_pieces {
-    every code: u8 { code == 82 or not format.is_cut(packed.packet, code) }
-  }
-
-  spec required_fit = 241 + rules.required_size(answers) <= client.size_limit
-  claim if result is some(packed) {
-    every answer in answers {
-      (if rules.must_stay(answer, required_fit) { not format.is_moved(packed.packet, answer.code) })
-        and (if format.is_cut(packed.packet, answer.code) {
-          rules.may_be_cut(answer, client.joins_pieces)
-        })
-    }
-  }
-
-  claim if result is some(packed) and format.overload_of(packed.packet) != 0 {
-    241 + total_size(rules.included(answers, answers.size, packed.left_out)) > client.size_limit
-  }
 
   spec free = rules.free_bytes(head, Int(client.size_limit))
   claim (result is not none) == rules.has_room(rules.required(answers), free, client.joins_pieces)
   claim if result is some(packed) {
-    every i in 0..answers.size {
-      rules.is_decided_rightly(i, packed.left_out, answers, free, client.joins_pieces)
-    }
+    rules.is_packed_from(packed, head, answers, client, preferred)
+      and rules.accounts_for(packed.packet, packed.left_out, answers)
+      and rules.is_in_given_order(packed.left_out, answers)
   }
 
   choice = try choosing.choose(answers, room_for(head, client.size_limit), client.joins_pieces)
@@ -65,27 +33,9 @@ pub fn pack(head: Header, answers: [Answer], client: Client, preferred: [u8] = [
   placed = ordering.with_mask_before_routers(sorted, proof_only(answers), proof_only(preferred))
   prove ordering.is_reordering(placed, as_chosen)
   packet = writing.write_reply(head, placed)
-  proof ordering.field_is_in_order(
-    format.main_options(packet),
-    placed,
-    :options,
-    answers,
-    preferred,
-  )
-  proof ordering.field_is_in_order(
-    format.boot_file_options(packet),
-    placed,
-    :boot_file,
-    answers,
-    preferred,
-  )
-  proof ordering.field_is_in_order(
-    format.server_name_options(packet),
-    placed,
-    :server_name,
-    answers,
-    preferred,
-  )
+
+  spec required_fit = rules.required_size(answers) <= free.options
+  proof fields_are_in_order(packet, placed, answers, preferred)
   proof cuts_follow_layout(packet, placed)
   proof pinned_answers_stay(packet, placed, answers, required_fit, client.joins_pieces)
   packed = Packed { packet, left_out: choice.left_out }

@@ -59,6 +59,12 @@ pub spec fn is_in_order(field: [u8], answers: [Answer], preferred: [u8]) -> Bool
   }
 }
 
+pub spec fn are_fields_in_order(packet: [u8], answers: [Answer], preferred: [u8]) -> Bool {
+  is_in_order(format.main_options(packet), answers, preferred)
+    and is_in_order(format.boot_file_options(packet), answers, preferred)
+    and is_in_order(format.server_name_options(packet), answers, preferred)
+}
+
 pub spec fn position(answers: [Answer], code: u8) -> Int {
   answers.find_where(answer => answer.code == code) else answers.size
 }
@@ -186,22 +192,103 @@ pub spec fn is_decided_rightly(
 
 // ## What a reply promises
 
-// Whether each answer is either in the packet, whole, or is optional and listed as left out, and
-// whether nothing else is in the packet or the list.
-pub spec fn accounts_for(packed: Packed, answers: [Answer]) -> Bool {
+// Whether a packet is a well-formed reply with this header, which isn't too short for BOOTP and has
+// an end in each field that holds options.
+pub spec fn is_reply_with(packet: [u8], head: Header) -> Bool {
+  packet.size >= 300
+    and format.is_message(packet, 2)
+    and format.has_ends(packet)
+    and header.is_header_of(head, packet)
+}
+
+// Whether each answer is either in the packet, whole, or listed, and nothing else is in either.
+pub spec fn accounts_for(packet: [u8], listed: [u8], answers: [Answer]) -> Bool {
   (every answer in answers {
-    if format.has_option(packed.packet, answer.code) {
-      format.option_value(packed.packet, answer.code) == answer.value
-        and not packed.left_out.has(answer.code)
+    if format.has_option(packet, answer.code) {
+      format.option_value(packet, answer.code) == answer.value and not listed.has(answer.code)
     } else {
-      packed.left_out.has(answer.code) and not answer.is_required
+      listed.has(answer.code)
     }
   })
     and every code: u8 {
-      if format.has_option(packed.packet, code) or packed.left_out.has(code) {
+      if format.has_option(packet, code) or listed.has(code) {
         any answer in answers { answer.code == code }
       }
     }
+}
+
+pub spec fn has_required(packet: [u8], answers: [Answer]) -> Bool {
+  every answer in answers {
+    if answer.is_required { format.has_option(packet, answer.code) }
+  }
+}
+
+pub spec fn is_chosen_rightly(
+  left_out: [u8],
+  head: Header,
+  answers: [Answer],
+  client: Client,
+) -> Bool {
+  free = free_bytes(head, Int(client.size_limit))
+  every i in 0..answers.size {
+    is_decided_rightly(i, left_out, answers, free, client.joins_pieces)
+  }
+}
+
+// Whether every option that the client sees is in one piece. It never sees relay information.
+pub spec fn needs_no_joining(packet: [u8]) -> Bool {
+  every code: u8 { code == 82 or not format.is_cut(packet, code) }
+}
+
+// Whether a client can't come to its routers before its subnet mask (RFC 2132, section 3.3).
+pub spec fn keeps_mask_before_routers(packet: [u8]) -> Bool {
+  not precedes(format.main_options(packet), 3, 1) and not format.is_moved(packet, 1)
+}
+
+// Whether no part of the server's address or the lease time is in a borrowed field.
+pub spec fn keeps_lease_in_options_field(packet: [u8]) -> Bool {
+  not format.is_moved(packet, 54) and not format.is_moved(packet, 51)
+}
+
+// Whether only those answers are moved or cut that may be, no field is borrowed if what's included
+// fits without it, and each field is in order.
+pub spec fn is_laid_out_rightly(
+  packet: [u8],
+  left_out: [u8],
+  head: Header,
+  answers: [Answer],
+  client: Client,
+  preferred: [u8],
+) -> Bool {
+  free = free_bytes(head, Int(client.size_limit))
+  required_fit = required_size(answers) <= free.options
+  (every answer in answers {
+    (if must_stay(answer, required_fit) { not format.is_moved(packet, answer.code) })
+      and (if format.is_cut(packet, answer.code) { may_be_cut(answer, client.joins_pieces) })
+  })
+    and (format.overload_of(packet) == 0
+      or total_size(included(answers, answers.size, left_out)) > free.options)
+    and are_fields_in_order(packet, answers, preferred)
+}
+
+// The promises about a packet in one term, for the functions that pass it on to the exports. The
+// exports claim them one at a time. Those about the left-out list itself are kept apart, since
+// answer_request may add relay information to it.
+pub spec fn is_packed_from(
+  packed: Packed,
+  head: Header,
+  answers: [Answer],
+  client: Client,
+  preferred: [u8],
+) -> Bool {
+  packed.packet.size <= client.size_limit
+    and is_reply_with(packed.packet, head)
+    and has_required(packed.packet, answers)
+    and is_chosen_rightly(packed.left_out, head, answers, client)
+    and (client.joins_pieces or needs_no_joining(packed.packet))
+    and keeps_mask_before_routers(packed.packet)
+    and keeps_lease_in_options_field(packed.packet)
+    and is_laid_out_rightly(packed.packet, packed.left_out, head, answers, client, preferred)
 }
 
 // ## Refusals

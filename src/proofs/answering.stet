@@ -1,23 +1,6 @@
-// The terms and lemmas for the proof that a request gets what it should.
+// The lemmas for the proof that a request gets what it should.
 
 part of answering
-
-// Whether each answer is in the packet, whole, or else listed as left out, and nothing else is in
-// either. Relay information is the only required one that may be left out.
-pub spec fn accounts_for_wanted(packet: [u8], left_out: [u8], answers: [Answer]) -> Bool {
-  (every answer in answers {
-    if format.has_option(packet, answer.code) {
-      format.option_value(packet, answer.code) == answer.value and not left_out.has(answer.code)
-    } else {
-      left_out.has(answer.code) and (answer.code == 82 or not answer.is_required)
-    }
-  })
-    and every code: u8 {
-      if format.has_option(packet, code) or left_out.has(code) {
-        any answer in answers { answer.code == code }
-      }
-    }
-}
 
 proof fn relay_only_takes_room(
   relay: Answer,
@@ -166,16 +149,24 @@ pub proof fn table_is_accounted_for(
   send_anyway: [u8],
 ) {
   require rules.has_valid_codes(answers) and every answer in answers { answer.code is not 61 | 82 }
-  require accounts_for_wanted(
+  require answering_rules.has_message_type(answers)
+  require rules.accounts_for(
     answered.packet,
     answered.left_out,
     answering_rules.echo(request, 82) + answering_rules.wanted(request, answers, send_anyway),
   )
+  require rules.has_required(answered.packet, answering_rules.wanted(request, answers, send_anyway))
   require answered.not_asked_for == answering_rules.unwanted_codes(request, answers, send_anyway)
 
   claim answering_rules.accounts_for(answered, request, answers)
-  claim every answer in answers {
-    if answer.is_required or answer.code == 53 { format.has_option(answered.packet, answer.code) }
+  claim rules.has_required(answered.packet, answers) and format.has_option(answered.packet, 53)
+
+  wanted = answering_rules.wanted(request, answers, send_anyway)
+  prove wanted[0].code == 53 and wanted[0].is_required
+  prove every answer in wanted { not answered.not_asked_for.has(answer.code) }
+  prove every code: u8 {
+    (answered.left_out + answered.not_asked_for).has(code)
+      == (answered.left_out.has(code) or answered.not_asked_for.has(code))
   }
 }
 
