@@ -174,19 +174,17 @@ export fn answer_request(
   }
 
   spec without_relay = answering_rules.wanted(request, answers, send_anyway)
-  spec flags = answering_rules.sent_flags(head, without_relay)
-  spec flagged = Header { ..head, flags }
-  spec filled_in = Header {
-    ..answering_rules.sent_header(request, head, without_relay, takes),
-    flags,
-  }
+  spec with_relay = answering_rules.echo(request, 82) + without_relay
+  spec relay_fits = rules.has_room(rules.required(with_relay), free, joins_pieces)
+  spec offered = if relay_fits { with_relay } else { without_relay }
+  spec sent_head = answering_rules.sent_header(head, offered, takes)
 
   // A reply is never larger than the client's limit or the network's.
   claim if succeeds { result.packet.size <= takes.size_limit }
 
   // It's well formed, and has the header that was given, with any boot file that's copied and any
   // flag that's set. So no name is overwritten.
-  claim if succeeds { rules.is_reply_with(result.packet, filled_in) }
+  claim if succeeds { rules.is_reply_with(result.packet, sent_head) }
 
   // A client that may not join pieces gets each option in one.
   claim if succeeds and not joins_pieces { rules.needs_no_joining(result.packet) }
@@ -207,13 +205,14 @@ export fn answer_request(
   }
 
   // A boot file that the daemon put in the header is never changed.
-  claim if succeeds and head.boot_file.size > 0 { header.is_header_of(flagged, result.packet) }
+  claim if succeeds and head.boot_file.size > 0 {
+    header.is_boot_file_of(head.boot_file, result.packet)
+  }
 
   // The only name that the header ever gains is the whole value of a wanted option 67.
-  claim if succeeds and not header.is_header_of(flagged, result.packet) {
+  claim if succeeds and not header.is_boot_file_of(head.boot_file, result.packet) {
     not result.not_asked_for.has(67) and any answer in answers {
-      answer.code == 67
-        and header.is_header_of(Header { ..flagged, boot_file: answer.value }, result.packet)
+      answer.code == 67 and header.is_boot_file_of(answer.value, result.packet)
     }
   }
 
@@ -239,26 +238,22 @@ export fn answer_request(
     result.not_asked_for == answering_rules.unwanted_codes(request, answers, send_anyway)
   }
 
-  spec with_relay = answering_rules.echo(request, 82) + without_relay
-  spec relay_fits = rules.has_room(rules.required(with_relay), free, joins_pieces)
-
   // The left-out list has 82, then 61, and then the others in the order given.
   claim if succeeds { rules.is_in_given_order(result.left_out, with_relay) }
 
   // Relay information is left out exactly when there's no way to send it with the required answers.
   claim if succeeds { result.left_out.has(82) == not relay_fits }
 
-  spec sent = if relay_fits { with_relay } else { without_relay }
   spec preferred = answering_rules.preferred(request)
 
   // A wanted answer is only left out as pack_reply would, for its length or for a lack of room.
   claim if succeeds {
-    rules.is_chosen_rightly(result.left_out, filled_in, sent, takes)
+    rules.is_chosen_rightly(result.left_out, sent_head, offered, takes)
   }
 
   // The answers are moved and cut by pack_reply's rules, and each field is in the client's order.
   claim if succeeds {
-    rules.is_laid_out_rightly(result.packet, result.left_out, filled_in, sent, takes, preferred)
+    rules.is_laid_out_rightly(result.packet, result.left_out, sent_head, offered, takes, preferred)
   }
 
   claim terminates
@@ -266,17 +261,15 @@ export fn answer_request(
   client = Client { size_limit: min(size_limit(request), max_payload), joins_pieces }
   checking.check_table(head, answers, client)
   proof answering.wanted_are_valid(request, answers, send_anyway, joins_pieces)
+  proof answering.boot_file_is_from_table(request, answers, send_anyway)
+
   wanted = answering.wanted(request, answers, send_anyway)
-  var sent_head = answering.with_boot_file(request, head, wanted, client)
-  sent_head.flags = answering.flags_for(head, wanted)
-  proof answering.name_is_from_table(request, head, answers, send_anyway, client)
-  packed = answering.pack(request, sent_head, wanted, client) else fail :no_room
+  sent = answering.pack(request, head, wanted, client) else fail :no_room
   answered = Answered {
-    packet: packed.packet,
-    left_out: packed.left_out,
+    packet: sent.packed.packet,
+    left_out: sent.packed.left_out,
     not_asked_for: answering.not_asked_for(request, answers, send_anyway),
-    boot_file_not_in_header: sent_head.boot_file.is_empty()
-      and wanted.any(answer => answer.code == codes.boot_file),
+    boot_file_not_in_header: sent.boot_file_not_in_header,
   }
 
   proof answering.table_is_accounted_for(answered, request, answers, send_anyway)

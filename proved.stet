@@ -12,6 +12,7 @@ import ./src/header { Header }
 import ./src/layout { Answer }
 import ./src/message { Message }
 import ./src/nested { BadNesting }
+import ./src/rules
 
 // Decoding a reply gives back exactly the included values, whichever option is asked for.
 pub fn options_read_back(head: Header, answers: [Answer], client: Client, code: u8) -> Bool {
@@ -120,17 +121,17 @@ pub fn unwanted_answers_leave_no_trace(
   proof answering.only_wanted_answers_count(request, answers, send_anyway)
   prove answering.wanted(request, fewer, send_anyway)
     == answering.wanted(request, answers, send_anyway)
-  spec client = Client { size_limit: min(size_limit(request), max_payload), joins_pieces }
+  proof answering.wanted_are_valid(request, answers, send_anyway, joins_pieces)
+  proof answering.wanted_are_valid(request, fewer, send_anyway, joins_pieces)
+  prove answering_rules.own_required(fewer) == answering_rules.own_required(answers)
   again = answer_request(request, head, fewer, send_anyway, max_payload, joins_pieces) catch _ {
     return false
   }
 
   // Both calls pack the same answers with the same header. Without this step, the search is long.
-  spec wanted = answering.wanted(request, answers, send_anyway)
-  spec still_wanted = answering.wanted(request, fewer, send_anyway)
-  prove answering.flags_for(head, still_wanted) == answering.flags_for(head, wanted)
-    and answering.with_boot_file(request, head, still_wanted, client)
-      == answering.with_boot_file(request, head, wanted, client)
+  spec client = Client { size_limit: min(size_limit(request), max_payload), joins_pieces }
+  prove answering.pack(request, head, answering.wanted(request, fewer, send_anyway), client)
+    == answering.pack(request, head, answering.wanted(request, answers, send_anyway), client)
   again.packet == whole.packet
 }
 
@@ -158,33 +159,27 @@ pub fn copying_is_like_naming_by_hand(
 
   if by_hand.not_asked_for.has(67) { return true }
 
-  spec client = Client { size_limit: min(size_limit(request), max_payload), joins_pieces }
-  spec wanted = answering_rules.wanted(request, answers, send_anyway)
   proof answering.wanted_are_valid(request, answers, send_anyway, joins_pieces)
-  proof answering.name_only_takes_room(request, head, named, wanted, client)
+  prove answering_rules.has_message_type(answers)
+  prove rules.has_room(
+    answering_rules.own_required(answers),
+    rules.free_bytes(head, Int(min(size_limit(request), max_payload))),
+    joins_pieces,
+  )
   copied = answer_request(request, head, answers, send_anyway, max_payload, joins_pieces) catch _ {
     return false
   }
 
-  prove if by_hand.left_out.has(82) == copied.left_out.has(82) {
-    answering_rules.sent_header(request, head, wanted, client) == named
-  }
-
-  prove if copied.left_out.has(82) { by_hand.left_out.has(82) }
   if by_hand.left_out.has(82) and not copied.left_out.has(82) { return true }
 
-  prove answering.with_boot_file(
-    request,
-    head,
-    answering.wanted(request, answers, send_anyway),
-    client,
-  ) == named
-  prove answering.with_boot_file(
-    request,
-    named,
-    answering.wanted(request, answers, send_anyway),
-    client,
-  ) == named
+  spec client = Client { size_limit: min(size_limit(request), max_payload), joins_pieces }
+  spec wanted = answering.wanted(request, answers, send_anyway)
+  proof answering.boot_file_is_from_table(request, answers, send_anyway)
+  prove wanted.first_where(other => other.code == 67) == answer
+  proof if answer.value.size > 0 {
+    answering.copying_packs_the_same(request, head, named, wanted, client)
+  }
+
   prove copied.packet == by_hand.packet
   prove copied.left_out == by_hand.left_out
   copied == by_hand

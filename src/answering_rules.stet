@@ -53,6 +53,16 @@ pub spec fn unwanted_codes(request: Message, answers: [Answer], send_anyway: [u8
 
 // ## The header
 
+// The header that's sent with these answers. Only its flags and its boot file can differ from those
+// that were given.
+pub spec fn sent_header(head: Header, answers: [Answer], client: Client) -> Header {
+  Header {
+    ..head,
+    flags: sent_flags(head, answers),
+    boot_file: sent_boot_file(head, answers, client),
+  }
+}
+
 // The flags that are sent. A refusal (DHCPNAK) behind a relay gains the broadcast flag.
 pub spec fn sent_flags(head: Header, answers: [Answer]) -> u16 {
   is_nak = any answer in answers { answer.code == 53 and answer.value == [6] }
@@ -63,28 +73,20 @@ pub spec fn sent_flags(head: Header, answers: [Answer]) -> u16 {
   }
 }
 
-// The header that's sent, apart from its flags. An empty boot file is filled from a wanted option
-// 67 that can be a name, so long as the required answers still have room, and so does relay
-// information if it had any.
-pub spec fn sent_header(
-  request: Message,
-  head: Header,
-  wanted: [Answer],
-  client: Client,
-) -> Header {
-  answer = wanted.first_where(answer => answer.code == 67) else return head
+// The boot file that's sent. An empty one is filled from an option 67 that can be a name, so long
+// as the required answers still have room.
+pub spec fn sent_boot_file(head: Header, answers: [Answer], client: Client) -> [u8] {
+  answer = answers.first_where(answer => answer.code == 67) else return head.boot_file
   is_name = 1 <= answer.value.size <= 127 and not answer.value.has(0)
-  if head.boot_file.size > 0 or not is_name { return head }
+  if head.boot_file.size > 0 or not is_name { return head.boot_file }
 
   named = Header { ..head, boot_file: answer.value }
-  with_relay = echo(request, 82) + wanted
-  if required_have_room(wanted, named, client)
-      and required_have_room(with_relay, named, client)
-        == required_have_room(with_relay, head, client) {
-    named
-  } else {
-    head
-  }
+  if required_have_room(answers, named, client) { answer.value } else { [] }
+}
+
+// Whether option 67 is among the answers, but the header has no boot file.
+pub spec fn lacks_boot_file(head: Header, answers: [Answer]) -> Bool {
+  head.boot_file.size == 0 and answers.any(answer => answer.code == 67)
 }
 
 pub spec fn required_have_room(answers: [Answer], head: Header, client: Client) -> Bool {

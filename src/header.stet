@@ -45,10 +45,13 @@ pub spec fn is_header_of(header: Header, packet: [u8]) -> Bool {
       header.server_name,
       if format.overload_of(packet) is 2 | 3 { [] } else { packet[44..108] },
     )
-    and is_name_in(
-      header.boot_file,
-      if format.overload_of(packet) is 1 | 3 { [] } else { packet[108..236] },
-    )
+    and is_boot_file_of(header.boot_file, packet)
+}
+
+// Whether this is the name in a packet's boot file field. A field that holds options has none.
+pub spec fn is_boot_file_of(name: [u8], packet: [u8]) -> Bool {
+  packet.size >= 240
+    and is_name_in(name, if format.overload_of(packet) is 1 | 3 { [] } else { packet[108..236] })
 }
 
 spec fn fixed_bytes(header: Header) -> [u8] {

@@ -43,18 +43,6 @@ pub fn pack(head: Header, answers: [Answer], client: Client, preferred: [u8] = [
   packed
 }
 
-// Returns whether there's any way to send all of these answers with this header.
-pub fn has_room(head: Header, answers: [Answer], client: Client) -> Bool {
-  require client.size_limit >= writing.min_packet_size
-  claim result
-    == rules.has_room(answers, rules.free_bytes(head, Int(client.size_limit)), client.joins_pieces)
-
-  room = room_for(head, client.size_limit)
-  placed = arranging.arrange(answers, room, client.joins_pieces) else return false
-  proof arranging.layout_has_room(placed, answers, room, client.joins_pieces)
-  true
-}
-
 fn room_for(head: Header, size_limit: u16) -> Room {
   require size_limit >= writing.min_packet_size
 

@@ -26,37 +26,6 @@ proof fn relay_only_takes_room(
   }
 }
 
-// What has room beside a name or relay information also has room without it.
-pub proof fn name_only_takes_room(
-  request: Message,
-  head: Header,
-  named: Header,
-  wanted: [Answer],
-  client: Client,
-) {
-  require head.boot_file.size == 0 and named.server_name == head.server_name
-
-  spec all = answering_rules.echo(request, 82) + wanted
-  claim rules.required(all) == answering_rules.echo(request, 82) + rules.required(wanted)
-  claim if answering_rules.required_have_room(wanted, named, client) {
-    answering_rules.required_have_room(wanted, head, client)
-  }
-
-  claim if answering_rules.required_have_room(all, named, client) {
-    answering_rules.required_have_room(all, head, client)
-      and answering_rules.required_have_room(wanted, named, client)
-  }
-
-  if answering_rules.echo(request, 82).first() is some(relay) {
-    relay_only_takes_room(
-      relay,
-      wanted,
-      rules.free_bytes(named, Int(client.size_limit)),
-      client.joins_pieces,
-    )
-  }
-}
-
 proof fn listing_relay_changes_nothing(left_out: [u8], relay: Answer, wanted: [Answer]) {
   require relay.code == 82 and every answer in wanted { answer.code != 82 }
   require rules.is_in_given_order(left_out, wanted) and not left_out.has(82)
@@ -118,27 +87,24 @@ proof fn required_are_wanted(
   }
 }
 
-pub proof fn name_is_from_table(
-  request: Message,
-  head: Header,
-  answers: [Answer],
-  send_anyway: [u8],
-  client: Client,
-) {
+// The packer only gets an option 67 if the table has one that's wanted.
+pub proof fn boot_file_is_from_table(request: Message, answers: [Answer], send_anyway: [u8]) {
   require rules.has_valid_codes(answers)
 
   spec chosen = answering_rules.wanted(request, answers, send_anyway)
-  spec sent = answering_rules.sent_header(request, head, chosen, client)
-  claim if sent != head {
-    not answering_rules.unwanted_codes(request, answers, send_anyway).has(67)
-      and any answer in answers {
-        answer.code == 67 and sent == Header { ..head, boot_file: answer.value }
-      }
+  spec is_unwanted = answering_rules.unwanted_codes(request, answers, send_anyway).has(67)
+  spec found = chosen.first_where(answer => answer.code == 67)
+  claim (answering_rules.echo(request, 82) + chosen).first_where(answer => answer.code == 67)
+    == found
+  claim if found is some(answer) {
+    answers.has(answer) and not is_unwanted
+  } else {
+    is_unwanted or not answers.any(answer => answer.code == 67)
   }
 
-  if chosen.first_where(answer => answer.code == 67) is some(found) {
-    prove answers.has(found)
-      and answering_rules.is_wanted(found, answering_rules.request_list(request), send_anyway)
+  if found is some(answer) {
+    prove answers.has(answer)
+      and answering_rules.is_wanted(answer, answering_rules.request_list(request), send_anyway)
   }
 }
 
@@ -200,4 +166,39 @@ proof fn filtering_keeps_wanted(answers: [Answer], asked: [u8], send_anyway: [u8
     )
 
   if answers.size > 0 { filtering_keeps_wanted(answers[1..], asked, send_anyway) }
+}
+
+// Unless the name decides whether relay information has room, it's packed as if it had been given.
+pub proof fn copying_packs_the_same(
+  request: Message,
+  head: Header,
+  named: Header,
+  wanted: [Answer],
+  client: Client,
+) {
+  spec all = answering_rules.echo(request, 82) + wanted
+
+  require rules.is_valid_call(named, wanted, client)
+  require every answer in wanted { answer.code != 82 }
+  require rules.first_required_too_long(wanted, client.joins_pieces) is none
+  require wanted.first_where(answer => answer.code == 67) is some(answer)
+    and named == Header { ..head, boot_file: answer.value }
+  require head.boot_file.size == 0 and named.boot_file.size > 0
+  require answering_rules.required_have_room(wanted, named, client)
+  require answering_rules.required_have_room(all, head, client)
+    == answering_rules.required_have_room(all, named, client)
+
+  claim if pack(request, head, wanted, client) returns copied
+      and pack(request, named, wanted, client) returns by_hand {
+    copied == by_hand
+  }
+
+  prove answering_rules.sent_header(head, wanted, client)
+    == answering_rules.sent_header(named, wanted, client)
+  prove if answering_rules.required_have_room(all, head, client) {
+    answering_rules.sent_header(head, all, client)
+      == answering_rules.sent_header(named, all, client)
+  }
+
+  if relay_echo(request) is some(relay) { prove all == [relay] + wanted }
 }
