@@ -6,14 +6,11 @@ import ./bins
 import ./codes
 import ./cutting { cuttable_size, sure_to_free }
 import ./format
-import ./layout { Answer, Freedom, Placed, Room, Spill, field_size }
+import ./layout { Answer, Excess, Freedom, Placed, Room, Spill, field_size, overload_size }
 import ./moving { Movable }
 import ./options
 import ./rules { ByField, cost, total_size }
 import ./squeezing
-
-// Option 52 takes a code, a size and one byte.
-const overload_size = 3
 
 // Whether a layout has just these answers, fits, and only moves or cuts those that it may.
 pub spec fn is_layout_of(
@@ -83,8 +80,7 @@ pub fn arrange(answers: [Answer], room: Room, joins_pieces: Bool) -> List<Placed
 }
 
 // Moves at least `excess` bytes out of the options field, and only cuts a value if it has to.
-fn make_room(unspilled: [Placed], excess: Int, room: Room) -> List<Placed>? {
-  require 0 < excess <= 1 << 17
+fn make_room(unspilled: [Placed], excess: Excess, room: Room) -> List<Placed>? {
   proved require layout.is_unspilled(unspilled)
   claim if result is some(placed) { layout.frees(placed, unspilled, excess, room) }
   claim if is_solvable(unspilled, excess, room) { result is not none }
@@ -112,10 +108,11 @@ pub fn keep_earliest(placed: [Placed], room: Room) -> List<Placed> {
   var best = copy placed
   for i, each in placed {
     invariant layout.has_same_answers(best, placed) and layout.is_within(best, room)
-    invariant is_pinned_copy(unspilled, placed) and layout.is_unspilled(unspilled)
+    invariant is_trial_of(unspilled, placed) and layout.is_unspilled(unspilled)
     invariant field_size(unspilled, :options) == total
     invariant field_size(unspilled, :boot_file) == 0 and field_size(unspilled, :server_name) == 0
 
+    // Hold this answer in the options field, and let it go again if the rest can't make the room.
     unspilled[i].freedom = :stays
     if best[i].spill.is_none() { continue }
 
@@ -135,27 +132,34 @@ pub fn keep_earliest(placed: [Placed], room: Room) -> List<Placed> {
   best
 }
 
-// Returns a layout with the spills of a copy in which some of its answers were made to stay.
-fn with_spills(placed: [Placed], pinned: [Placed]) -> List<Placed> {
-  proved require is_pinned_copy(pinned, placed)
+// Returns a layout with the spills of a trial, in which some of its answers were held in place.
+fn with_spills(placed: [Placed], trial: [Placed]) -> List<Placed> {
+  proved require is_trial_of(trial, placed)
   claim layout.has_same_answers(result, placed)
-  claim every field: layout.Field { field_size(result, field) == field_size(pinned, field) }
+  claim every field: layout.Field { field_size(result, field) == field_size(trial, field) }
 
-  List.filled_by(placed.size, i => Placed { ..placed[i], spill: pinned[i].spill })
+  List.filled_by(placed.size, i => Placed { ..placed[i], spill: trial[i].spill })
 }
 
 fn freedom_of(answer: Answer, required_fit: Bool, joins_pieces: Bool) -> Freedom {
-  // Relays and switches only look for the message type and relay information in the options field,
-  // and the subnet mask has to stay ahead of the routers (RFC 2132, section 3.3).
-  is_pinned = answer.code is codes.subnet_mask | codes.message_type | codes.relay_information
-  if is_pinned or answer.value.is_empty() { return :stays }
+  if always_stays(answer.code) or answer.value.is_empty() { return :stays }
 
-  // Some clients never look in the header, and can't use an offer that lacks either of these.
-  if answer.code is codes.server_identifier | codes.lease_time { return :stays }
-
-  // For the same clients, required answers don't go there for an optional one's sake.
+  // Some clients never look in the header, so required answers don't go there for an optional
+  // one's sake.
   if answer.is_required and required_fit { return :stays }
 
   // A client that doesn't join pieces would take part of a value for all of it.
   if joins_pieces { :can_be_cut } else { :moves_whole }
+}
+
+fn always_stays(code: u8) -> Bool {
+  match code {
+    // Relays and switches only look for these in the options field.
+    codes.message_type | codes.relay_information => true
+    // It has to come before the routers (RFC 2132, section 3.3).
+    codes.subnet_mask => true
+    // A client that never looks in the header can't use an offer that lacks either.
+    codes.server_identifier | codes.lease_time => true
+    else => false
+  }
 }

@@ -5,9 +5,14 @@
 
 part proofs/bins
 
-// The first bin may stand for both of a header's spare fields.
-const max_first = 188
-const max_second = 63
+import ./layout
+
+// The first bin may stand for both of a header's spare fields, joined. A value that lies across the
+// join is in two pieces, so two of their bytes go to the second piece's code and size.
+const max_first = layout.max_in_boot_file + layout.max_in_server_name - 2
+
+// A row has a bit for each size up to this one, which just fills a u64.
+const max_second = layout.max_in_server_name
 const row_count = max_first + 1
 
 pub type FirstSize = Int where 0 <= it <= max_first
@@ -41,7 +46,7 @@ pub fn fill(items: [Sizes], room: Sizes, target: Int) -> List<Sizes>? {
   var fillings = Fillings {}
   fillings.rows[0] = 1
 
-  // Item n has the fillings that the last n items can make.
+  // history[n] has the fillings that the last n items can make.
   var history: List<Fillings> = [fillings]
   for i, item in reverse items {
     invariant history.size == items.size - i + 1 and history[history.size - 1] == fillings

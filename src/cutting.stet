@@ -1,11 +1,10 @@
 // Makes room in the options field by cutting values, and moving their ends into the header.
 
-import ./layout { Placed, Room, Spill, field_size, frees, has_same_answers }
+import ./layout { Excess, Placed, Room, Spill, field_size, frees, has_same_answers }
 
 // Moves at least `excess` bytes out of the options field. It fills the spare fields from the last
 // answers that can be cut and haven't moved yet, and wastes at most two bytes of each field.
-pub fn cut_to_fit(before: [Placed], excess: Int, room: Room) -> List<Placed>? {
-  require 0 < excess <= 1 << 17
+pub fn cut_to_fit(before: [Placed], excess: Excess, room: Room) -> List<Placed>? {
   claim if result is some(placed) { frees(placed, before, excess, room) }
   claim if excess <= cuttable_size(before) and excess <= sure_to_free(room) { result is not none }
 

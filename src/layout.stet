@@ -17,6 +17,13 @@ pub const max_in_server_name = header.server_name_room - 1
 pub type BootFileSize = Int where 0 <= it <= max_in_boot_file
 pub type ServerNameSize = Int where 0 <= it <= max_in_server_name
 
+// Option 52 takes a code, a size and one byte.
+pub const overload_size = 3
+
+// How many bytes have to leave the options field, for the rest to fit there beside option 52.
+// Nothing is searched for unless the answers' total fits in the three fields, which bounds this.
+pub type Excess = Int where 0 < it <= max_in_boot_file + max_in_server_name + overload_size
+
 // How many bytes of options each field can take, before its end. That's 0 if it holds a name.
 pub data Room { options: u16, boot_file: BootFileSize, server_name: ServerNameSize }
 

@@ -37,7 +37,7 @@ pub fn pack(head: Header, answers: [Answer], client: Client, preferred: [u8] = [
   spec required_fit = rules.required_size(answers) <= free.options
   proof fields_are_in_order(packet, placed, answers, preferred)
   proof cuts_follow_layout(packet, placed)
-  proof pinned_answers_stay(packet, placed, answers, required_fit, client.joins_pieces)
+  proof answers_stay_if_they_must(packet, placed, answers, required_fit, client.joins_pieces)
   packed = Packed { packet, left_out: choice.left_out }
   proof all_are_accounted_for(packed, as_chosen, answers)
   packed

@@ -6,12 +6,11 @@
 
 import ./bins { Sizes, first_total }
 import ./cutting { cuttable_size, sure_to_free }
-import ./layout { Placed, Room, Spill, field_size, frees, has_same_answers, is_unspilled }
+import ./layout { Excess, Placed, Room, Spill, field_size, frees, has_same_answers, is_unspilled }
 import ./moving { can_move }
 
 // Moves at least `excess` bytes out of the options field, and wastes at most two.
-pub fn squeeze(unspilled: [Placed], excess: Int, room: Room) -> List<Placed>? {
-  require 0 < excess <= 1 << 17
+pub fn squeeze(unspilled: [Placed], excess: Excess, room: Room) -> List<Placed>? {
   proved require is_unspilled(unspilled)
   claim if result is some(placed) { frees(placed, unspilled, excess, room) }
   claim if can_squeeze(unspilled, excess, room) { result is not none }
@@ -33,11 +32,10 @@ pub fn squeeze(unspilled: [Placed], excess: Int, room: Room) -> List<Placed>? {
 // Fills one field with whole options, and the other by cutting.
 fn move_then_cut(
   unspilled: [Placed],
-  excess: Int,
+  excess: Excess,
   for_whole: Room,
   for_cut: Room,
 ) -> List<Placed>? {
-  require 0 < excess <= 1 << 17
   proved require is_unspilled(unspilled)
   claim if result is some(placed) {
     has_same_answers(placed, unspilled)

@@ -77,7 +77,7 @@ proof fn enough_to_cut(splits: [ByField], unspilled: [Placed], excess: Int, room
   measure(splits, unspilled, excess, room)
 }
 
-// Where splits waste nothing in the fields that `part` has room in, `move` does as well there.
+// Where splits waste nothing in the fields that `within` has room in, `move` does as well there.
 proof fn move_matches(
   splits: [ByField],
   unspilled: [Placed],
@@ -317,9 +317,9 @@ pub proof fn layout_has_room(placed: [Placed], answers: [Answer], room: Room, jo
 
 // ## Keeping the earliest answers
 
-// Whether two layouts have the same answers, and the same freedom wherever the first has any.
-spec fn is_pinned_copy(pinned: [Placed], placed: [Placed]) -> Bool {
-  pinned.size == placed.size and every i, each in pinned {
+// Whether a trial has a layout's answers, each either held in place or as free as it was.
+spec fn is_trial_of(trial: [Placed], placed: [Placed]) -> Bool {
+  trial.size == placed.size and every i, each in trial {
     each.answer == placed[i].answer
       and (each.freedom == :stays or each.freedom == placed[i].freedom)
   }

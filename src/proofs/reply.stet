@@ -33,7 +33,7 @@ proof fn cuts_follow_layout(packet: [u8], placed: [Placed]) {
   }
 }
 
-proof fn pinned_answers_stay(
+proof fn answers_stay_if_they_must(
   packet: [u8],
   placed: [Placed],
   answers: [Answer],
