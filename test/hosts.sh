@@ -1,5 +1,6 @@
 #!/bin/sh
-# Builds the library for C, and runs its callers. It runs in the package's folder.
+# Builds the library for C, and runs the demo in hosts/c and the tests in test/c.
+# It runs in the package's folder.
 set -eu
 
 stet build --lib c dhcp.stet -o dist/c
@@ -14,16 +15,16 @@ if awk '$1 == "U" { print $2 }' dist/imports.txt | grep -Evx "$allowed"; then
   exit 1
 fi
 
-# Builds the named caller, with any other source files that follow its name.
+# Builds dist/NAME from the source files that follow the name.
 compile() {
   name=$1
   shift
-  cc -O2 -Wall -Wextra -Werror -iquote dist/c "hosts/c/$name.c" "$@" dist/c/libdhcp.a -o "dist/$name"
+  cc -O2 -Wall -Wextra -Werror -iquote dist/c "$@" dist/c/libdhcp.a -o "dist/$name"
 }
 
-compile offer
+compile offer hosts/c/offer.c
 dist/offer < hosts/c/discover.hex > dist/offer.txt
-diff -u hosts/c/offer.expected dist/offer.txt
+diff -u test/c/offer.expected dist/offer.txt
 
 # A packet that's cut short is refused.
 status=0
@@ -31,17 +32,17 @@ head -n 3 hosts/c/discover.hex | dist/offer 2> dist/offer.txt || status=$?
 test "$status" = 1
 grep -q malformed dist/offer.txt
 
-compile routes
+compile routes test/c/routes.c
 dist/routes < hosts/c/discover.hex
 
 # A daemon that's refused random bytes gets the same results as any other.
-compile many_options
+compile many_options test/c/many_options.c
 dist/many_options > dist/many_options.txt
-compile many_options hosts/c/no_random.c
+compile many_options test/c/many_options.c test/c/no_random.c
 dist/many_options > dist/sandboxed.txt
 cmp dist/many_options.txt dist/sandboxed.txt
 
-compile checks
+compile checks test/c/checks.c
 dist/checks
 if command -v valgrind > /dev/null; then
   valgrind -q --error-exitcode=1 --leak-check=full dist/checks > /dev/null

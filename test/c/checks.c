@@ -5,17 +5,11 @@
 #include <string.h>
 #include <time.h>
 #include "dhcp.h"
-
-#define EXPECT(condition) ((condition) ? (void)0 : failed(#condition, __LINE__))
+#include "expect.h"
 
 enum { OPTIONS_AT = 240, MAX_PAYLOAD = 65507, CODES = 253 };
 
 static uint8_t noise[MAX_PAYLOAD + 256];
-
-static void failed(const char *condition, int line) {
-  fprintf(stderr, "checks.c:%d: failed: %s\n", line, condition);
-  exit(1);
-}
 
 static double microseconds(void) { return clock() * 1e6 / CLOCKS_PER_SEC; }
 

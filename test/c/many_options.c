@@ -1,17 +1,10 @@
 // Tests requests that have many different options. It prints the reply that it gets, so that a run
 // with random bytes can be compared with one that's refused them.
 #include <stdio.h>
-#include <stdlib.h>
 #include "dhcp.h"
-
-#define EXPECT(condition) ((condition) ? (void)0 : failed(#condition, __LINE__))
+#include "expect.h"
 
 enum { OPTIONS_AT = 240 };
-
-static void failed(const char *condition, int line) {
-  fprintf(stderr, "many_options.c:%d: failed: %s\n", line, condition);
-  exit(1);
-}
 
 // Checks that a message has just these codes, apart from 52, and that each is its own value.
 static void expect_codes(const dhcp_Message *message, int first, int last) {

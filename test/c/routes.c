@@ -1,22 +1,14 @@
 // Tests the demo's routes (121), since people copy them. It reads the demo's request in hex from
 // standard input, and decodes the routes in the demo's reply as a client would (RFC 3442).
-#include <stdlib.h>
 #include <string.h>
-
-#define main demo_main
-#include "offer.c"
-#undef main
-
-#define EXPECT(condition) ((condition) ? (void)0 : failed(#condition, __LINE__))
+#include "../../hosts/c/hex.h"
+#include "../../hosts/c/site.h"
+#include "dhcp.h"
+#include "expect.h"
 
 typedef struct {
   uint8_t network[4], width, router[4];
 } Route;
-
-static void failed(const char *condition, int line) {
-  fprintf(stderr, "routes.c:%d: failed: %s\n", line, condition);
-  exit(1);
-}
 
 // A route is the width of its mask, the bytes of its network that the mask reaches, and its router.
 static Route read_route(dhcp_Bytes *rest) {
@@ -34,11 +26,10 @@ static Route read_route(dhcp_Bytes *rest) {
 static bool is_same(Route route, Route other) { return memcmp(&route, &other, sizeof route) == 0; }
 
 int main(void) {
-  static uint8_t packet[65535];
-  size_t size = 0;
-  while (size < sizeof packet && scanf("%2hhx", &packet[size]) == 1) size++;
+  dhcp_Bytes packet;
+  EXPECT(read_hex_packet(&packet));
 
-  dhcp_MessageOrMalformed request = dhcp_read_request((dhcp_Bytes){packet, size});
+  dhcp_MessageOrMalformed request = dhcp_read_request(packet);
   EXPECT(request.kind == dhcp_MessageOrMalformed_ok);
   dhcp_AnsweredOrRefusal offer = make_offer(&request.ok);
   EXPECT(offer.kind == dhcp_AnsweredOrRefusal_ok);
