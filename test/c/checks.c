@@ -41,7 +41,7 @@ static void expect_reads_back(const dhcp_Packed *packed, dhcp_AnswerSlice answer
   dhcp_drop_Message(&reply.ok);
 }
 
-static void time_packing(const char *name, size_t count, size_t size, dhcp_Client client, size_t included) {
+static void check_packing(const char *name, size_t count, size_t size, dhcp_Client client, size_t included) {
   dhcp_Answer answers[CODES];
 
   // The codes count down, since code 1 is one of those that can't use a borrowed field.
@@ -104,64 +104,78 @@ static void check_longest_relay_information(void) {
   dhcp_drop_Message(&request);
 }
 
-// The table has the message type, and then every other code that it may, with values of this size.
-// Option 67 is all zeros, which can't be a name, so both of the header's fields can be borrowed.
-static void time_answering(const char *name, uint8_t filler, size_t size, uint16_t max_payload, size_t included) {
+// Adds every code that a table may have and that this one lacks, with values of this size. Returns
+// the table's new size. An option 67 that's added is all zeros, so it can't be a name.
+static size_t add_other_codes(dhcp_Answer answers[CODES], size_t count, size_t size, bool is_required) {
   static const uint8_t zeros[255];
-  dhcp_Answer answers[CODES] = {{53, {noise, 1}, true}};
-  size_t count = 1;
+  bool is_taken[256] = {[61] = true, [82] = true};
+  for (size_t i = 0; i < count; i++) is_taken[answers[i].code] = true;
+
   for (size_t i = 0; i < CODES; i++) {
     uint8_t code = nth_code(i);
     dhcp_Bytes value = {code == 67 ? zeros : noise + i, size};
-    if (code != 53 && code != 61 && code != 82) answers[count++] = (dhcp_Answer){code, value, false};
+    if (!is_taken[code]) answers[count++] = (dhcp_Answer){code, value, is_required};
   }
-
-  dhcp_Message request = request_filled_with(filler);
-  double start = microseconds();
-  dhcp_AnsweredOrRefusal answered = dhcp_answer_request(
-      &request, &(dhcp_Header){0}, (dhcp_AnswerSlice){answers, count}, (dhcp_Bytes){NULL, 0}, max_payload, true);
-  printf("%9.1f us to answer %s\n", microseconds() - start, name);
-  EXPECT(answered.kind == dhcp_AnsweredOrRefusal_ok && answered.ok.packet.size <= max_payload);
-
-  dhcp_MessageOrMalformed reply = dhcp_read_reply((dhcp_Bytes){answered.ok.packet.data, answered.ok.packet.size});
-  EXPECT(reply.kind == dhcp_MessageOrMalformed_ok && reply.ok.options.size == included);
-  EXPECT(included + answered.ok.left_out.size == count + (filler != 55) && answered.ok.not_asked_for.size == 0);
-  dhcp_drop_Message(&reply.ok);
-  dhcp_drop_Answered(&answered.ok);
-  dhcp_drop_Message(&request);
+  return count;
 }
 
-// The table has the longest name as option 67, and every other code that it may, with 16 bytes. All
-// but 67 are required, and take 4,485 bytes of the options field.
-static void time_naming(const char *name, uint8_t filler, uint16_t max_payload, bool is_copied) {
-  uint8_t boot_file[127];
-  memset(boot_file, 'a', sizeof boot_file);
-  dhcp_Answer answers[CODES] = {{53, {noise, 1}, true}, {67, {boot_file, sizeof boot_file}, false}};
-  size_t count = 2;
-  for (size_t i = 0; i < CODES; i++) {
-    uint8_t code = nth_code(i);
-    if (code != 53 && code != 61 && code != 67 && code != 82) answers[count++] = (dhcp_Answer){code, {noise + i, 16}, true};
-  }
+// What a call gave, and its packet as a client reads it.
+typedef struct {
+  dhcp_Answered answered;
+  dhcp_Message message;
+} Reply;
 
+// Answers a request that's filled with one option, and checks that the reply fits and can be read.
+static Reply expect_reply(const char *name, uint8_t filler, dhcp_AnswerSlice table, uint16_t max_payload) {
   dhcp_Header header = {0};
   dhcp_Message request = request_filled_with(filler);
   double start = microseconds();
-  dhcp_AnsweredOrRefusal answered = dhcp_answer_request(
-      &request, &header, (dhcp_AnswerSlice){answers, count}, (dhcp_Bytes){NULL, 0}, max_payload, true);
+  dhcp_AnsweredOrRefusal answered =
+      dhcp_answer_request(&request, &header, table, (dhcp_Bytes){NULL, 0}, max_payload, true);
   printf("%9.1f us to answer %s\n", microseconds() - start, name);
   EXPECT(answered.kind == dhcp_AnsweredOrRefusal_ok && answered.ok.packet.size <= max_payload);
-  EXPECT(answered.ok.boot_file_not_in_header == !is_copied);
+  dhcp_drop_Message(&request);
 
   // The daemon may use its header again for another client.
   EXPECT(header.boot_file.size == 0);
 
-  dhcp_MessageOrMalformed reply = dhcp_read_reply((dhcp_Bytes){answered.ok.packet.data, answered.ok.packet.size});
-  EXPECT(reply.kind == dhcp_MessageOrMalformed_ok);
-  EXPECT(reply.ok.header.boot_file.size == (is_copied ? sizeof boot_file : 0));
-  EXPECT(!is_copied || memcmp(reply.ok.header.boot_file.data, boot_file, sizeof boot_file) == 0);
-  dhcp_drop_Message(&reply.ok);
-  dhcp_drop_Answered(&answered.ok);
-  dhcp_drop_Message(&request);
+  dhcp_MessageOrMalformed read = dhcp_read_reply((dhcp_Bytes){answered.ok.packet.data, answered.ok.packet.size});
+  EXPECT(read.kind == dhcp_MessageOrMalformed_ok);
+  return (Reply){answered.ok, read.ok};
+}
+
+static void drop_reply(Reply *reply) {
+  dhcp_drop_Answered(&reply->answered);
+  dhcp_drop_Message(&reply->message);
+}
+
+// The table has the message type, and then every other code that it may, with values of this size.
+// No name is copied, so both of the header's fields can be borrowed.
+static void check_included(const char *name, uint8_t filler, size_t size, uint16_t max_payload, size_t included) {
+  dhcp_Answer answers[CODES] = {{53, {noise, 1}, true}};
+  size_t count = add_other_codes(answers, 1, size, false);
+
+  Reply reply = expect_reply(name, filler, (dhcp_AnswerSlice){answers, count}, max_payload);
+  EXPECT(reply.message.options.size == included);
+  EXPECT(included + reply.answered.left_out.size == count + (filler != 55));
+  EXPECT(reply.answered.not_asked_for.size == 0);
+  drop_reply(&reply);
+}
+
+// The table has the longest name as option 67, and every other code that it may, with 16 bytes. All
+// but 67 are required, and take 4,485 bytes of the options field.
+static void check_boot_file(const char *name, uint8_t filler, uint16_t max_payload, bool is_copied) {
+  uint8_t boot_file[127];
+  memset(boot_file, 'a', sizeof boot_file);
+  dhcp_Answer answers[CODES] = {{53, {noise, 1}, true}, {67, {boot_file, sizeof boot_file}, false}};
+  size_t count = add_other_codes(answers, 2, 16, true);
+
+  Reply reply = expect_reply(name, filler, (dhcp_AnswerSlice){answers, count}, max_payload);
+  dhcp_U8List sent = reply.message.header.boot_file;
+  EXPECT(reply.answered.boot_file_not_in_header == !is_copied);
+  EXPECT(sent.size == (is_copied ? sizeof boot_file : 0));
+  EXPECT(!is_copied || memcmp(sent.data, boot_file, sizeof boot_file) == 0);
+  drop_reply(&reply);
 }
 
 // The request is as large as UDP allows, and each of its pieces has one byte.
@@ -233,35 +247,35 @@ int main(void) {
   check_damaged_requests();
 
   dhcp_Client smallest = {.size_limit = 548}, largest = {.size_limit = MAX_PAYLOAD, .joins_pieces = true};
-  time_packing("20 answers that fit", 20, 10, smallest, 20);
-  time_packing("30 answers that overflow", 30, 18, smallest, 24);
-  time_packing("every code in 548 bytes", CODES, 1, smallest, 164);
-  time_packing("every code in the largest reply", CODES, 256, largest, 251);
+  check_packing("20 answers that fit", 20, 10, smallest, 20);
+  check_packing("30 answers that overflow", 30, 18, smallest, 24);
+  check_packing("every code in 548 bytes", CODES, 1, smallest, 164);
+  check_packing("every code in the largest reply", CODES, 256, largest, 251);
 
   // Each of the last 128 answers would need 187 bytes of the borrowed fields, so every search is tried.
-  time_packing("every code, when half just miss", CODES, 18, (dhcp_Client){2577, true}, 125);
+  check_packing("every code, when half just miss", CODES, 18, (dhcp_Client){2577, true}, 125);
 
   // The options field takes 64,755 bytes in 254 pieces, and the borrowed fields 125 and 61.
-  time_packing("the largest value", 1, 64941, largest, 1);
-  time_packing("a value that's a byte too large", 1, 64942, largest, 0);
+  check_packing("the largest value", 1, 64941, largest, 1);
+  check_packing("a value that's a byte too large", 1, 64942, largest, 0);
 
   // For a client that may not join pieces, only relay information can be over 255 bytes.
   largest.joins_pieces = false;
-  time_packing("every code in one piece", CODES, 255, largest, CODES);
-  time_packing("every code, when each would need pieces", CODES, 256, largest, 1);
+  check_packing("every code in one piece", CODES, 255, largest, CODES);
+  check_packing("every code, when each would need pieces", CODES, 256, largest, 1);
 
-  time_answering("the longest request list", 55, 255, MAX_PAYLOAD, 251);
-  time_answering("the longest request list, when half just miss", 55, 18, 2560, 125);
+  check_included("the longest request list", 55, 255, MAX_PAYLOAD, 251);
+  check_included("the longest request list, when half just miss", 55, 18, 2560, 125);
 
   // An echo takes 65,021 bytes. That leaves 242 and the borrowed fields, which hold one more answer.
-  time_answering("the longest identifier", 61, 255, MAX_PAYLOAD, 3);
-  time_answering("the longest relay information", 82, 255, MAX_PAYLOAD, 3);
-  time_answering("the longest relay information, on Ethernet", 82, 255, 1472, 6);
+  check_included("the longest identifier", 61, 255, MAX_PAYLOAD, 3);
+  check_included("the longest relay information", 82, 255, MAX_PAYLOAD, 3);
+  check_included("the longest relay information, on Ethernet", 82, 255, 1472, 6);
 
-  time_naming("the longest request list, with a boot file", 55, MAX_PAYLOAD, true);
-  time_naming("the longest relay information, with a boot file", 82, MAX_PAYLOAD, true);
+  check_boot_file("the longest request list, with a boot file", 55, MAX_PAYLOAD, true);
+  check_boot_file("the longest relay information, with a boot file", 82, MAX_PAYLOAD, true);
 
   // The server name field can take 61 bytes off the options field, which also needs 3 for option 52.
-  time_naming("with a boot file that just has room", 55, 241 + 4485 + 3 - 61, true);
-  time_naming("with a boot file whose field is needed", 55, 241 + 4485 + 3 - 62, false);
+  check_boot_file("with a boot file that just has room", 55, 241 + 4485 + 3 - 61, true);
+  check_boot_file("with a boot file whose field is needed", 55, 241 + 4485 + 3 - 62, false);
 }
