@@ -32,6 +32,17 @@ head -n 3 hosts/c/discover.hex | dist/offer 2> dist/offer.txt || status=$?
 test "$status" = 1
 grep -q malformed dist/offer.txt
 
+# Prints the README's fenced block in this language.
+readme_block() {
+  awk -v start='```'"$1" '$0 == "```" { inside = 0 } inside; $0 == start { inside = 1 }' README.md
+}
+
+# The README's example prints what it's said to.
+readme_block c > dist/example.c
+compile example dist/example.c
+dist/example > dist/example.txt
+readme_block text | diff -u - dist/example.txt
+
 compile routes test/c/routes.c
 dist/routes < hosts/c/discover.hex
 
