@@ -312,8 +312,8 @@ export fn pack_reply(head: Header, answers: [Answer], client: Client) -> Packed 
     rules.is_chosen_rightly(result.left_out, head, answers, client)
   }
 
-  // Required answers stay in the options field if they fit there, and no field is borrowed without
-  // need. In each field, required answers come first and relay information last.
+  // Required answers stay in the options field if they fit there, and so do the few options that
+  // always have to. No field is borrowed without need, and each has its required answers first.
   claim if succeeds {
     rules.is_laid_out_rightly(result.packet, result.left_out, head, answers, client, [])
   }

@@ -1,5 +1,5 @@
-// What a request should get from the daemon's table, written from NOTES.md for the claims to use.
-// None of this is compiled, and it calls nothing of answering.stet's.
+// What a request should get from the daemon's table, for the claims to use. None of this is
+// compiled, and it calls nothing of answering.stet's.
 
 import ./calls { Answered, Client, Refusal }
 import ./header { Header }
