@@ -123,15 +123,10 @@ pub fn unwanted_answers_leave_no_trace(
     == answering.wanted(request, answers, send_anyway)
   proof answering.wanted_are_valid(request, answers, send_anyway, joins_pieces)
   proof answering.wanted_are_valid(request, fewer, send_anyway, joins_pieces)
-  prove answering_rules.own_required(fewer) == answering_rules.own_required(answers)
   again = answer_request(request, head, fewer, send_anyway, max_payload, joins_pieces) catch _ {
     return false
   }
 
-  // Both calls pack the same answers with the same header. Without this step, the search is long.
-  spec client = Client { size_limit: min(size_limit(request), max_payload), joins_pieces }
-  prove answering.pack(request, head, answering.wanted(request, fewer, send_anyway), client)
-    == answering.pack(request, head, answering.wanted(request, answers, send_anyway), client)
   again.packet == whole.packet
 }
 

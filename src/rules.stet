@@ -223,6 +223,7 @@ pub spec fn has_required(packet: [u8], answers: [Answer]) -> Bool {
   }
 }
 
+// Whether the optional answers that were left out are just those that had to be.
 pub spec fn is_chosen_rightly(
   left_out: [u8],
   head: Header,

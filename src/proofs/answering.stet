@@ -101,11 +101,6 @@ pub proof fn boot_file_is_from_table(request: Message, answers: [Answer], send_a
   } else {
     is_unwanted or not answers.any(answer => answer.code == 67)
   }
-
-  if found is some(answer) {
-    prove answers.has(answer)
-      and answering_rules.is_wanted(answer, answering_rules.request_list(request), send_anyway)
-  }
 }
 
 pub proof fn table_is_accounted_for(
