@@ -12,8 +12,9 @@ import ./writing
 // The answers that are included, and the codes of the rest.
 pub data Choice { placed: List<Placed>, left_out: List<u8> }
 
-// Returns none if the required answers don't fit.
-pub fn choose(answers: [Answer], room: Room, joins_pieces: Bool) -> Choice? {
+// Returns none if the required answers don't fit. It's inlined in its one caller, since the largest
+// tables otherwise take a tenth longer, and a call takes 2 KB more stack.
+pub inline fn choose(answers: [Answer], room: Room, joins_pieces: Bool) -> Choice? {
   proved require rules.has_valid_codes(answers)
   proved require rules.first_required_too_long(answers, joins_pieces) is none
   claim if result is some(choice) {
