@@ -142,7 +142,7 @@ fn with_spills(placed: [Placed], trial: [Placed]) -> List<Placed> {
 }
 
 fn freedom_of(answer: Answer, required_fit: Bool, joins_pieces: Bool) -> Freedom {
-  if always_stays(answer.code) or answer.value.is_empty() { return :stays }
+  if answer.value.is_empty() or always_stays(answer.code) { return :stays }
 
   // Some clients never look in the header, so required answers don't go there for an optional
   // one's sake.
